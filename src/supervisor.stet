@@ -1,0 +1,127 @@
+// Decides when to start, stop and kill each process. It uses no ports: it's told what happened and
+// when, and answers with steps for the runner to carry out.
+import ./plan { Id, Plan }
+
+pub type Phase =
+  | down(not_before: MonotonicTime)
+  | starting(deadline: MonotonicTime)  // It has yet to send its first heartbeat.
+  | healthy(deadline: MonotonicTime)
+  | quiet  // It missed its deadline, and hasn't been told to stop yet.
+  | stopping(deadline: MonotonicTime)
+  | killed
+
+pub fn Phase.is_running(self) -> Bool {
+  match self {
+    :starting(_) | :healthy(_) | :quiet | :stopping(_) | :killed => true
+    :down(_) => false
+  }
+}
+
+pub type Action = start | declare_quiet | stop(StopReason) | kill
+pub type StopReason = lost_dependency(Id) | went_quiet
+pub data Step { id: Id, action: Action }
+
+pub data State { phase: Phase }
+
+pub type Supervisor { pub readonly plan: Plan, pub readonly states: List<State> }
+  where states.size == plan.entries.size
+
+pub fn Supervisor.new(plan: Plan, now: MonotonicTime) -> Supervisor {
+  Supervisor { plan, states: List.filled(plan.entries.size, State { phase: :down(now) }) }
+}
+
+pub fn Supervisor.phase(self, id: Id) -> Phase { @states[id].phase }
+
+// A late heartbeat doesn't count, even if the delay was the supervisor's own, because there's no
+// telling how long it sat in the pipe.
+pub fn Supervisor.note_heartbeat(edit self, id: Id, now: MonotonicTime) {
+  if @phase(id) is :starting(deadline) | :healthy(deadline) and now < deadline {
+    @states[id].phase = :healthy(now + @plan.entries[id].heartbeat_timeout)
+  }
+}
+
+// Notes that a process has gone, or couldn't be started.
+pub fn Supervisor.note_exit(edit self, id: Id, now: MonotonicTime) {
+  require @phase(id).is_running()
+
+  @states[id].phase = :down(now + @plan.entries[id].restart_delay)
+}
+
+// Returns the most urgent step that's due, and from then on takes it as done.
+pub fn Supervisor.next_step(edit self, now: MonotonicTime) -> Step? {
+  step = try @choose_step(now)
+  @apply(step, now)
+  step
+}
+
+// Stops come before starts. Dependents are the first to stop, and the last to start.
+fn Supervisor.choose_step(self, now: MonotonicTime) -> Step? {
+  for id in reverse 0..@states.size {
+    if @urgent_action(id, now) is some(action) { return Step { id, action } }
+  }
+
+  for id in 0..@states.size {
+    if @may_start(id, now) { return Step { id, action: :start } }
+  }
+
+  none
+}
+
+fn Supervisor.urgent_action(self, id: Id, now: MonotonicTime) -> Action? {
+  match @phase(id) {
+    :starting(deadline) | :healthy(deadline) if now >= deadline => :declare_quiet
+    :starting(_) | :healthy(_) | :quiet => :stop(try @reason_to_stop(id))
+    :stopping(deadline) if now >= deadline => :kill
+    :stopping(_) | :killed | :down(_) => none
+  }
+}
+
+fn Supervisor.reason_to_stop(self, id: Id) -> StopReason? {
+  if @lost_dependency(id) is some(lost) { return :lost_dependency(lost) }
+
+  // A pump that has gone quiet may still be pumping, so it's left alone until the saw has gone.
+  if @phase(id) is :quiet and not @has_running_dependent(id) { :went_quiet } else { none }
+}
+
+// A deadline that has passed needs no test here, as declaring that comes before any start.
+fn Supervisor.may_start(self, id: Id, now: MonotonicTime) -> Bool {
+  @phase(id) is :down(not_before)
+    and now >= not_before
+    and @lost_dependency(id) is none
+    and not @has_running_dependent(id)
+}
+
+fn Supervisor.lost_dependency(self, id: Id) -> Id? {
+  for needed in @plan.needs[id] {
+    if @phase(needed) is not :healthy(_) { return needed }
+  }
+
+  none
+}
+
+fn Supervisor.has_running_dependent(self, id: Id) -> Bool {
+  any other in 0..@states.size { @phase(other).is_running() and @plan.needs[other].has(id) }
+}
+
+fn Supervisor.apply(edit self, step: Step, now: MonotonicTime) {
+  entry = @plan.entries[step.id]
+  edit state = @states[step.id]
+  match step.action {
+    :start => state.phase = :starting(now + entry.startup_timeout)
+    :declare_quiet => state.phase = :quiet
+    :stop(_) => state.phase = :stopping(now + entry.grace_period)
+    :kill => state.phase = :killed
+  }
+}
+
+// When no step is due, this returns the first time that one may be, if nothing happens meanwhile.
+pub fn Supervisor.wake_time(self, now: MonotonicTime) -> MonotonicTime {
+  var earliest = MonotonicTime.distant_future()
+  for state in @states {
+    if state.phase is :down(due) | :starting(due) | :healthy(due) | :stopping(due) and due > now {
+      earliest = min(earliest, due)
+    }
+  }
+
+  earliest
+}

@@ -1,0 +1,127 @@
+import ./plan { Entry }
+
+// A Supervisor with a clock that the test moves, and processes that go by name.
+type Bench { supervisor: Supervisor, now: MonotonicTime }
+
+fn Bench.new(processes: [(Str, List<Text>)]) -> Bench {
+  entries = processes.map(((name, depends_on)) => Entry { name, command: ["run"], depends_on })
+  arranged = plan.arrange(entries) catch e { panic("{e}") }
+  now = Clock.monotonic()
+  Bench { supervisor: Supervisor.new(arranged, now), now }
+}
+
+fn Bench.id(self, name: Str) -> Id {
+  @supervisor.plan.entries.find_where(entry => entry.name == name) else panic("no such process")
+}
+
+fn Bench.beat(edit self, names: Str) {
+  for name in names.words() { @supervisor.note_heartbeat(@id(name), @now) }
+}
+
+fn Bench.exit(edit self, names: Str) {
+  for name in names.words() { @supervisor.note_exit(@id(name), @now) }
+}
+
+// Lets some time pass, and then takes all the steps that are due.
+fn Bench.steps(edit self, after: Duration = 0s) -> Text {
+  @now += after
+  var steps = List<Text>()
+  while @supervisor.next_step(@now) is some(step) {
+    verb = if step.action is :stop(_) { "stop" } else { "{step.action}" }
+    steps.push("{verb} {@supervisor.plan.entries[step.id].name}")
+  }
+
+  steps.join(", ")
+}
+
+// Starts every process, and has each send a heartbeat.
+fn Bench.start_all(edit self) {
+  while @supervisor.next_step(@now) is some(step) { @supervisor.note_heartbeat(step.id, @now) }
+}
+
+fn shop() -> Bench {
+  Bench([("coolant", []), ("dust", []), ("saw", ["coolant", "dust"])])
+}
+
+fn running_shop() -> Bench {
+  var bench = shop()
+  bench.start_all()
+  bench
+}
+
+test "the saw waits for heartbeats from both" {
+  var bench = shop()
+  expect bench.steps() == "start coolant, start dust"
+  bench.beat("coolant")
+  expect bench.steps(after: 1s) == ""
+  bench.beat("dust")
+  expect bench.steps() == "start saw"
+}
+
+test "an old heartbeat doesn't start the saw, and nor does a late one" {
+  var bench = shop()
+  _ = bench.steps()
+  bench.beat("coolant")
+  bench.now += 2s
+  bench.beat("coolant dust")
+  expect bench.steps() == "declare_quiet coolant, stop coolant"
+}
+
+test "an exit stops the saw, and both come back in order" {
+  var bench = running_shop()
+  bench.exit("coolant")
+  expect bench.steps() == "stop saw"
+  bench.exit("saw")
+  expect bench.steps(after: 999ms) == ""
+  expect bench.steps(after: 1ms) == "start coolant"
+  bench.beat("coolant")
+  expect bench.steps() == "start saw"
+}
+
+test "a quiet process is stopped only after the saw has gone" {
+  var bench = running_shop()
+  bench.now += 1s
+  bench.beat("dust saw")
+  expect bench.steps(after: 999ms) == ""
+  expect bench.steps(after: 1ms) == "declare_quiet coolant, stop saw"
+  bench.beat("coolant")  // It's too late to be forgiven.
+  bench.exit("saw")
+  expect bench.steps() == "stop coolant"
+}
+
+test "a saw that ignores the stop is killed, and holds up the restart until it has gone" {
+  var bench = Bench([("coolant", []), ("saw", ["coolant"])])
+  bench.start_all()
+  bench.exit("coolant")
+  expect bench.steps() == "stop saw"
+  bench.beat("saw")
+  expect bench.steps(after: 2999ms) == ""
+  expect bench.steps(after: 1ms) == "kill saw"
+  expect bench.steps(after: 1h) == ""
+  bench.exit("saw")
+  expect bench.steps() == "start coolant"
+}
+
+test "a process that never sends a heartbeat is stopped" {
+  var bench = Bench([("coolant", []), ("saw", ["coolant"])])
+  expect bench.steps() == "start coolant"
+  expect bench.supervisor.wake_time(bench.now) == bench.now + 10s
+  expect bench.steps(after: 10s) == "declare_quiet coolant, stop coolant"
+}
+
+test "the saw's own failure leaves the others alone" {
+  var bench = running_shop()
+  bench.exit("saw")
+  expect bench.steps() == "" and bench.steps(after: 1s) == "start saw"
+}
+
+test "a failure stops the whole chain at once, so that a slow feeder can't hold up the saw" {
+  var bench = Bench([("coolant", []), ("saw", ["coolant"]), ("feeder", ["saw"])])
+  bench.start_all()
+  bench.exit("coolant")
+  expect bench.steps() == "stop feeder, stop saw"
+  bench.exit("saw")
+  expect bench.steps(after: 1s) == ""
+  bench.exit("feeder")
+  expect bench.steps() == "start coolant"
+}
