@@ -1,14 +1,16 @@
 // supervisor FOLDER
 //
-// Reads FOLDER/processes.json, and prints the order that its processes start in.
+// Reads FOLDER/processes.json, and keeps its processes running.
 import cli
 import io
 import system
 import ./plan { Plan }
+import ./runner
 
 // Keeps a stone saw's control processes running, in dependency order.
 data Options {
   folder: cli.File,  // the folder that has processes.json
+  check: Bool,       // print the starting order, and start nothing
 }
 
 Options is cli.Cli { folder as "FOLDER" }
@@ -28,6 +30,6 @@ fn main() -> u8 {
   folder = options.folder.path()
   source = io.read("{folder}/processes.json") catch e { return report(e.unquoted()) }
   processes = plan.parse(source) catch e { return report("processes.json: {e}") }
-  print_order(processes)
+  if options.check { print_order(processes) } else { runner.run(processes, folder) }
   0
 }

@@ -1,5 +1,7 @@
-// These tests run the real main on a simulated machine.
-import server/scenarios { CommandResult, run_command, write_file }
+// These tests run the real main on a simulated machine, with scripts in place of its children.
+import exec { Script, ScriptStep }
+import time
+import server/scenarios { CommandResult, HostProcess, run_command, start_command, wait, write_file }
 
 const shop = `
   {"processes": [
@@ -9,18 +11,53 @@ const shop = `
   ]}
   `
 
+with scenarios
+
 fn in_shop(scene: fn()) {
-  scenarios.run(main, autostart: false, files: [("shop/processes.json", shop)], scene)
+  scenarios.run(main, autostart: false, files: [("shop/processes.json", shop)], () => {
+    for name in ["saw", "coolant", "dust"] { Exec.register(name, beats(300)) }
+    scene()
+  })
 }
 
-test "the starting order is printed" with scenarios {
+// Sends a heartbeat after each second, and hangs once it has sent this many.
+fn beats(count: Int) -> Script { Script { steps: beat_steps(count) + [:sleep(24h)] } }
+
+// The same, but it exits with 3 half a second after the last.
+fn crashes_after(count: Int) -> Script {
+  Script { steps: beat_steps(count) + [:sleep(500ms)], code: 3 }
+}
+
+fn beat_steps(count: Int) -> List<ScriptStep> {
+  var steps = List<ScriptStep>()
+  for _ in 0..count { steps.extend([:sleep(1s), :stdout("heartbeat\n")]) }
+  steps
+}
+
+// Returns the lines that were logged at least `from` after the first, each with that time. It's
+// in tenths of a second, since a simulated start takes a few milliseconds.
+fn log_of(process: HostProcess, from: Duration = 0s) -> List<Text> {
+  var first: Moment? = none, lines = List<Text>()
+  for line in process.stdout().lines() {
+    (stamp, some(message)) = line.cut(' ') else panic("a line has no time")
+    moment = time.parse(stamp) else panic("a line has no time")
+    start = first else moment
+    first = start
+    elapsed = 100ms * ((moment - start).ms() / 100)
+    if elapsed >= from { lines.push("{elapsed} {message}") }
+  }
+
+  lines
+}
+
+test "--check prints the starting order" {
   in_shop(() => {
-    expect run_command("shop")
+    expect run_command("shop --check")
       == CommandResult { stdout: "coolant\ndust\nsaw, after coolant, dust\n" }
   })
 }
 
-test "a missing or wrong file is reported" with scenarios {
+test "a missing or wrong file is reported" {
   in_shop(() => {
     expect run_command("yard") == CommandResult {
       exit_code: 2,
@@ -32,5 +69,69 @@ test "a missing or wrong file is reported" with scenarios {
       exit_code: 2,
       stderr: "supervisor: processes.json: the dependencies form a cycle: saw -> coolant -> saw\n",
     }
+  })
+}
+
+test "the saw starts only once the slower of the two is sending heartbeats" {
+  in_shop(() => {
+    Exec.register("dust", Script { steps: [:stdout("warming up\n"), :sleep(5s)] + beat_steps(99) })
+    supervisor = start_command("shop")
+    wait(1m)
+    expect log_of(supervisor) == [
+      "0s coolant: starting",
+      "0s dust: starting",
+      "1s coolant: sending heartbeats",
+      "6s dust: sending heartbeats",
+      "6s saw: starting",
+      "7s saw: sending heartbeats",
+    ]
+  })
+}
+
+test "a crash stops the saw at once, and they restart in order" (is_dust: Bool) {
+  in_shop(() => {
+    name = if is_dust { "dust" } else { "coolant" }
+    Exec.register_once(name, crashes_after(5))
+    supervisor = start_command("shop")
+    wait(1m)
+    expect log_of(supervisor, from: 5s) == [
+      "5.5s {name}: exited with code 3",
+      "5.5s saw: stopping, because it depends on {name}, which failed",
+      "5.5s saw: ended by signal 15",
+      "6.5s {name}: starting",
+      "7.5s {name}: sending heartbeats",
+      "7.5s saw: starting",
+      "8.5s saw: sending heartbeats",
+    ]
+  })
+}
+
+test "a hang stops the saw, and a saw that ignores that is killed" {
+  in_shop(() => {
+    Exec.register_once("coolant", beats(5))
+    Exec.register_once("saw", Script { ..beats(99), ignores_signals: true })
+    supervisor = start_command("shop")
+    wait(1m)
+    expect log_of(supervisor, from: 5s) == [
+      "7s coolant: went quiet: no heartbeat came in time",
+      "7s saw: stopping, because it depends on coolant, which failed",
+      "10s saw: killing, because it's still running after 3s",
+      "10s saw: ended by signal 9",
+      "10s coolant: stopping, because it went quiet",
+      "10s coolant: ended by signal 15",
+      "11s coolant: starting",
+      "12s coolant: sending heartbeats",
+      "12s saw: starting",
+      "13s saw: sending heartbeats",
+    ]
+  })
+}
+
+test "the last heartbeat of a process that has died doesn't start the saw" {
+  in_shop(() => {
+    Exec.register_once("dust", Script { steps: [:sleep(1500ms), :stdout("heartbeat\n")] })
+    supervisor = start_command("shop")
+    wait(2s)
+    expect log_of(supervisor, from: 1500ms) == ["1.5s dust: exited with code 0"]
   })
 }

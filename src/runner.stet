@@ -1,0 +1,140 @@
+// The event loop. It tells the Supervisor what the child processes do, and carries out its steps.
+import children
+import exec
+import streams
+import system
+import tasks
+import unix
+import ./journal
+import ./plan { Id, Plan }
+import ./supervisor { Step, StopReason, Supervisor }
+
+const heartbeat_line = "heartbeat"
+
+type Runner {
+  folder: Path,
+  supervisor: Supervisor,
+  children: children.Children<Id>,
+  // Splits each process's standard output into lines.
+  outputs: List<streams.LineReader>,
+}
+
+// Runs the plan's processes, with `folder` as their working folder.
+pub fn run(plan: Plan, folder: Path) {
+  var runner = Runner {
+    folder,
+    supervisor: Supervisor.new(plan, Clock.monotonic()),
+    children: children.Children<Id>.new(max_queued_bytes: 0),
+    outputs: List.filled_by(plan.entries.size, _ => new_line_reader()),
+  }
+
+  while not tasks.is_canceled() {
+    // There's one step in each round, so that every step is chosen on the latest news.
+    now = Clock.monotonic()
+    if runner.supervisor.next_step(now) is some(step) {
+      runner.perform(step)
+      runner.listen(0s)
+    } else {
+      runner.listen(runner.supervisor.wake_time(now) - now)
+    }
+  }
+}
+
+// It needs room only for a heartbeat and its line ending, since it may skip any longer line.
+fn new_line_reader() -> streams.LineReader { streams.LineReader.new(heartbeat_line.size + 2) }
+
+fn Runner.name(self, id: Id) -> LogLine { system.unquoted_line(@supervisor.plan.entries[id].name) }
+
+fn Runner.log(self, id: Id, message: LogLine) { journal.line("{@name(id)}: {message}") }
+
+// Waits up to `time` for something to happen, and handles all that has.
+fn Runner.listen(edit self, time: Duration) {
+  tasks.limit_waits(time, () => @children.wait())
+  while @children.next() is some(event) {
+    match take event {
+      :output(id, bytes) => @handle_output(id, bytes)
+      :exited(id, result) => @handle_exit(id, result.status)
+      :error(_, _) | :writable(_) => panic("only a child's output is a pipe")
+    }
+  }
+}
+
+fn Runner.handle_output(edit self, id: Id, take bytes: List<u8>) {
+  if not has_heartbeat(edit @outputs[id], bytes) { return }
+
+  // A process's last heartbeat may be read after it has died, and before its exit is reported.
+  child = @children.child(id) else return
+  if Exec.has_ended(child) { return }
+
+  was_starting = @supervisor.phase(id) is :starting(_)
+  @supervisor.note_heartbeat(id, Clock.monotonic())
+  if was_starting and @supervisor.phase(id) is :healthy(_) { @log(id, "sending heartbeats") }
+}
+
+// Reads the next chunk of some output, and returns whether it completes a heartbeat.
+fn has_heartbeat(edit lines: streams.LineReader, take chunk: List<u8>) -> Bool {
+  var is_found = false
+  loop {
+    has_line = lines.next_from_buffer(edit chunk, false) catch streams.LineTooLong(_) { continue }
+    if not has_line { return is_found }
+    if lines.line() == heartbeat_line { is_found = true }
+  }
+}
+
+fn Runner.handle_exit(edit self, id: Id, status: exec.ExitStatus) {
+  @supervisor.note_exit(id, Clock.monotonic())
+  @log(id, describe_exit(status))
+}
+
+fn describe_exit(status: exec.ExitStatus) -> LogLine {
+  match status {
+    :exited(code) => "exited with code {code}"
+    :killed(signal) => "ended by signal {signal}"
+    :not_runnable => "couldn't be started: it isn't a program"
+    :failed(e) => "couldn't be started: {e}"
+    :needs_terminal => "ended because it tried to use the terminal"
+    :timed_out | :too_large | :canceled => "was cut short"
+  }
+}
+
+fn Runner.perform(edit self, step: Step) {
+  Step { id, action } = step
+  entry = @supervisor.plan.entries[id]
+  match action {
+    :start => @start(id)
+    :declare_quiet => @log(id, "went quiet: no heartbeat came in time")
+    :stop(reason) => @send(id, :term, "stopping, because {@describe_reason(reason)}")
+    :kill => @send(id, :kill, "killing, because it's still running after {entry.grace_period}")
+  }
+}
+
+fn Runner.describe_reason(self, reason: StopReason) -> LogLine {
+  match reason {
+    :lost_dependency(lost) => "it depends on {@name(lost)}, which failed"
+    :went_quiet => "it went quiet"
+  }
+}
+
+fn Runner.start(edit self, id: Id) {
+  @log(id, "starting")
+  words = @supervisor.plan.entries[id].command
+  options = exec.Start {
+    folder: @folder,
+    output: :pipe,
+    error: :inherit,
+    // A tree hasn't ended until all that the process started has, even in other process groups.
+    group: :tree(0s),
+  }
+
+  @outputs[id] = new_line_reader()
+  if not @children.add(id, exec.start(exec.any_program(words[0], words[1..]), options)) {
+    panic("the Supervisor only starts a process that's down")
+  }
+}
+
+fn Runner.send(self, id: Id, signal: unix.SignalKind, message: LogLine) {
+  child = @children.child(id) else panic("the Supervisor only signals a process that's running")
+  outcome = Exec.signal(child, signal, true)
+  @log(id, message)
+  if outcome is :failed(e) { @log(id, "couldn't be signaled: {e}") }
+}
