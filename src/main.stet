@@ -3,6 +3,7 @@
 // Reads FOLDER/processes.json, and keeps its processes running.
 import cli
 import io
+import sockets
 import system
 import ./plan { Plan }
 import ./runner
@@ -30,6 +31,11 @@ fn main() -> u8 {
   folder = options.folder.path()
   source = io.read("{folder}/processes.json") catch e { return report(e.unquoted()) }
   processes = plan.parse(source) catch e { return report("processes.json: {e}") }
-  if options.check { print_order(processes) } else { runner.run(processes, folder) }
+  if options.check {
+    print_order(processes)
+    return 0
+  }
+
+  sockets.receive_signals(runner.caught_signals, signals => runner.run(processes, folder, signals))
   0
 }

@@ -1,6 +1,7 @@
 // These tests run the real main on a simulated machine, with scripts in place of its children.
 import exec { Script, ScriptStep }
 import time
+import unix
 import server/scenarios { CommandResult, HostProcess, run_command, start_command, wait, write_file }
 
 const shop = `
@@ -133,5 +134,46 @@ test "the last heartbeat of a process that has died doesn't start the saw" {
     supervisor = start_command("shop")
     wait(2s)
     expect log_of(supervisor, from: 1500ms) == ["1.5s dust: exited with code 0"]
+  })
+}
+
+test "shutdown stops the saw first, and kills whatever outlasts its grace period" {
+  in_shop(() => {
+    for name in ["saw", "dust"] {
+      Exec.register(name, Script { ..beats(99), ignores_signals: true })
+    }
+
+    supervisor = start_command("shop")
+    wait(10550ms)
+    supervisor.signal(:term)
+    wait(1s)
+    supervisor.signal(:int)  // An impatient second signal doesn't cut the saw's time short.
+    expect supervisor.wait_for_exit(1m) == 0
+    expect log_of(supervisor, from: 5s) == [
+      "10.5s shutting down, on signal 15",
+      "10.5s saw: stopping, because the supervisor is shutting down",
+      "13.5s saw: killing, because it's still running after 3s",
+      "13.5s saw: ended by signal 9",
+      "13.5s dust: stopping, because the supervisor is shutting down",
+      "13.5s coolant: stopping, because the supervisor is shutting down",
+      "13.5s coolant: ended by signal 15",
+      "16.5s dust: killing, because it's still running after 3s",
+      "16.5s dust: ended by signal 9",
+      "16.5s shut down: nothing is running",
+    ]
+  })
+}
+
+test "each request to stop is a shutdown, and Ctrl-Z isn't" {
+  signal: unix.SignalKind = each(:term, :int, :hup, :quit)
+  in_shop(() => {
+    supervisor = start_command("shop")
+    wait(550ms)
+    supervisor.signal(:tstp)
+    wait(100ms)
+    expect log_of(supervisor, from: 500ms) == ["500ms refusing to be suspended"]
+    supervisor.signal(signal)
+    expect supervisor.wait_for_exit(1s) == 0
+    expect Exec.calls == [["coolant"], ["dust"]] and Exec.signals == [:term, :term]
   })
 }

@@ -1,6 +1,7 @@
 // The event loop. It tells the Supervisor what the child processes do, and carries out its steps.
 import children
 import exec
+import sockets
 import streams
 import system
 import tasks
@@ -19,8 +20,12 @@ type Runner {
   outputs: List<streams.LineReader>,
 }
 
-// Runs the plan's processes, with `folder` as their working folder.
-pub fn run(plan: Plan, folder: Path) {
+// Ctrl-Z is caught only to be refused, since it would leave the saw running with nobody watching.
+pub const caught_signals: List<unix.SignalKind> = [:term, :int, :hup, :quit, :tstp]
+
+// Runs the plan's processes, with `folder` as their working folder, until a signal has asked for a
+// shutdown and they've all gone.
+pub fn run(plan: Plan, folder: Path, signals: sockets.SignalQueue) {
   var runner = Runner {
     folder,
     supervisor: Supervisor.new(plan, Clock.monotonic()),
@@ -28,16 +33,18 @@ pub fn run(plan: Plan, folder: Path) {
     outputs: List.filled_by(plan.entries.size, _ => new_line_reader()),
   }
 
-  while not tasks.is_canceled() {
+  while not runner.supervisor.is_finished() {
     // There's one step in each round, so that every step is chosen on the latest news.
     now = Clock.monotonic()
     if runner.supervisor.next_step(now) is some(step) {
       runner.perform(step)
-      runner.listen(0s)
+      runner.listen(signals, 0s)
     } else {
-      runner.listen(runner.supervisor.wake_time(now) - now)
+      runner.listen(signals, runner.supervisor.wake_time(now) - now)
     }
   }
+
+  journal.line("shut down: nothing is running")
 }
 
 // It needs room only for a heartbeat and its line ending, since it may skip any longer line.
@@ -48,14 +55,24 @@ fn Runner.name(self, id: Id) -> LogLine { system.unquoted_line(@supervisor.plan.
 fn Runner.log(self, id: Id, message: LogLine) { journal.line("{@name(id)}: {message}") }
 
 // Waits up to `time` for something to happen, and handles all that has.
-fn Runner.listen(edit self, time: Duration) {
-  tasks.limit_waits(time, () => @children.wait())
+fn Runner.listen(edit self, signals: sockets.SignalQueue, time: Duration) {
+  (_, received) = tasks.race(() => @children.wait(), () => signals.next(wait: time))
+  if received is some(signal) { @handle_signal(signal) }
   while @children.next() is some(event) {
     match take event {
       :output(id, bytes) => @handle_output(id, bytes)
       :exited(id, result) => @handle_exit(id, result.status)
       :error(_, _) | :writable(_) => panic("only a child's output is a pipe")
     }
+  }
+}
+
+fn Runner.handle_signal(edit self, signal: unix.SignalKind) {
+  if signal is :tstp {
+    journal.line("refusing to be suspended")
+  } else if not @supervisor.is_shutting_down {
+    journal.line("shutting down, on signal {signal.number}")
+    @supervisor.shut_down()
   }
 }
 
@@ -112,6 +129,7 @@ fn Runner.describe_reason(self, reason: StopReason) -> LogLine {
   match reason {
     :lost_dependency(lost) => "it depends on {@name(lost)}, which failed"
     :went_quiet => "it went quiet"
+    :shutting_down => "the supervisor is shutting down"
   }
 }
 

@@ -18,13 +18,16 @@ pub fn Phase.is_running(self) -> Bool {
 }
 
 pub type Action = start | declare_quiet | stop(StopReason) | kill
-pub type StopReason = lost_dependency(Id) | went_quiet
+pub type StopReason = lost_dependency(Id) | went_quiet | shutting_down
 pub data Step { id: Id, action: Action }
 
 pub data State { phase: Phase }
 
-pub type Supervisor { pub readonly plan: Plan, pub readonly states: List<State> }
-  where states.size == plan.entries.size
+pub type Supervisor {
+  pub readonly plan: Plan,
+  pub readonly states: List<State>,
+  pub readonly is_shutting_down: Bool = false,
+} where states.size == plan.entries.size
 
 pub fn Supervisor.new(plan: Plan, now: MonotonicTime) -> Supervisor {
   Supervisor { plan, states: List.filled(plan.entries.size, State { phase: :down(now) }) }
@@ -45,6 +48,12 @@ pub fn Supervisor.note_exit(edit self, id: Id, now: MonotonicTime) {
   require @phase(id).is_running()
 
   @states[id].phase = :down(now + @plan.entries[id].restart_delay)
+}
+
+pub fn Supervisor.shut_down(edit self) { @is_shutting_down = true }
+
+pub fn Supervisor.is_finished(self) -> Bool {
+  @is_shutting_down and not @states.any(state => state.phase.is_running())
 }
 
 // Returns the most urgent step that's due, and from then on takes it as done.
@@ -79,14 +88,23 @@ fn Supervisor.urgent_action(self, id: Id, now: MonotonicTime) -> Action? {
 fn Supervisor.reason_to_stop(self, id: Id) -> StopReason? {
   if @lost_dependency(id) is some(lost) { return :lost_dependency(lost) }
 
-  // A pump that has gone quiet may still be pumping, so it's left alone until the saw has gone.
-  if @phase(id) is :quiet and not @has_running_dependent(id) { :went_quiet } else { none }
+  // The pump is left alone until the saw has gone. Even a quiet one may still be pumping.
+  reason: StopReason = if @phase(id) is :quiet {
+    :went_quiet
+  } else if @is_shutting_down {
+    :shutting_down
+  } else {
+    return none
+  }
+
+  if @has_running_dependent(id) { none } else { reason }
 }
 
 // A deadline that has passed needs no test here, as declaring that comes before any start.
 fn Supervisor.may_start(self, id: Id, now: MonotonicTime) -> Bool {
   @phase(id) is :down(not_before)
     and now >= not_before
+    and not @is_shutting_down
     and @lost_dependency(id) is none
     and not @has_running_dependent(id)
 }

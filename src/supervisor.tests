@@ -125,3 +125,24 @@ test "a failure stops the whole chain at once, so that a slow feeder can't hold 
   bench.exit("feeder")
   expect bench.steps() == "start coolant"
 }
+
+test "shutdown goes in reverse order, and restarts nothing" {
+  var bench = running_shop()
+  bench.supervisor.shut_down()
+  expect bench.steps() == "stop saw"
+  bench.exit("saw")
+  expect bench.steps() == "stop dust, stop coolant"
+  bench.exit("dust")
+  expect bench.steps(after: 3s) == "kill coolant" and not bench.supervisor.is_finished()
+  bench.exit("coolant")
+  expect bench.steps(after: 1h) == "" and bench.supervisor.is_finished()
+}
+
+test "a failure during shutdown still stops the saw at once" {
+  var bench = Bench([("coolant", []), ("saw", ["coolant"]), ("feeder", ["saw"])])
+  bench.start_all()
+  bench.supervisor.shut_down()
+  expect bench.steps() == "stop feeder"
+  bench.exit("coolant")
+  expect bench.steps() == "stop saw"
+}
