@@ -36,6 +36,12 @@ fn main() -> u8 {
     return 0
   }
 
-  sockets.receive_signals(runner.caught_signals, signals => runner.run(processes, folder, signals))
-  0
+  outcome = sockets.receive_signals(runner.caught_signals, signals => {
+    runner.run(processes, folder, signals)
+  })
+
+  match outcome {
+    :clean => 0
+    :gave_up => 1
+  }
 }

@@ -177,3 +177,40 @@ test "each request to stop is a shutdown, and Ctrl-Z isn't" {
     expect Exec.calls == [["coolant"], ["dust"]] and Exec.signals == [:term, :term]
   })
 }
+
+test "a process that keeps crashing is given up on, and the log says why the saw stays down" {
+  in_shop(() => {
+    Exec.register("coolant", crashes_after(2))
+    supervisor = start_command("shop")
+    wait(50550ms)
+    supervisor.signal(:term)
+    expect supervisor.wait_for_exit(1s) == 1
+    expect log_of(supervisor, from: 13s) == [
+      "13s coolant: exited with code 3",
+      "13s saw: stopping, because it depends on coolant, which failed",
+      "13s saw: ended by signal 15",
+      "13s coolant: given up on, because it fails too often: its limit on restarts is 3 within 300s",
+      "13s saw: staying down, because it depends on coolant, which was given up on",
+      "50.5s shutting down, on signal 15",
+      "50.5s dust: stopping, because the supervisor is shutting down",
+      "50.5s dust: ended by signal 15",
+      "50.5s shut down: nothing is running",
+    ]
+    expect Exec.calls.count(words => words == ["coolant"]) == 4
+  })
+}
+
+test "a program that can't be started is retried, and then given up on" {
+  in_shop(() => {
+    Exec.register("dust", Script { runnable: false })
+    supervisor = start_command("shop")
+    wait(1m)
+    expect log_of(supervisor, from: 3s) == [
+      "3s dust: starting",
+      "3s dust: couldn't be started: it isn't a program",
+      "3s dust: given up on, because it fails too often: its limit on restarts is 3 within 300s",
+      "3s saw: staying down, because it depends on dust, which was given up on",
+    ]
+    expect not Exec.calls.has(["saw"])
+  })
+}

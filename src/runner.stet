@@ -12,6 +12,8 @@ import ./supervisor { Step, StopReason, Supervisor }
 
 const heartbeat_line = "heartbeat"
 
+pub type Outcome = clean | gave_up
+
 type Runner {
   folder: Path,
   supervisor: Supervisor,
@@ -25,7 +27,7 @@ pub const caught_signals: List<unix.SignalKind> = [:term, :int, :hup, :quit, :ts
 
 // Runs the plan's processes, with `folder` as their working folder, until a signal has asked for a
 // shutdown and they've all gone.
-pub fn run(plan: Plan, folder: Path, signals: sockets.SignalQueue) {
+pub fn run(plan: Plan, folder: Path, signals: sockets.SignalQueue) -> Outcome {
   var runner = Runner {
     folder,
     supervisor: Supervisor.new(plan, Clock.monotonic()),
@@ -45,6 +47,7 @@ pub fn run(plan: Plan, folder: Path, signals: sockets.SignalQueue) {
   }
 
   journal.line("shut down: nothing is running")
+  if runner.supervisor.has_given_up() { :gave_up } else { :clean }
 }
 
 // It needs room only for a heartbeat and its line ending, since it may skip any longer line.
@@ -122,6 +125,18 @@ fn Runner.perform(edit self, step: Step) {
     :declare_quiet => @log(id, "went quiet: no heartbeat came in time")
     :stop(reason) => @send(id, :term, "stopping, because {@describe_reason(reason)}")
     :kill => @send(id, :kill, "killing, because it's still running after {entry.grace_period}")
+    :give_up => @log_giving_up(id)
+  }
+}
+
+fn Runner.log_giving_up(self, id: Id) {
+  entry = @supervisor.plan.entries[id]
+  limit: LogLine = "its limit on restarts is {entry.max_restarts} within {entry.restart_window}"
+  @log(id, "given up on, because it fails too often: {limit}")
+  for dependent, needs in @supervisor.plan.needs {
+    if needs.has(id) {
+      @log(dependent, "staying down, because it depends on {@name(id)}, which was given up on")
+    }
   }
 }
 

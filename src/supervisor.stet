@@ -9,19 +9,27 @@ pub type Phase =
   | quiet  // It missed its deadline, and hasn't been told to stop yet.
   | stopping(deadline: MonotonicTime)
   | killed
+  | given_up
 
 pub fn Phase.is_running(self) -> Bool {
   match self {
     :starting(_) | :healthy(_) | :quiet | :stopping(_) | :killed => true
-    :down(_) => false
+    :down(_) | :given_up => false
   }
 }
 
-pub type Action = start | declare_quiet | stop(StopReason) | kill
+pub type Action = start | declare_quiet | stop(StopReason) | kill | give_up
 pub type StopReason = lost_dependency(Id) | went_quiet | shutting_down
 pub data Step { id: Id, action: Action }
 
-pub data State { phase: Phase }
+pub data State {
+  phase: Phase,
+  // Whether it has exited unasked or gone quiet since it was last started. Only then does its next
+  // start count as a restart, so that a failing pump doesn't use up the saw's restarts.
+  has_failed: Bool = false,
+  // When it was restarted. Those that have left its window are dropped at the next restart.
+  restarts: List<MonotonicTime> = [],
+}
 
 pub type Supervisor {
   pub readonly plan: Plan,
@@ -47,6 +55,7 @@ pub fn Supervisor.note_heartbeat(edit self, id: Id, now: MonotonicTime) {
 pub fn Supervisor.note_exit(edit self, id: Id, now: MonotonicTime) {
   require @phase(id).is_running()
 
+  if @phase(id) is :starting(_) | :healthy(_) { @states[id].has_failed = true }
   @states[id].phase = :down(now + @plan.entries[id].restart_delay)
 }
 
@@ -55,6 +64,8 @@ pub fn Supervisor.shut_down(edit self) { @is_shutting_down = true }
 pub fn Supervisor.is_finished(self) -> Bool {
   @is_shutting_down and not @states.any(state => state.phase.is_running())
 }
+
+pub fn Supervisor.has_given_up(self) -> Bool { @states.any(state => state.phase is :given_up) }
 
 // Returns the most urgent step that's due, and from then on takes it as done.
 pub fn Supervisor.next_step(edit self, now: MonotonicTime) -> Step? {
@@ -81,7 +92,8 @@ fn Supervisor.urgent_action(self, id: Id, now: MonotonicTime) -> Action? {
     :starting(deadline) | :healthy(deadline) if now >= deadline => :declare_quiet
     :starting(_) | :healthy(_) | :quiet => :stop(try @reason_to_stop(id))
     :stopping(deadline) if now >= deadline => :kill
-    :stopping(_) | :killed | :down(_) => none
+    :down(_) if @is_out_of_restarts(id, now) and not @is_shutting_down => :give_up
+    :stopping(_) | :killed | :down(_) | :given_up => none
   }
 }
 
@@ -100,7 +112,14 @@ fn Supervisor.reason_to_stop(self, id: Id) -> StopReason? {
   if @has_running_dependent(id) { none } else { reason }
 }
 
-// A deadline that has passed needs no test here, as declaring that comes before any start.
+fn Supervisor.is_out_of_restarts(self, id: Id, now: MonotonicTime) -> Bool {
+  entry = @plan.entries[id]
+  state = @states[id]
+  state.has_failed
+    and state.restarts.count(time => now - time < entry.restart_window) >= entry.max_restarts
+}
+
+// This is only asked when nothing is urgent, so no heartbeat is overdue and no give-up is due.
 fn Supervisor.may_start(self, id: Id, now: MonotonicTime) -> Bool {
   @phase(id) is :down(not_before)
     and now >= not_before
@@ -125,10 +144,22 @@ fn Supervisor.apply(edit self, step: Step, now: MonotonicTime) {
   entry = @plan.entries[step.id]
   edit state = @states[step.id]
   match step.action {
-    :start => state.phase = :starting(now + entry.startup_timeout)
-    :declare_quiet => state.phase = :quiet
+    :start => {
+      if state.has_failed {
+        state.restarts.retain(time => now - time < entry.restart_window)
+        state.restarts.push(now)
+      }
+
+      state.phase = :starting(now + entry.startup_timeout)
+      state.has_failed = false
+    }
+    :declare_quiet => {
+      state.phase = :quiet
+      state.has_failed = true
+    }
     :stop(_) => state.phase = :stopping(now + entry.grace_period)
     :kill => state.phase = :killed
+    :give_up => state.phase = :given_up
   }
 }
 

@@ -146,3 +146,55 @@ test "a failure during shutdown still stops the saw at once" {
   bench.exit("coolant")
   expect bench.steps() == "stop saw"
 }
+
+test "a fourth failure within the window is the last, and the saw stays down" {
+  var bench = Bench([("coolant", []), ("saw", ["coolant"])])
+  _ = bench.steps()
+  for _ in 0..3 {
+    bench.exit("coolant")
+    expect bench.steps(after: 1s) == "start coolant"
+  }
+
+  bench.exit("coolant")
+  expect bench.steps() == "give_up coolant"
+  bench.beat("coolant")
+  expect bench.steps(after: 24h) == ""
+}
+
+test "a restart stops counting when it's as old as the window" {
+  (age, expected) = each((5m - 1ms, "give_up coolant"), (5m, ""))
+  var bench = Bench([("coolant", [])])
+  _ = bench.steps()
+  first_restart = bench.now + 1s
+  for _ in 0..3 {
+    bench.exit("coolant")
+    _ = bench.steps(after: 1s)
+  }
+
+  bench.now = first_restart + age
+  bench.exit("coolant")
+  expect bench.steps() == expected
+}
+
+test "going quiet counts as a failure" {
+  var bench = Bench([("coolant", [])])
+  for _ in 0..4 {
+    expect bench.steps(after: 1s) == "start coolant"
+    expect bench.steps(after: 10s) == "declare_quiet coolant, stop coolant"
+    bench.exit("coolant")
+  }
+
+  expect bench.steps() == "give_up coolant"
+}
+
+test "being stopped for a dependency doesn't use up the saw's restarts" {
+  var bench = running_shop()
+  for name in ["coolant", "dust", "coolant", "dust", "coolant", "dust"] {
+    bench.exit(name)
+    expect bench.steps() == "stop saw"
+    bench.exit("saw")
+    expect bench.steps(after: 1s) == "start {name}"
+    bench.beat("coolant dust")
+    expect bench.steps() == "start saw"
+  }
+}
