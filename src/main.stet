@@ -5,6 +5,7 @@ import cli
 import io
 import sockets
 import system
+import ./journal
 import ./plan { Plan }
 import ./runner
 
@@ -36,12 +37,14 @@ fn main() -> u8 {
     return 0
   }
 
-  outcome = sockets.receive_signals(runner.caught_signals, signals => {
-    runner.run(processes, folder, signals)
+  (outcome, is_log_whole) = sockets.receive_signals(runner.caught_signals, signals => {
+    with journal.Unwritten = journal.new_queue() {
+      journal.keep(() => runner.run(processes, folder, signals))
+    }
   })
 
   match outcome {
-    :clean => 0
     :gave_up => 1
+    :clean => if is_log_whole { 0 } else { 3 }
   }
 }

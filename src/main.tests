@@ -214,3 +214,15 @@ test "a program that can't be started is retried, and then given up on" {
     expect not Exec.calls.has(["saw"])
   })
 }
+
+test "the supervisor carries on when its log can't be written, and says so by its exit code" {
+  in_shop(() => {
+    Exec.register_once("coolant", crashes_after(5))
+    supervisor = start_command("shop")
+    supervisor.close_output()
+    wait(1m)
+    expect Exec.calls == [["coolant"], ["dust"], ["saw"], ["coolant"], ["saw"]]
+    supervisor.signal(:term)
+    expect supervisor.wait_for_exit(1s) == 3
+  })
+}
