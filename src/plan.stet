@@ -79,6 +79,7 @@ pub fn arrange(listed: [Entry]) -> Plan {
   entries = order.map(node => listed[node])
   dependencies = dependency_graph(entries)
   needs = List.filled_by(entries.size, id => {
+    // allow(slow-guard): the list that it tests has one item.
     dependencies.reachable([id]).filter(node => node != id).map(node => Id(node)).sorted()
   })
 
