@@ -37,6 +37,15 @@ fn main() -> u8 {
     return 0
   }
 
+  // A second supervisor would start a second saw. The system releases the lock however this ends.
+  _lock = io.lock("{folder}/lock", 0s) catch e {
+    if e.reason is :busy {
+      return report("another supervisor is using {folder.display()}")
+    }
+
+    return report(e.unquoted())
+  }
+
   (outcome, is_log_whole) = sockets.receive_signals(runner.caught_signals, signals => {
     with journal.Unwritten = journal.new_queue() {
       journal.keep(() => runner.run(processes, folder, signals))

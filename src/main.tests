@@ -226,3 +226,19 @@ test "the supervisor carries on when its log can't be written, and says so by it
     expect supervisor.wait_for_exit(1s) == 3
   })
 }
+
+test "only one supervisor at a time can use a folder" {
+  in_shop(() => {
+    first = start_command("shop")
+    wait(5s)
+    expect run_command("shop")
+      == CommandResult { exit_code: 2, stderr: "supervisor: another supervisor is using shop\n" }
+    expect run_command("shop --check").exit_code == 0 and Exec.calls.size == 3
+
+    first.signal(:kill)
+    wait(1s)
+    _ = start_command("shop")
+    wait(5s)
+    expect Exec.calls.size == 6
+  })
+}

@@ -147,6 +147,15 @@ def test_killing_the_supervisor_leaves_nothing():
         wait_for(lambda: not shop.survivors())
 
 
+def test_a_second_supervisor_is_refused():
+    with Shop() as shop:
+        shop.when("saw beating")
+        second = subprocess.run(shop.command, capture_output=True, timeout=20)
+        assert second.returncode == 2 and b"another supervisor" in second.stderr
+        shop.shut_down()
+        assert len(shop.times("coolant started")) == 1
+
+
 def check_with_stalled_log(output):
     with Shop(output, coolant="has_helper") as shop:
         shop.when("saw beating")
