@@ -1,6 +1,8 @@
 // Decides when to start, stop and kill each process. It uses no ports: it's told what happened and
 // when, and answers with steps for the runner to carry out.
-import ./plan { Id, Plan }
+part rules
+
+import ./plan { Entry, Id, Plan }
 
 pub type Phase =
   | down(not_before: MonotonicTime)
@@ -36,8 +38,19 @@ pub type Supervisor {
   pub readonly states: List<State>,
   pub readonly is_shutting_down: Bool = false,
 } where states.size == plan.entries.size
+  // A process that's been given up on never comes back, and a shutdown is never called off.
+  claim every method {
+    @plan == old @plan
+      and (@is_shutting_down or not old @is_shutting_down)
+      and every id in 0..@states.size {
+        if (old @states)[id].phase is :given_up { @states[id].phase is :given_up }
+      }
+  }
 
 pub fn Supervisor.new(plan: Plan, now: MonotonicTime) -> Supervisor {
+  claim result.plan == plan and not result.is_shutting_down
+  claim every state in result.states { state == State { phase: :down(now) } }
+
   Supervisor { plan, states: List.filled(plan.entries.size, State { phase: :down(now) }) }
 }
 
@@ -46,6 +59,12 @@ pub fn Supervisor.phase(self, id: Id) -> Phase { @states[id].phase }
 // A late heartbeat doesn't count, even if the delay was the supervisor's own, because there's no
 // telling how long it sat in the pipe.
 pub fn Supervisor.note_heartbeat(edit self, id: Id, now: MonotonicTime) {
+  spec was = (old @states)[id]
+  spec timeout = (old @plan).entries[id].heartbeat_timeout
+  claim @states[id]
+    == if is_on_time(was, now) { State { ..was, phase: :healthy(now + timeout) } } else { was }
+  claim changes_only(old self, self, id)
+
   if @phase(id) is :starting(deadline) | :healthy(deadline) and now < deadline {
     @states[id].phase = :healthy(now + @plan.entries[id].heartbeat_timeout)
   }
@@ -54,14 +73,28 @@ pub fn Supervisor.note_heartbeat(edit self, id: Id, now: MonotonicTime) {
 // Notes that a process has gone, or couldn't be started.
 pub fn Supervisor.note_exit(edit self, id: Id, now: MonotonicTime) {
   require @phase(id).is_running()
+  spec was = (old @states)[id]
+  claim @states[id] == State {
+    phase: :down(now + @plan.entries[id].restart_delay),
+    has_failed: was.has_failed or was.phase is :starting(_) | :healthy(_),
+    restarts: was.restarts,
+  }
+
+  claim changes_only(old self, self, id)
 
   if @phase(id) is :starting(_) | :healthy(_) { @states[id].has_failed = true }
   @states[id].phase = :down(now + @plan.entries[id].restart_delay)
 }
 
-pub fn Supervisor.shut_down(edit self) { @is_shutting_down = true }
+pub fn Supervisor.shut_down(edit self) {
+  claim @is_shutting_down and @states == old @states
+
+  @is_shutting_down = true
+}
 
 pub fn Supervisor.is_finished(self) -> Bool {
+  claim result == (@is_shutting_down and every state in @states { is_gone(state) })
+
   @is_shutting_down and not @states.any(state => state.phase.is_running())
 }
 
@@ -69,18 +102,58 @@ pub fn Supervisor.has_given_up(self) -> Bool { @states.any(state => state.phase 
 
 // Returns the most urgent step that's due, and from then on takes it as done.
 pub fn Supervisor.next_step(edit self, now: MonotonicTime) -> Step? {
+  // It takes only steps that are allowed, and records each one.
+  claim if result is some(chosen) {
+    chosen.id < @states.size
+      and is_allowed(old self, chosen, now)
+      and is_recorded(old self, self, chosen, now)
+      and changes_only(old self, self, chosen.id)
+  }
+
+  // It doesn't start anything, or rest, while a stop, a kill or a give-up is owed.
+  claim if result is none or result?.action == :start {
+    every id in 0..@states.size { is_attended_to(old self, id, now) }
+  }
+
+  // It doesn't rest while something could be started.
+  claim if result is none {
+    self == old self and every id in 0..@states.size { not is_ready(self, id, now) }
+  }
+
+  // The harm to rule out is a saw that's left cutting without coolant or dust monitoring.
+  claim if result is none or result?.action == :start {
+    every id in 0..@states.size {
+      if is_left_to_run(@states[id]) {
+        every needed in @plan.needs[id] { is_beating(@states[needed], now) }
+      }
+    }
+  }
+
   step = try @choose_step(now)
-  @apply(step, now)
+  @states[step.id].apply(step.action, @plan.entries[step.id], now)
   step
 }
 
 // Stops come before starts. Dependents are the first to stop, and the last to start.
 fn Supervisor.choose_step(self, now: MonotonicTime) -> Step? {
+  claim if result is some(chosen) { chosen.id < @states.size and is_allowed(self, chosen, now) }
+  claim if result is none or result?.action == :start {
+    every id in 0..@states.size { is_attended_to(self, id, now) }
+  }
+
+  claim if result is none {
+    every id in 0..@states.size { not is_ready(self, id, now) }
+  }
+
   for id in reverse 0..@states.size {
+    invariant every done in id..@states.size { has_nothing_urgent(self, done, now) }
+
     if @urgent_action(id, now) is some(action) { return Step { id, action } }
   }
 
   for id in 0..@states.size {
+    invariant every done in 0..id { not is_ready(self, done, now) }
+
     if @may_start(id, now) { return Step { id, action: :start } }
   }
 
@@ -88,6 +161,12 @@ fn Supervisor.choose_step(self, now: MonotonicTime) -> Step? {
 }
 
 fn Supervisor.urgent_action(self, id: Id, now: MonotonicTime) -> Action? {
+  claim if result is some(action) {
+    action is not :start and is_allowed(self, Step { id, action }, now)
+  }
+
+  claim if result is none { has_nothing_urgent(self, id, now) }
+
   match @phase(id) {
     :starting(deadline) | :healthy(deadline) if now >= deadline => :declare_quiet
     :starting(_) | :healthy(_) | :quiet => :stop(try @reason_to_stop(id))
@@ -129,6 +208,8 @@ fn Supervisor.may_start(self, id: Id, now: MonotonicTime) -> Bool {
 }
 
 fn Supervisor.lost_dependency(self, id: Id) -> Id? {
+  claim (result is none) == are_needs_healthy(self, id)
+
   for needed in @plan.needs[id] {
     if @phase(needed) is not :healthy(_) { return needed }
   }
@@ -137,34 +218,40 @@ fn Supervisor.lost_dependency(self, id: Id) -> Id? {
 }
 
 fn Supervisor.has_running_dependent(self, id: Id) -> Bool {
+  claim result == not are_dependents_gone(self, id)
+
   any other in 0..@states.size { @phase(other).is_running() and @plan.needs[other].has(id) }
 }
 
-fn Supervisor.apply(edit self, step: Step, now: MonotonicTime) {
-  entry = @plan.entries[step.id]
-  edit state = @states[step.id]
-  match step.action {
+fn State.apply(edit self, action: Action, entry: Entry, now: MonotonicTime) {
+  match action {
     :start => {
-      if state.has_failed {
-        state.restarts.retain(time => now - time < entry.restart_window)
-        state.restarts.push(now)
+      if @has_failed {
+        @restarts.retain(time => now - time < entry.restart_window)
+        @restarts.push(now)
       }
 
-      state.phase = :starting(now + entry.startup_timeout)
-      state.has_failed = false
+      @phase = :starting(now + entry.startup_timeout)
+      @has_failed = false
     }
     :declare_quiet => {
-      state.phase = :quiet
-      state.has_failed = true
+      @phase = :quiet
+      @has_failed = true
     }
-    :stop(_) => state.phase = :stopping(now + entry.grace_period)
-    :kill => state.phase = :killed
-    :give_up => state.phase = :given_up
+    :stop(_) => @phase = :stopping(now + entry.grace_period)
+    :kill => @phase = :killed
+    :give_up => @phase = :given_up
   }
 }
 
 // When no step is due, this returns the first time that one may be, if nothing happens meanwhile.
 pub fn Supervisor.wake_time(self, now: MonotonicTime) -> MonotonicTime {
+  // It neither sleeps through a deadline nor spins on one that has passed.
+  claim result > now or now == MonotonicTime.distant_future()
+  claim every state in @states {
+    if time_of(state) is some(time) and time > now { result <= time }
+  }
+
   var earliest = MonotonicTime.distant_future()
   for state in @states {
     if state.phase is :down(due) | :starting(due) | :healthy(due) | :stopping(due) and due > now {

@@ -1,5 +1,3 @@
-import ./plan { Entry }
-
 // A Supervisor with a clock that the test moves, and processes that go by name.
 type Bench { supervisor: Supervisor, now: MonotonicTime }
 

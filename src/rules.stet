@@ -1,0 +1,130 @@
+// The terms that the Supervisor's claims are written in. They call none of its code, so that one
+// slip can't change both a decision and the rule that checks it.
+part of supervisor
+
+spec fn is_gone(state: State) -> Bool { state.phase is :down(_) | :given_up }
+
+// It's running, and hasn't been told to stop.
+spec fn is_left_to_run(state: State) -> Bool { state.phase is :starting(_) | :healthy(_) | :quiet }
+
+// Its latest heartbeat is recent enough.
+spec fn is_beating(state: State, now: MonotonicTime) -> Bool {
+  state.phase is :healthy(deadline) and now < deadline
+}
+
+spec fn is_on_time(state: State, now: MonotonicTime) -> Bool {
+  is_beating(state, now) or (state.phase is :starting(deadline) and now < deadline)
+}
+
+spec fn is_overdue(state: State, now: MonotonicTime) -> Bool {
+  state.phase is :starting(_) | :healthy(_) and not is_on_time(state, now)
+}
+
+spec fn has_outlasted_grace(state: State, now: MonotonicTime) -> Bool {
+  state.phase is :stopping(deadline) and deadline <= now
+}
+
+spec fn time_of(state: State) -> MonotonicTime? {
+  if state.phase is :down(time) | :starting(time) | :healthy(time) | :stopping(time) {
+    time
+  } else {
+    none
+  }
+}
+
+spec fn are_needs_beating(s: Supervisor, id: Int, now: MonotonicTime) -> Bool {
+  every needed in s.plan.needs[id] { is_beating(s.states[needed], now) }
+}
+
+spec fn are_dependents_gone(s: Supervisor, id: Int) -> Bool {
+  every other in 0..s.states.size {
+    if s.plan.needs[other].has(id) { is_gone(s.states[other]) }
+  }
+}
+
+// It has failed, and its window is already full of restarts.
+spec fn restarts_too_often(s: Supervisor, id: Int, now: MonotonicTime) -> Bool {
+  entry = s.plan.entries[id]
+  s.states[id].has_failed
+    and s.states[id].restarts.count(time => now - time < entry.restart_window) >= entry.max_restarts
+}
+
+spec fn is_ready(s: Supervisor, id: Int, now: MonotonicTime) -> Bool {
+  s.states[id].phase is :down(not_before)
+    and not_before <= now
+    and not s.is_shutting_down
+    and are_needs_beating(s, id, now)
+    and are_dependents_gone(s, id)
+    and not restarts_too_often(s, id, now)
+}
+
+spec fn needs_stopping(s: Supervisor, id: Int, now: MonotonicTime) -> Bool {
+  is_unwanted = s.is_shutting_down or s.states[id].phase is :quiet
+  is_left_to_run(s.states[id])
+    and (not are_needs_beating(s, id, now) or (is_unwanted and are_dependents_gone(s, id)))
+}
+
+spec fn needs_giving_up(s: Supervisor, id: Int, now: MonotonicTime) -> Bool {
+  s.states[id].phase is :down(_) and restarts_too_often(s, id, now) and not s.is_shutting_down
+}
+
+spec fn is_allowed(s: Supervisor, step: Step, now: MonotonicTime) -> Bool {
+  match step.action {
+    :start => is_ready(s, step.id, now)
+    :declare_quiet => is_overdue(s.states[step.id], now)
+    :stop(_) => needs_stopping(s, step.id, now)
+    :kill => has_outlasted_grace(s.states[step.id], now)
+    :give_up => needs_giving_up(s, step.id, now)
+  }
+}
+
+spec fn is_attended_to(s: Supervisor, id: Int, now: MonotonicTime) -> Bool {
+  not is_overdue(s.states[id], now)
+    and not needs_stopping(s, id, now)
+    and not has_outlasted_grace(s.states[id], now)
+    and not needs_giving_up(s, id, now)
+}
+
+spec fn is_recorded(before: Supervisor, after: Supervisor, step: Step, now: MonotonicTime) -> Bool {
+  entry = before.plan.entries[step.id]
+  was = before.states[step.id]
+  state = after.states[step.id]
+  match step.action {
+    :start => {
+      recent = was.restarts.filter(time => now - time < entry.restart_window)
+      state.phase == :starting(now + entry.startup_timeout)
+        and not state.has_failed
+        and if was.has_failed {
+          state.restarts == recent + [now]
+        } else {
+          state.restarts == was.restarts
+        }
+    }
+    :declare_quiet => state == State { ..was, phase: :quiet, has_failed: true }
+    :stop(_) => state == State { ..was, phase: :stopping(now + entry.grace_period) }
+    :kill => state == State { ..was, phase: :killed }
+    :give_up => state == State { ..was, phase: :given_up }
+  }
+}
+
+spec fn changes_only(before: Supervisor, after: Supervisor, id: Int) -> Bool {
+  after.is_shutting_down == before.is_shutting_down and every other in 0..before.states.size {
+    other == id or after.states[other] == before.states[other]
+  }
+}
+
+// The rest only help the proof. A need may still be marked healthy after its deadline, until its
+// own turn comes to be looked at.
+spec fn are_needs_healthy(s: Supervisor, id: Int) -> Bool {
+  every needed in s.plan.needs[id] { s.states[needed].phase is :healthy(_) }
+}
+
+spec fn has_nothing_urgent(s: Supervisor, id: Int, now: MonotonicTime) -> Bool {
+  is_unwanted = s.is_shutting_down or s.states[id].phase is :quiet
+  not is_overdue(s.states[id], now)
+    and not has_outlasted_grace(s.states[id], now)
+    and not needs_giving_up(s, id, now)
+    and if is_left_to_run(s.states[id]) {
+      are_needs_healthy(s, id) and not (is_unwanted and are_dependents_gone(s, id))
+    }
+}
