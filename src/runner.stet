@@ -28,6 +28,14 @@ pub const caught_signals: List<unix.SignalKind> = [:term, :int, :hup, :quit, :ts
 // Runs the plan's processes, with `folder` as their working folder, until a signal has asked for a
 // shutdown and they've all gone.
 pub fn run(plan: Plan, folder: Path, signals: sockets.SignalQueue) -> Outcome {
+  // No process is started except by the step that the Supervisor has just chosen.
+  claim before Runner.start(_, id) {
+    last Supervisor.next_step returned step and step == Step { id, action: :start }
+  }
+
+  claim never uses exec.start except [Runner.start]
+  claim if succeeds { last Supervisor.is_finished returned true }
+
   var runner = Runner {
     folder,
     supervisor: Supervisor.new(plan, Clock.monotonic()),
