@@ -242,3 +242,63 @@ test "only one supervisor at a time can use a folder" {
     expect Exec.calls.size == 6
   })
 }
+
+type Role = coolant | dust | saw
+type Beats = Int where 0 <= it <= 6
+
+// What a process does on one of its starts.
+data Life { role: Role, beats: Beats, hangs: Bool, is_stubborn: Bool }
+
+// Reads a log from top to bottom, and checks each line against what came before it.
+fn check_rules(log: [Text]) {
+  var running = Set<Text>(), beating = Set<Text>(), is_saw_cutting = false, starts = List<Text>()
+  var lost_at: Text? = none  // This is set while the saw is cutting without one of the others.
+  for line in log {
+    [time, subject, event, ..] = line.words().list() else panic("a short line")
+    expect lost_at is none or lost_at == time
+    name = subject.strip_suffix(":") else continue
+    match event {
+      "starting" => {
+        expect running.add(name) and (name == "saw" or not running.has("saw"))
+        expect name != "saw" or (beating.has("coolant") and beating.has("dust"))
+        starts.push(name)
+        if name == "saw" { is_saw_cutting = true }
+      }
+      "sending" => beating.add(name)
+      "went" => beating.swap_remove(name)
+      "stopping," | "killing," => {
+        expect name == "saw" or not running.has("saw")
+        beating.swap_remove(name)
+        if name == "saw" { is_saw_cutting = false }
+      }
+      "exited" | "ended" => {
+        expect running.swap_remove(name)
+        beating.swap_remove(name)
+        if name == "saw" { is_saw_cutting = false }
+      }
+      else => expect event is "given" | "staying"
+    }
+
+    is_protected = beating.has("coolant") and beating.has("dust")
+    lost_at = if is_saw_cutting and not is_protected { time } else { none }
+  }
+
+  expect running.is_empty()
+  for name in ["coolant", "dust"] { expect starts.count(started => started == name) <= 4 }
+}
+
+test "the rules hold however the three misbehave together" (lives: List<Life>, half_seconds: u8) {
+  in_shop(() => {
+    for life in lives {
+      script = if life.hangs { beats(life.beats) } else { crashes_after(life.beats) }
+      Exec.register_once(life.role.name, Script { ..script, ignores_signals: life.is_stubborn })
+    }
+
+    supervisor = start_command("shop")
+    wait(500ms * (Int(half_seconds) + 1))
+    supervisor.signal(:term)
+    exit_code = supervisor.wait_for_exit(6100ms)  // That's two grace periods, one after the other.
+    expect exit_code == if supervisor.stdout().contains("given up on") { 1 } else { 0 }
+    check_rules(log_of(supervisor))
+  })
+}
