@@ -12,8 +12,24 @@
 ## Rules that must always hold
 1. The saw is never started unless coolant and dust monitoring are both sending heartbeats.
 2. When either of them exits or goes quiet, the saw is told to stop at once.
-3. The supervisor never stops a healthy coolant pump or dust monitor while the saw is still running,
-   and never restarts a failed one until the saw has gone.
+3. The coolant pump and the dust monitor are neither stopped nor restarted until the saw has gone,
+   unless something that they depend on themselves has failed.
 4. There are never two copies of a process.
 5. A process that restarts too often is given up on, its dependents stay down, and the log says why.
 6. Shutdown leaves nothing running. A process gets its whole grace period, and is then killed.
+
+## Other rules
+- Any exit that wasn't asked for is a failure, even with code 0. So is a program that won't start.
+- Only a start after a process's own failure counts as a restart. The saw's start after a failure of
+  the pump doesn't. The count is made when the failed process has gone.
+- One heartbeat is enough for dependents to start. One that's read after its deadline doesn't count,
+  even if the supervisor itself was held up, so a long stall restarts everything.
+- A failure signals all dependents at once, direct or not, so that none can hold up the saw's stop.
+  A shutdown goes in reverse dependency order, so the grace periods along a chain add up.
+- A second signal doesn't hurry a shutdown, and Ctrl-Z is refused.
+- Stopping a process also stops all that it started. If the supervisor is killed, they're all killed
+  at once, with no grace period. The control programs have to run as the supervisor's user, or it
+  may not be able to kill them.
+- Supervision never waits for the log. Unread lines are kept in memory, and get 5 seconds after a
+  shutdown. Lines that can't be written, as on a full disk, are lost.
+- Only one supervisor can use a folder at a time. It reads processes.json once, as it starts.
