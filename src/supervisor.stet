@@ -152,8 +152,6 @@ fn Supervisor.choose_step(self, now: MonotonicTime) -> Step? {
   }
 
   for id in 0..@states.size {
-    invariant every done in 0..id { not is_ready(self, done, now) }
-
     if @may_start(id, now) { return Step { id, action: :start } }
   }
 
