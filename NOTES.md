@@ -17,6 +17,7 @@
 4. There are never two copies of a process.
 5. A process that restarts too often is given up on, its dependents stay down, and the log says why.
 6. Shutdown leaves nothing running. A process gets its whole grace period, and is then killed.
+7. Nothing but SIGSTOP, which no program can refuse, suspends the supervisor while its processes run.
 
 ## Other rules
 - Any exit that wasn't asked for is a failure, even with code 0. So is a program that won't start.
@@ -26,7 +27,11 @@
   even if the supervisor itself was held up, so a long stall restarts everything.
 - A failure signals all dependents at once, direct or not, so that none can hold up the saw's stop.
   A shutdown goes in reverse dependency order, so the grace periods along a chain add up.
-- A second signal doesn't hurry a shutdown, and Ctrl-Z is refused.
+- A second signal doesn't hurry a shutdown. Ctrl-Z is refused, with a line in the log.
+- SIGTTIN and SIGTTOU are ignored. For that the supervisor runs itself again through /bin/sh as it
+  starts, unless /proc/self/status shows that they're ignored already. If it can't, it exits with 2.
+  The control programs inherit this, so the terminal doesn't suspend them either: they can write to
+  it, and a read from it fails.
 - Stopping a process also stops all that it started. If the supervisor is killed, they're all killed
   at once, with no grace period. The control programs have to run as the supervisor's user, or it
   may not be able to kill them.

@@ -8,6 +8,7 @@ import system
 import ./journal
 import ./plan { Plan }
 import ./runner
+import ./suspension
 
 // Keeps a stone saw's control processes running, in dependency order.
 data Options {
@@ -29,6 +30,12 @@ fn print_order(processes: Plan) {
 
 fn main() -> u8 {
   options = cli.read<Options>("supervisor") catch e { return cli.report(e) }
+  if not options.check {
+    suspension.ignore_terminal_signals() catch e {
+      return report("can't ignore SIGTTIN and SIGTTOU: {e}")
+    }
+  }
+
   folder = options.folder.path()
   source = io.read("{folder}/processes.json") catch e { return report(e.unquoted()) }
   processes = plan.parse(source) catch e { return report("processes.json: {e}") }

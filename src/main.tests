@@ -16,6 +16,8 @@ with scenarios
 
 fn in_shop(scene: fn()) {
   scenarios.run(main, autostart: false, files: [("shop/processes.json", shop)], () => {
+    // A scene can't exec, so here SIGTTIN and SIGTTOU are ignored from the start.
+    write_file("/proc/self/status", "SigIgn:\t0000000000300000\n")
     for name in ["saw", "coolant", "dust"] { Exec.register(name, beats(300)) }
     scene()
   })
@@ -175,6 +177,18 @@ test "each request to stop is a shutdown, and Ctrl-Z isn't" {
     supervisor.signal(signal)
     expect supervisor.wait_for_exit(1s) == 0
     expect Exec.calls == [["coolant"], ["dust"]] and Exec.signals == [:term, :term]
+  })
+}
+
+test "nothing is started if SIGTTIN and SIGTTOU could suspend the supervisor" {
+  in_shop(() => {
+    write_file("/proc/self/status", "SigIgn:\t0000000000000000\n")
+    expect run_command("shop") == CommandResult {
+      exit_code: 2,
+      stderr: "supervisor: can't ignore SIGTTIN and SIGTTOU: /bin/sh: no such file or folder\n",
+    }
+
+    expect Exec.calls.all(words => words[0] == "/bin/sh")
   })
 }
 

@@ -36,7 +36,7 @@ class Shop:
     """A supervisor of three stand-ins. Each keyword gives the traits of one."""
 
     def __init__(self, output=None, **traits):
-        self.folder = Path(tempfile.mkdtemp(dir="."))
+        self.folder = Path(tempfile.mkdtemp(prefix="the shop's $1 ", dir="."))
         processes = [
             {
                 "name": name,
@@ -52,7 +52,10 @@ class Shop:
         (self.folder / "events").touch()
         with open(self.folder / "log", "w") as log:
             self.command = [os.environ["PROGRAM"], self.folder]
-            self.supervisor = subprocess.Popen(self.command, stdout=output or log, stderr=output or log)
+            # It leads a group, as a shell's job does. Signals can't suspend an orphaned group.
+            self.supervisor = subprocess.Popen(
+                self.command, stdout=output or log, stderr=output or log, preexec_fn=os.setpgrp
+            )
 
     def __enter__(self):
         return self
@@ -156,13 +159,45 @@ def test_a_second_supervisor_is_refused():
         assert len(shop.times("coolant started")) == 1
 
 
+def check_still_watching(shop):
+    crashed = shop.signal("coolant", signal.SIGUSR2)
+    assert shop.when("saw told") - crashed < PROMPTLY
+    shop.when("saw beating", 2)
+
+
+def test_signals_that_would_suspend_it():
+    with Shop() as shop:
+        shop.when("saw beating")
+        for number in [signal.SIGTSTP, signal.SIGTTIN, signal.SIGTTOU]:
+            os.killpg(shop.supervisor.pid, number)
+        check_still_watching(shop)
+        shop.shut_down()
+
+
+def test_in_the_background_of_a_terminal_that_stops_writers():
+    # This process plays the shell, after `stty tostop` and `supervisor FOLDER &`.
+    shell, screen = pty.fork()
+    if shell == 0:
+        modes = termios.tcgetattr(1)
+        modes[3] |= termios.TOSTOP
+        termios.tcsetattr(1, termios.TCSANOW, modes)
+        with Shop(output=1) as shop:
+            shop.when("saw beating")
+            check_still_watching(shop)
+            shop.shut_down()
+        os._exit(0)
+    shown = b""
+    with contextlib.suppress(OSError):  # A read fails once the other side has closed.
+        while chunk := os.read(screen, 4096):
+            shown += chunk
+    assert os.waitpid(shell, 0)[1] == 0 and b"shut down: nothing" in shown, shown.decode()
+
+
 def check_with_stalled_log(output):
     with Shop(output, coolant="has_helper") as shop:
         shop.when("saw beating")
         shop.when("coolant helped")
-        crashed = shop.signal("coolant", signal.SIGUSR2)
-        assert shop.when("saw told") - crashed < PROMPTLY
-        shop.when("saw beating", 2)
+        check_still_watching(shop)
         shop.shut_down(exit_code=3)
 
 
