@@ -29,6 +29,13 @@ fn print_order(processes: Plan) {
 }
 
 fn main() -> u8 {
+  // The plan that's run is the one in the file.
+  claim before runner.run(running, _, _) {
+    any plan.parse(parsed) returned found {
+      found == running and any io.read(_, _) returned contents { contents == parsed }
+    }
+  }
+
   options = cli.read<Options>("supervisor") catch e { return cli.report(e) }
   if not options.check {
     suspension.ignore_terminal_signals() catch e {

@@ -34,16 +34,44 @@ data File is Json { processes: List<Entry> }
 // A process's position in its Plan.
 pub type Id = Size
 
-pub data Plan {
+pub type Plan {
   // These are in starting order.
-  entries: List<Entry>,
-  // For each entry, all that it depends on, whether directly or through others.
-  needs: List<List<Id>>,
+  pub readonly entries: List<Entry>,
+  // For each entry, all that it depends on, whether directly or through others, in starting order.
+  pub readonly needs: List<List<Id>>,
 }
   where needs.size == entries.size,
     every id in 0..needs.size {
       every needed in needs[id] { needed < id }
     }
+  claim has_distinct_names(@entries)
+  claim every id in 0..@entries.size { are_needs_right(@entries, @needs, id) }
+
+pub spec fn has_distinct_names(entries: [Entry]) -> Bool {
+  every a in 0..entries.size {
+    every b in 0..a { entries[a].name != entries[b].name }
+  }
+}
+
+// Its needs are those that its `depends_on` names, all that those need, and no others.
+pub spec fn are_needs_right(entries: [Entry], needs: [List<Id>], id: Int) -> Bool {
+  named = entries[id].depends_on
+  has_named = every name in named {
+    any needed in needs[id] { entries[needed].name == name }
+  }
+
+  has_indirect = every needed in needs[id] {
+    every deeper in needs[needed] { needs[id].has(deeper) }
+  }
+
+  has_no_others = every needed in needs[id] {
+    any direct in needs[id] {
+      named.has(entries[direct].name) and (direct == needed or needs[direct].has(needed))
+    }
+  }
+
+  has_named and has_indirect and has_no_others and needs[id].is_sorted()
+}
 
 pub type Invalid =
   | malformed(json.Error)
@@ -65,45 +93,107 @@ pub Invalid is Shown {
 }
 
 pub fn parse(source: [u8]) -> Plan {
+  claim if succeeds {
+    json.decode_strict<File>(source) returns file
+      and has_same_entries(result.entries, file.processes)
+  }
+
   file = json.decode_strict<File>(source) catch e { fail Invalid.malformed(e) }
   arrange(file.processes)
 }
 
 // Checks the entries against each other, and puts each one after those that it depends on.
 pub fn arrange(listed: [Entry]) -> Plan {
+  claim if succeeds { has_same_entries(result.entries, listed) }
+
   if listed.is_empty() { fail Invalid.empty }
   order = dependency_graph(listed).reverse_toposort() catch graph.Cycle(cycle) {
     fail Invalid.cycle(cycle.nodes.map(node => Text(listed[node].name)))
   }
 
   entries = order.map(node => listed[node])
-  dependencies = dependency_graph(entries)
-  needs = List.filled_by(entries.size, id => {
-    // allow(slow-guard): the list that it tests has one item.
-    dependencies.reachable([id]).filter(node => node != id).map(node => Id(node)).sorted()
-  })
+  positions = positions_of(entries)
+  var needs = List<List<Id>>()
+  for id, entry in entries {
+    invariant needs.size == id
+    invariant every done in 0..id {
+      every needed in needs[done] { needed < done }
+    }
+
+    invariant every done in 0..id { are_needs_right(entries, needs, done) }
+
+    direct = entry.depends_on.map(name => positions.get(name) else panic("the graph has them all"))
+    spec earlier = needs
+    needs.push(with_indirect(direct, needs))
+    prove every named in direct {
+      needs[id].has(named) and entry.depends_on.has(entries[named].name)
+    }
+
+    prove are_needs_right(entries, needs, id)
+    prove every done in 0..id { are_needs_right(entries, needs, done) } by {
+      prove needs[done] == earlier[done]
+      prove every needed in needs[done] { needs[needed] == earlier[needed] }
+      prove are_needs_right(entries, earlier, done)
+    }
+  }
 
   Plan { entries, needs }
 }
 
+pub spec fn has_same_entries(a: [Entry], b: [Entry]) -> Bool {
+  a.size == b.size and (every entry in a { b.has(entry) }) and every entry in b { a.has(entry) }
+}
+
+fn positions_of(entries: [Entry]) -> Map<Text, Id> {
+  claim succeeds == has_distinct_names(entries)
+  claim if succeeds {
+    every name, id in result { id < entries.size and entries[id].name == name }
+  }
+
+  var positions = Map<Text, Id>()
+  for id, entry in entries {
+    invariant every name, done in positions { done < id and entries[done].name == name }
+    invariant every done in 0..id { positions.get(entries[done].name) == done }
+
+    if positions.has(entry.name) { fail Invalid.repeated_name(entry.name) }
+    positions[entry.name] = id
+  }
+
+  positions
+}
+
 // Has a node for each entry, and an edge to each entry that it names in `depends_on`.
 fn dependency_graph(entries: [Entry]) -> graph.Graph {
-  var positions = Map<Text, Int>()
-  for position, entry in entries {
-    if positions.has(entry.name) { fail Invalid.repeated_name(entry.name) }
-    positions[entry.name] = position
+  claim if succeeds { result.node_count == entries.size }
+
+  positions = positions_of(entries)
+  graph.Graph.of_lists(entries.map(entry => {
+    entry.depends_on.map(name => {
+      Int(positions.get(name) else fail Invalid.unknown_dependency(entry.name, name))
+    })
+  }))
+}
+
+// Returns the `direct` dependencies and all that they need, given the needs of the earlier entries.
+fn with_indirect(direct: [Id], needs: [List<Id>]) -> List<Id> {
+  require direct.all(id => id < needs.size)
+  claim every id: Id {
+    result.has(id) == any named in direct { id == named or needs[named].has(id) }
   }
 
-  var dependencies = graph.Graph.new()
-  for entry in entries {
-    for name in entry.depends_on {
-      dependencies.add(positions.get(name) else fail Invalid.unknown_dependency(entry.name, name))
+  claim result.is_sorted()
+
+  var found = Set<Id>()
+  for at, named in direct {
+    invariant every id: Id {
+      found.has(id) == any done in direct[..at] { id == done or needs[done].has(id) }
     }
 
-    dependencies.end_node()
+    found.add(named)
+    found.extend(needs[named])
   }
 
-  dependencies
+  found.keys().sorted()
 }
 
 pub fn Plan.names(self, ids: [Id]) -> Text { ids.map(id => @entries[id].name).join(", ") }

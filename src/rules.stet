@@ -36,6 +36,13 @@ spec fn are_needs_beating(s: Supervisor, id: Int, now: MonotonicTime) -> Bool {
   every needed in s.plan.needs[id] { is_beating(s.states[needed], now) }
 }
 
+// A Plan has no two entries of one name, so there's no doubt which process this is about.
+spec fn is_name_beating(s: Supervisor, name: Str, now: MonotonicTime) -> Bool {
+  any id in 0..s.states.size {
+    s.plan.entries[id].name == name and is_beating(s.states[id], now)
+  }
+}
+
 spec fn are_dependents_gone(s: Supervisor, id: Int) -> Bool {
   every other in 0..s.states.size {
     if s.plan.needs[other].has(id) { is_gone(s.states[other]) }

@@ -129,6 +129,15 @@ pub fn Supervisor.next_step(edit self, now: MonotonicTime) -> Step? {
     }
   }
 
+  // The same in the file's own words: each name in its `depends_on` is a process that's beating.
+  claim if result is none or result?.action == :start {
+    every id in 0..@states.size {
+      if is_left_to_run(@states[id]) {
+        every name in @plan.entries[id].depends_on { is_name_beating(self, name, now) }
+      }
+    }
+  }
+
   step = try @choose_step(now)
   @states[step.id].apply(step.action, @plan.entries[step.id], now)
   step
