@@ -32,6 +32,23 @@ spec fn time_of(state: State) -> MonotonicTime? {
   }
 }
 
+spec fn is_failure_marked(state: State) -> Bool {
+  match state.phase {
+    :starting(_) | :healthy(_) => not state.has_failed
+    :quiet | :given_up => state.has_failed
+    :down(_) | :stopping(_) | :killed => true
+  }
+}
+
+// It's healthy, or else it or something that it needs has failed, and it hasn't been started again.
+spec fn is_up_barring_failure(plan: Plan, states: [State], id: Int) -> Bool {
+  match states[id].phase {
+    :healthy(_) => true
+    :starting(_) => false
+    else => states[id].has_failed or any needed in plan.needs[id] { states[needed].has_failed }
+  }
+}
+
 spec fn are_needs_beating(s: Supervisor, id: Int, now: MonotonicTime) -> Bool {
   every needed in s.plan.needs[id] { is_beating(s.states[needed], now) }
 }
@@ -71,6 +88,15 @@ spec fn needs_stopping(s: Supervisor, id: Int, now: MonotonicTime) -> Bool {
     and (not are_needs_beating(s, id, now) or (is_unwanted and are_dependents_gone(s, id)))
 }
 
+// The log gives this reason. It blames a dependency that failed, and not one that was only stopped.
+spec fn is_true_reason(s: Supervisor, id: Int, reason: StopReason) -> Bool {
+  match reason {
+    :lost_dependency(lost) => s.plan.needs[id].has(lost) and s.states[lost].has_failed
+    :went_quiet => s.states[id].phase is :quiet and are_dependents_gone(s, id)
+    :shutting_down => s.is_shutting_down and are_dependents_gone(s, id)
+  }
+}
+
 spec fn needs_giving_up(s: Supervisor, id: Int, now: MonotonicTime) -> Bool {
   s.states[id].phase is :down(_) and restarts_too_often(s, id, now) and not s.is_shutting_down
 }
@@ -79,7 +105,7 @@ spec fn is_allowed(s: Supervisor, step: Step, now: MonotonicTime) -> Bool {
   match step.action {
     :start => is_ready(s, step.id, now)
     :declare_quiet => is_overdue(s.states[step.id], now)
-    :stop(_) => needs_stopping(s, step.id, now)
+    :stop(reason) => needs_stopping(s, step.id, now) and is_true_reason(s, step.id, reason)
     :kill => has_outlasted_grace(s.states[step.id], now)
     :give_up => needs_giving_up(s, step.id, now)
   }

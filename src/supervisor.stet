@@ -38,6 +38,15 @@ pub type Supervisor {
   pub readonly states: List<State>,
   pub readonly is_shutting_down: Bool = false,
 } where states.size == plan.entries.size
+  claim every state in @states { is_failure_marked(state) }
+
+  // Until the saw has gone, only a failure takes away what it needs.
+  claim every id in 0..@states.size {
+    if not is_gone(@states[id]) {
+      every needed in @plan.needs[id] { is_up_barring_failure(@plan, @states, needed) }
+    }
+  }
+
   // A process that's been given up on never comes back, and a shutdown is never called off.
   claim every method {
     @plan == old @plan
@@ -98,7 +107,11 @@ pub fn Supervisor.is_finished(self) -> Bool {
   @is_shutting_down and not @states.any(state => state.phase.is_running())
 }
 
-pub fn Supervisor.has_given_up(self) -> Bool { @states.any(state => state.phase is :given_up) }
+pub fn Supervisor.has_given_up(self) -> Bool {
+  claim result == any state in @states { state.phase == :given_up }
+
+  @states.any(state => state.phase is :given_up)
+}
 
 // Returns the most urgent step that's due, and from then on takes it as done.
 pub fn Supervisor.next_step(edit self, now: MonotonicTime) -> Step? {
@@ -216,7 +229,13 @@ fn Supervisor.may_start(self, id: Id, now: MonotonicTime) -> Bool {
 
 fn Supervisor.lost_dependency(self, id: Id) -> Id? {
   claim (result is none) == are_needs_healthy(self, id)
+  claim if result is some(lost) and not is_gone(@states[id]) {
+    @plan.needs[id].has(lost)
+      and @states[lost].has_failed
+      and @states[lost].phase is not :healthy(_)
+  }
 
+  // The needs are in starting order, so the first that's down is one where the trouble began.
   for needed in @plan.needs[id] {
     if @phase(needed) is not :healthy(_) { return needed }
   }

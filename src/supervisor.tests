@@ -124,6 +124,16 @@ test "a failure stops the whole chain at once, so that a slow feeder can't hold 
   expect bench.steps() == "start coolant"
 }
 
+test "a stop blames the process that failed, and not one that was stopped because of it" {
+  var bench = Bench([("saw", ["coolant"]), ("coolant", ["water"]), ("water", [])])
+  bench.start_all()
+  bench.exit("water")
+  for name in ["saw", "coolant"] {
+    expect bench.supervisor.next_step(bench.now)
+      == Step { id: bench.id(name), action: :stop(:lost_dependency(bench.id("water"))) }
+  }
+}
+
 test "shutdown goes in reverse order, and restarts nothing" {
   var bench = running_shop()
   bench.supervisor.shut_down()
