@@ -36,6 +36,9 @@ fn main() -> u8 {
     }
   }
 
+  // The exit code is 1 after a give-up, and after no other run.
+  claim every runner.run(_, _, _) returned outcome { (result == 1) == (outcome is :gave_up) }
+
   options = cli.read<Options>("supervisor") catch e { return cli.report(e) }
   if not options.check {
     suspension.ignore_terminal_signals() catch e {

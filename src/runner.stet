@@ -35,6 +35,7 @@ pub fn run(plan: Plan, folder: Path, signals: sockets.SignalQueue) -> Outcome {
 
   claim never uses exec.start except [Runner.start]
   claim if succeeds { last Supervisor.is_finished returned true }
+  claim if succeeds { (result is :gave_up) == was_any_given_up() }
 
   var runner = Runner {
     folder,
@@ -44,6 +45,8 @@ pub fn run(plan: Plan, folder: Path, signals: sockets.SignalQueue) -> Outcome {
   }
 
   while not runner.supervisor.is_finished() {
+    invariant runner.supervisor.has_given_up() == was_any_given_up()
+
     // There's one step in each round, so that every step is chosen on the latest news.
     now = Clock.monotonic()
     if runner.supervisor.next_step(now) is some(step) {
@@ -58,6 +61,10 @@ pub fn run(plan: Plan, folder: Path, signals: sockets.SignalQueue) -> Outcome {
   if runner.supervisor.has_given_up() { :gave_up } else { :clean }
 }
 
+spec fn was_any_given_up() -> Bool {
+  any Supervisor.next_step(_, _) returned step { step?.action == :give_up }
+}
+
 // It needs room only for a heartbeat and its line ending, since it may skip any longer line.
 fn new_line_reader() -> streams.LineReader { streams.LineReader.new(heartbeat_line.size + 2) }
 
@@ -67,6 +74,8 @@ fn Runner.log(self, id: Id, message: LogLine) { journal.line("{@name(id)}: {mess
 
 // Waits up to `time` for something to happen, and handles all that has.
 fn Runner.listen(edit self, signals: sockets.SignalQueue, time: Duration) {
+  claim @supervisor.has_given_up() == (old @supervisor).has_given_up()
+
   (_, received) = tasks.race(() => @children.wait(), () => signals.next(wait: time))
   if received is some(signal) { @handle_signal(signal) }
   while @children.next() is some(event) {
