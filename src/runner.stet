@@ -8,7 +8,7 @@ import tasks
 import unix
 import ./journal
 import ./plan { Id, Plan }
-import ./supervisor { Step, StopReason, Supervisor }
+import ./supervisor { Action, Step, StopReason, Supervisor }
 
 const heartbeat_line = "heartbeat"
 
@@ -33,7 +33,23 @@ pub fn run(plan: Plan, folder: Path, signals: sockets.SignalQueue) -> Outcome {
     last Supervisor.next_step returned step and step == Step { id, action: :start }
   }
 
+  // Nor is any signaled otherwise.
+  claim before Runner.send(_, id, signal, _) {
+    last Supervisor.next_step returned step
+      and step is some(chosen)
+      and id == chosen.id
+      and signal == signal_for(chosen.action)
+  }
+
+  // Each step is carried out before the loop waits again.
+  claim before Runner.listen(_, _, _) {
+    after Supervisor.next_step(_, _) returned some(step) { was_carried_out(step) }
+  }
+
   claim never uses exec.start except [Runner.start]
+
+  // std/children has its own signals, as for a child that a terminal has suspended.
+  claim never uses Exec.signal except [Runner.send, children.Children.add, children.Children.wait]
   claim if succeeds { last Supervisor.is_finished returned true }
   claim if succeeds { (result is :gave_up) == was_any_given_up() }
 
@@ -59,6 +75,24 @@ pub fn run(plan: Plan, folder: Path, signals: sockets.SignalQueue) -> Outcome {
 
   journal.line("shut down: nothing is running")
   if runner.supervisor.has_given_up() { :gave_up } else { :clean }
+}
+
+spec fn signal_for(action: Action) -> unix.SignalKind? {
+  match action {
+    :stop(_) => :term
+    :kill => :kill
+    :start | :declare_quiet | :give_up => none
+  }
+}
+
+spec fn was_carried_out(step: Step) -> Bool {
+  match step.action {
+    :start => Runner.start(id: step.id) called
+    :stop(_) => Runner.send(id: step.id, signal: :term) called
+    :kill => Runner.send(id: step.id, signal: :kill) called
+    :give_up => Runner.log_giving_up(id: step.id) called
+    :declare_quiet => true
+  }
 }
 
 spec fn was_any_given_up() -> Bool {
@@ -166,6 +200,15 @@ fn Runner.describe_reason(self, reason: StopReason) -> LogLine {
 }
 
 fn Runner.start(edit self, id: Id) {
+  // It runs that process's command once, and keeps the child under that id, with no time limit.
+  spec command = (old @supervisor).plan.entries[id].command
+  claim exec.start.calls.size == 1 and children.Children.add.calls.size == 1
+  claim before exec.start(started, options) {
+    options.group == :tree(0s) and identical(started, exec.any_program(command[0], command[1..]))
+  }
+
+  claim before children.Children<Id>.add(_, key, _, timeout, _) { key == id and timeout == forever }
+
   @log(id, "starting")
   words = @supervisor.plan.entries[id].command
   options = exec.Start {
@@ -183,6 +226,15 @@ fn Runner.start(edit self, id: Id) {
 }
 
 fn Runner.send(self, id: Id, signal: unix.SignalKind, message: LogLine) {
+  claim Exec.signal.calls.size == 1
+  claim before Exec.signal(child, sent, is_to_group) {
+    sent == signal
+      and is_to_group
+      and last children.Children<Id>.child(_, key) returned found
+      and key == id
+      and found == child.id()
+  }
+
   child = @children.child(id) else panic("the Supervisor only signals a process that's running")
   outcome = Exec.signal(child, signal, true)
   @log(id, message)
