@@ -118,6 +118,10 @@ spec fn is_attended_to(s: Supervisor, id: Int, now: MonotonicTime) -> Bool {
     and not needs_giving_up(s, id, now)
 }
 
+spec fn is_at_rest(s: Supervisor, now: MonotonicTime) -> Bool {
+  every id in 0..s.states.size { is_attended_to(s, id, now) and not is_ready(s, id, now) }
+}
+
 spec fn is_recorded(before: Supervisor, after: Supervisor, step: Step, now: MonotonicTime) -> Bool {
   entry = before.plan.entries[step.id]
   was = before.states[step.id]

@@ -46,6 +46,29 @@ pub fn run(plan: Plan, folder: Path, signals: sockets.SignalQueue) -> Outcome {
     after Supervisor.next_step(_, _) returned some(step) { was_carried_out(step) }
   }
 
+  // It waits only when no step is due, and then no later than the Supervisor's wake time.
+  claim before Runner.listen(_, _, time) {
+    time == 0s
+      or (last Supervisor.next_step(_, asked_at) returned none
+        and last Supervisor.wake_time(_, now) returned wake
+        and now == asked_at
+        and time == wake - now)
+  }
+
+  // Each step is chosen at the present time, and after one more look at the children.
+  claim before Supervisor.next_step(_, now) { last Clock.monotonic returned time and time == now }
+  claim before Supervisor.next_step(_, _) { has_listened_since_choosing() }
+
+  // Its only other wait is for a start. Adding a child and logging a line don't wait.
+  claim never uses Timer
+  claim never uses tasks except [
+    tasks.race,
+    children.Children.wait,
+    exec.start,
+    children.Children.add,
+    journal.line,
+  ]
+
   claim never uses exec.start except [Runner.start]
 
   // std/children has its own signals, as for a child that a terminal has suspended.
@@ -62,6 +85,7 @@ pub fn run(plan: Plan, folder: Path, signals: sockets.SignalQueue) -> Outcome {
 
   while not runner.supervisor.is_finished() {
     invariant runner.supervisor.has_given_up() == was_any_given_up()
+    invariant has_listened_since_choosing()
 
     // There's one step in each round, so that every step is chosen on the latest news.
     now = Clock.monotonic()
@@ -95,6 +119,10 @@ spec fn was_carried_out(step: Step) -> Bool {
   }
 }
 
+spec fn has_listened_since_choosing() -> Bool {
+  after Supervisor.next_step(_, _) returned _ { Runner.listen returned _ }
+}
+
 spec fn was_any_given_up() -> Bool {
   any Supervisor.next_step(_, _) returned step { step?.action == :give_up }
 }
@@ -108,6 +136,9 @@ fn Runner.log(self, id: Id, message: LogLine) { journal.line("{@name(id)}: {mess
 
 // Waits up to `time` for something to happen, and handles all that has.
 fn Runner.listen(edit self, signals: sockets.SignalQueue, time: Duration) {
+  claim before sockets.SignalQueue.next(_, wait) { wait == time }
+  claim sockets.SignalQueue.next.calls.size == 1
+  claim children.Children.wait.calls.size == 1
   claim @supervisor.has_given_up() == (old @supervisor).has_given_up()
 
   (_, received) = tasks.race(() => @children.wait(), () => signals.next(wait: time))

@@ -278,6 +278,11 @@ pub fn Supervisor.wake_time(self, now: MonotonicTime) -> MonotonicTime {
     if time_of(state) is some(time) and time > now { result <= time }
   }
 
+  // The harm to rule out is a stop, or any other step, that falls due while the runner sleeps.
+  claim every later: MonotonicTime {
+    if is_at_rest(self, now) and now <= later < result { is_at_rest(self, later) }
+  }
+
   var earliest = MonotonicTime.distant_future()
   for state in @states {
     if state.phase is :down(due) | :starting(due) | :healthy(due) | :stopping(due) and due > now {
