@@ -139,6 +139,20 @@ test "the last heartbeat of a process that has died doesn't start the saw" {
   })
 }
 
+test "half a heartbeat isn't completed by another process, or by the next copy" {
+  in_shop(() => {
+    Exec.register_once("coolant", Script { steps: [:stdout("heart"), :sleep(1s)] })
+    for name in ["coolant", "dust"] {
+      Exec.register(name, Script { steps: [:sleep(500ms), :stdout("beat\n"), :sleep(24h)] })
+    }
+
+    supervisor = start_command("shop")
+    wait(5s)
+    expect log_of(supervisor, from: 500ms)
+      == ["1s coolant: exited with code 0", "2s coolant: starting"]
+  })
+}
+
 test "shutdown stops the saw first, and kills whatever outlasts its grace period" {
   in_shop(() => {
     for name in ["saw", "dust"] {

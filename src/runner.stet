@@ -59,6 +59,28 @@ pub fn run(plan: Plan, folder: Path, signals: sockets.SignalQueue) -> Outcome {
   claim before Supervisor.next_step(_, now) { last Clock.monotonic returned time and time == now }
   claim before Supervisor.next_step(_, _) { has_listened_since_choosing() }
 
+  // A heartbeat or an exit is noted only for the process that it came from, at the present time.
+  claim before Supervisor.note_heartbeat(_, id, now) {
+    last children.Children<Id>.next returned event
+      and event is some(:output(sender, bytes))
+      and sender == id
+      and last has_heartbeat(_, chunk) returned true
+      and chunk == bytes
+      and last Clock.monotonic returned time
+      and time == now
+  }
+
+  claim before Runner.handle_exit(_, id, _) {
+    last children.Children<Id>.next returned event
+      and event is some(:exited(gone, _))
+      and gone == id
+  }
+
+  claim never uses Supervisor.note_exit except [Runner.handle_exit]
+
+  // There's one Supervisor, and it has this plan.
+  claim before Supervisor.new(supervised, _) { supervised == plan and Supervisor.new never called }
+
   // Its only other wait is for a start. Adding a child and logging a line don't wait.
   claim never uses Timer
   claim never uses tasks except [
@@ -123,6 +145,20 @@ spec fn has_listened_since_choosing() -> Bool {
   after Supervisor.next_step(_, _) returned _ { Runner.listen returned _ }
 }
 
+spec fn was_each_event_handled() -> Bool {
+  after children.Children<Id>.next(_) returned some(event) {
+    match event {
+      :output(id, bytes) => Runner.handle_output(id: id, bytes: bytes) called
+      :exited(id, _) => Runner.handle_exit(id: id) called
+      :error(_, _) | :writable(_) => false
+    }
+  }
+}
+
+spec fn was_asked_to_stop() -> Bool {
+  any sockets.SignalQueue.next(_, _) returned some(signal) { signal is not :tstp }
+}
+
 spec fn was_any_given_up() -> Bool {
   any Supervisor.next_step(_, _) returned step { step?.action == :give_up }
 }
@@ -140,6 +176,13 @@ fn Runner.listen(edit self, signals: sockets.SignalQueue, time: Duration) {
   claim sockets.SignalQueue.next.calls.size == 1
   claim children.Children.wait.calls.size == 1
   claim @supervisor.has_given_up() == (old @supervisor).has_given_up()
+
+  // No event is left unread, and none is dropped.
+  claim last children.Children<Id>.next returned none
+  claim before children.Children<Id>.next(_) { was_each_event_handled() }
+
+  // Any signal but Ctrl-Z begins a shutdown, and nothing else does.
+  claim @supervisor.is_shutting_down == ((old @supervisor).is_shutting_down or was_asked_to_stop())
 
   (_, received) = tasks.race(() => @children.wait(), () => signals.next(wait: time))
   if received is some(signal) { @handle_signal(signal) }
@@ -162,6 +205,19 @@ fn Runner.handle_signal(edit self, signal: unix.SignalKind) {
 }
 
 fn Runner.handle_output(edit self, id: Id, take bytes: List<u8>) {
+  // One process's unfinished line can't be completed by another's output.
+  claim before has_heartbeat(lines, _) { identical(lines, (old @outputs)[id]) }
+  claim every other in 0..(old @outputs).size {
+    other == id or identical(@outputs[other], (old @outputs)[other])
+  }
+
+  // A heartbeat counts unless its sender has died.
+  claim has_heartbeat(chunk: old bytes) called
+  claim Supervisor.note_heartbeat(id: id) called
+    == (has_heartbeat returned true
+      and not children.Children<Id>.child(key: id) returned none
+      and not Exec.has_ended returned true)
+
   if not has_heartbeat(edit @outputs[id], bytes) { return }
 
   // A process's last heartbeat may be read after it has died, and before its exit is reported.
@@ -184,6 +240,11 @@ fn has_heartbeat(edit lines: streams.LineReader, take chunk: List<u8>) -> Bool {
 }
 
 fn Runner.handle_exit(edit self, id: Id, status: exec.ExitStatus) {
+  claim Supervisor.note_exit.calls.size == 1
+  claim before Supervisor.note_exit(_, gone, now) {
+    gone == id and last Clock.monotonic returned time and time == now
+  }
+
   @supervisor.note_exit(id, Clock.monotonic())
   @log(id, describe_exit(status))
 }
