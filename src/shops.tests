@@ -1,8 +1,10 @@
 // These tests run the real main on other shops, and judge it by what its children saw.
 import json
+import sim
 import server/scenarios { HostProcess, start_command, wait, write_file }
 import ./main as program
 import ./plan { Entry }
+import ./shift { Shift }
 import ./stand_ins { FakeFloor, Floor, Life, Run }
 
 with scenarios, Floor = FakeFloor.new()
@@ -72,5 +74,61 @@ test "times that are as good as forever don't wrap around" {
     expect supervisor.wait_for_exit(1m) == 0
     expect Floor.runs().map(run => describe(run, launch))
       == ["saw at 0s, told at 3600s, stopped at 3602s", "dust at 0s, crashed at 1s"]
+  })
+}
+
+// Draws one of these times. They're whole tenths of a second, so that many things happen together.
+fn tenths_from(low: Int, high: Int) -> Duration { 100ms * (low + Sim.below(high - low + 1)) }
+
+// It depends on any of the earlier names. Its timeouts fall between two tenths, so that it's never
+// in doubt whether a heartbeat came in time.
+fn any_entry(name: Str, earlier: [Text]) -> Entry {
+  Entry {
+    ..entry(name, earlier.filter(_ => Sim.below(2) == 0)),
+    startup_timeout: tenths_from(2, 8) + 50ms,
+    heartbeat_timeout: tenths_from(2, 6) + 50ms,
+    grace_period: tenths_from(0, 6),
+    restart_delay: tenths_from(0, 5),
+    max_restarts: Sim.below(4),
+    restart_window: tenths_from(5, 60),
+  }
+}
+
+fn any_life() -> Life {
+  Life {
+    beats: List.filled_by(
+      Sim.below(20),
+      _ => tenths_from(1, if Sim.below(8) == 0 { 9 } else { 2 }),
+    ),
+    crashes_after: if Sim.below(2) == 0 { tenths_from(1, 4) } else { none },
+    stops_after: if Sim.below(3) > 0 { tenths_from(0, 5) } else { none },
+  }
+}
+
+const names: List<Text> = ["water", "coolant", "dust", "saw", "feeder"]
+
+test "the rules hold for any dependencies, times and misbehavior" (_seed: u32) {
+  var entries = List<Entry>()
+  for at, name in names[..1 + Sim.below(names.size)] {
+    entries.insert(Sim.below(at + 1), any_entry(name, names[..at]))
+    for _ in 0..Sim.below(6) { Floor.add_life(name, any_life()) }
+  }
+
+  in_shop(entries, supervisor => {
+    launch = Clock.now()
+    wait(tenths_from(1, 150))
+    shutdown = Clock.now()
+    supervisor.signal(:term)
+    exit_code = supervisor.wait_for_exit(1m)
+    log = supervisor.stdout()
+    Shift {
+      entries,
+      launch,
+      shutdown,
+      runs: Floor.runs(),
+      exit: Clock.now(),
+      exit_code,
+      log,
+    }.check()
   })
 }
