@@ -77,6 +77,7 @@ pub fn run(plan: Plan, folder: Path, signals: sockets.SignalQueue) -> Outcome {
   }
 
   claim never uses Supervisor.note_exit except [Runner.handle_exit]
+  claim never uses Supervisor.shut_down except [Runner.listen]
 
   // There's one Supervisor, and it has this plan.
   claim before Supervisor.new(supervised, _) { supervised == plan and Supervisor.new never called }
@@ -217,6 +218,10 @@ fn Runner.handle_output(edit self, id: Id, take bytes: List<u8>) {
     == (has_heartbeat returned true
       and not children.Children<Id>.child(key: id) returned none
       and not Exec.has_ended returned true)
+
+  claim before Exec.has_ended(child) {
+    last children.Children<Id>.child(_, key) returned found and key == id and found == child.id()
+  }
 
   if not has_heartbeat(edit @outputs[id], bytes) { return }
 
