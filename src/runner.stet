@@ -1,4 +1,6 @@
 // The event loop. It tells the Supervisor what the child processes do, and carries out its steps.
+part runner_rules
+
 import children
 import exec
 import sockets
@@ -33,6 +35,8 @@ pub fn run(plan: Plan, folder: Path, signals: sockets.SignalQueue) -> Outcome {
     last Supervisor.next_step returned step and step == Step { id, action: :start }
   }
 
+  claim never uses exec.start except [Runner.start]
+
   // Nor is any signaled otherwise.
   claim before Runner.send(_, id, signal, _) {
     last Supervisor.next_step returned step
@@ -40,6 +44,9 @@ pub fn run(plan: Plan, folder: Path, signals: sockets.SignalQueue) -> Outcome {
       and id == chosen.id
       and signal == signal_for(chosen.action)
   }
+
+  // std/children has its own signals, as for a child that a terminal has suspended.
+  claim never uses Exec.signal except [Runner.send, children.Children.add, children.Children.wait]
 
   // Each step is carried out before the loop waits again.
   claim before Runner.listen(_, _, _) {
@@ -54,6 +61,16 @@ pub fn run(plan: Plan, folder: Path, signals: sockets.SignalQueue) -> Outcome {
         and now == asked_at
         and time == wake - now)
   }
+
+  // Its only other wait is for a start. Adding a child and logging a line don't wait.
+  claim never uses Timer
+  claim never uses tasks except [
+    tasks.race,
+    children.Children.wait,
+    exec.start,
+    children.Children.add,
+    journal.line,
+  ]
 
   // Each step is chosen at the present time, and after one more look at the children.
   claim before Supervisor.next_step(_, now) { last Clock.monotonic returned time and time == now }
@@ -82,20 +99,7 @@ pub fn run(plan: Plan, folder: Path, signals: sockets.SignalQueue) -> Outcome {
   // There's one Supervisor, and it has this plan.
   claim before Supervisor.new(supervised, _) { supervised == plan and Supervisor.new never called }
 
-  // Its only other wait is for a start. Adding a child and logging a line don't wait.
-  claim never uses Timer
-  claim never uses tasks except [
-    tasks.race,
-    children.Children.wait,
-    exec.start,
-    children.Children.add,
-    journal.line,
-  ]
-
-  claim never uses exec.start except [Runner.start]
-
-  // std/children has its own signals, as for a child that a terminal has suspended.
-  claim never uses Exec.signal except [Runner.send, children.Children.add, children.Children.wait]
+  // It returns only once the shutdown has finished, and says whether it gave up on anything.
   claim if succeeds { last Supervisor.is_finished returned true }
   claim if succeeds { (result is :gave_up) == was_any_given_up() }
 
@@ -122,46 +126,6 @@ pub fn run(plan: Plan, folder: Path, signals: sockets.SignalQueue) -> Outcome {
 
   journal.line("shut down: nothing is running")
   if runner.supervisor.has_given_up() { :gave_up } else { :clean }
-}
-
-spec fn signal_for(action: Action) -> unix.SignalKind? {
-  match action {
-    :stop(_) => :term
-    :kill => :kill
-    :start | :declare_quiet | :give_up => none
-  }
-}
-
-spec fn was_carried_out(step: Step) -> Bool {
-  match step.action {
-    :start => Runner.start(id: step.id) called
-    :stop(_) => Runner.send(id: step.id, signal: :term) called
-    :kill => Runner.send(id: step.id, signal: :kill) called
-    :give_up => Runner.log_giving_up(id: step.id) called
-    :declare_quiet => true
-  }
-}
-
-spec fn has_listened_since_choosing() -> Bool {
-  after Supervisor.next_step(_, _) returned _ { Runner.listen returned _ }
-}
-
-spec fn was_each_event_handled() -> Bool {
-  after children.Children<Id>.next(_) returned some(event) {
-    match event {
-      :output(id, bytes) => Runner.handle_output(id: id, bytes: bytes) called
-      :exited(id, _) => Runner.handle_exit(id: id) called
-      :error(_, _) | :writable(_) => false
-    }
-  }
-}
-
-spec fn was_asked_to_stop() -> Bool {
-  any sockets.SignalQueue.next(_, _) returned some(signal) { signal is not :tstp }
-}
-
-spec fn was_any_given_up() -> Bool {
-  any Supervisor.next_step(_, _) returned step { step?.action == :give_up }
 }
 
 // It needs room only for a heartbeat and its line ending, since it may skip any longer line.

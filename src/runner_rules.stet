@@ -1,0 +1,42 @@
+// The terms that the runner's claims are written in.
+part of runner
+
+spec fn signal_for(action: Action) -> unix.SignalKind? {
+  match action {
+    :stop(_) => :term
+    :kill => :kill
+    :start | :declare_quiet | :give_up => none
+  }
+}
+
+spec fn was_carried_out(step: Step) -> Bool {
+  match step.action {
+    :start => Runner.start(id: step.id) called
+    :stop(_) => Runner.send(id: step.id, signal: :term) called
+    :kill => Runner.send(id: step.id, signal: :kill) called
+    :give_up => Runner.log_giving_up(id: step.id) called
+    :declare_quiet => true
+  }
+}
+
+spec fn has_listened_since_choosing() -> Bool {
+  after Supervisor.next_step(_, _) returned _ { Runner.listen returned _ }
+}
+
+spec fn was_each_event_handled() -> Bool {
+  after children.Children<Id>.next(_) returned some(event) {
+    match event {
+      :output(id, bytes) => Runner.handle_output(id: id, bytes: bytes) called
+      :exited(id, _) => Runner.handle_exit(id: id) called
+      :error(_, _) | :writable(_) => false
+    }
+  }
+}
+
+spec fn was_asked_to_stop() -> Bool {
+  any sockets.SignalQueue.next(_, _) returned some(signal) { signal is not :tstp }
+}
+
+spec fn was_any_given_up() -> Bool {
+  any Supervisor.next_step(_, _) returned step { step?.action == :give_up }
+}
