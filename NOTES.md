@@ -8,6 +8,9 @@
   after its own grace period. The default times are guesses, which the shop has to set for its saw.
 - **What happens after a process is given up on?** The supervisor carries on with the processes that
   don't depend on it. Only starting the supervisor again gives that process another try.
+- **How long may a start hold up the watching?** Nothing is watched while the system starts a
+  program. That usually takes milliseconds, and fails after 30 seconds. In the three-process shop the
+  saw is never cutting during another's start, but it may be if the file lists an unrelated program.
 
 ## Rules that must always hold
 1. The saw is never started unless coolant and dust monitoring are both sending heartbeats.
@@ -17,7 +20,7 @@
 4. There are never two copies of a process.
 5. A process that restarts too often is given up on, its dependents stay down, and the log says why.
 6. Shutdown leaves nothing running. A process gets its whole grace period, and is then killed.
-7. Nothing but SIGSTOP, which no program can refuse, suspends the supervisor while its processes run.
+7. No signal but SIGSTOP, which can't be refused, suspends the supervisor while its processes run.
 
 ## Other rules
 - Any exit that wasn't asked for is a failure, even with code 0. So is a program that won't start.

@@ -11,6 +11,8 @@ up on a process that restarts too often, and kills one that ignores a request to
 The example's coolant pump hangs after two seconds. You'll see the saw stopped, both restarted, and
 the pump given up on when it hangs again.
 
+It needs /proc and /bin/sh, which it uses as it starts to keep a terminal from suspending it.
+
 The log goes to standard output. The exit code is 0 after a shutdown, 1 if a process had been given
 up on, 2 if the supervisor couldn't start, and otherwise 3 if some of the log couldn't be written.
 
@@ -41,24 +43,51 @@ and its standard error is passed through. On SIGTERM it should make its machine 
 Killing a program doesn't cut its motor's power, so this is no substitute for a hardware interlock.
 
 ## What's proved
-These are proved of the code that decides (src/supervisor.stet), for any dependencies and timing:
+**The file** (src/plan.stet). The plan that's run has exactly the entries that were decoded from the
+file, and no two share a name. What a process "depends on" below is exactly the processes that its
+`depends_on` names, and all that those depend on. Nothing can know whether the file itself is right.
+
+**The decisions** (src/supervisor.stet), for any dependencies and timing:
 - A process is started only when all that it depends on have sent a heartbeat within their timeouts,
   its last copy and its dependents have gone, and its delay is over.
 - While a process that has lost a dependency is yet to be told to stop, or one has outlasted its
   grace period and is yet to be killed, the supervisor neither rests nor starts anything. It never
-  asks to sleep past a deadline.
+  asks to sleep past a time at which something falls due.
 - A process whose own dependencies are healthy is stopped only for going quiet or for a shutdown,
   and only after its dependents have gone. None is killed before its grace period is over.
+- The reason that's chosen for a stop is true. A dependency is blamed only if it failed itself.
 - A failed process whose window is full of restarts is never started. Outside a shutdown it's given
   up on, which is for good, and no other is. One that's free to start is started.
 - Nothing starts during a shutdown, which finishes only once every process is known to have gone.
 
-The event loop (src/runner.stet) is proved to start only the process that was just chosen, and not
-to return before the shutdown has finished.
+**The event loop** (src/runner.stet), up to its calls of Stet's library:
+- Each start, stop and kill that's chosen is carried out before the loop waits again, and it makes
+  no others. A start runs that process's command. A stop sends SIGTERM to that process's group, and
+  a kill sends SIGKILL.
+- It asks to sleep only when nothing is due, and for no longer than the decisions allow.
+- A heartbeat or an exit counts only for the process that it came from. Each exit that's reported
+  is noted, and so is each heartbeat that's recognized, unless its sender has died.
+- Any caught signal but Ctrl-Z begins a shutdown, and nothing else does. The loop doesn't return
+  until that has finished. The exit code is then 1 if a process was given up on, and only then.
+
+The proofs are about what the loop asks for, and not how long the system takes. In particular, it
+watches nothing while the system is starting a program, which can take 30 seconds on a stuck disk.
+
+## What's checked as it runs
+- The starting order comes from a library. If it put a process before one that it depends on, the
+  supervisor would panic before starting anything.
+- If the loop were to start a second copy, or signal a process that it doesn't have, it would panic,
+  which kills all its processes.
+- It starts nothing until /proc/self/status shows that SIGTTIN and SIGTTOU are ignored.
 
 ## What's only tested
-Reading the file and working out indirect dependencies, recognizing heartbeats, noticing exits,
-sending the signals, waking on time, the log and the lock are only tested. src/main.tests runs the
-whole program in simulated time, with generated mixes of crashes and hangs. test/run.py runs it with
-real stand-ins that hang, crash, ignore SIGTERM, flood their output and leave helpers behind, and
-with a log that nobody reads.
+That a good file is accepted and how its JSON is read, recognizing heartbeats, which signals are
+caught, the wording of the log and the lock are only tested. So is what Stet's library and the system
+do: reporting exits, delivering signals, ending a process's helpers and waking on time.
+- src/main.tests runs the three-process shop in simulated time, and checks its log.
+- src/shops.tests generates shops of up to five processes, with their own dependencies, times,
+  crashes, hangs and slow stops. Stand-ins record what they're sent, and src/shift.tests checks that
+  each start, SIGTERM and SIGKILL came when it was due, and that the log's reasons are true.
+- test/run.py uses real stand-ins that hang, crash, ignore SIGTERM, flood their output and leave
+  helpers behind. It also tries a log that nobody reads, the signals that suspend a program, and
+  running in the background of a terminal.
