@@ -9,8 +9,8 @@
 - **What happens after a process is given up on?** The supervisor carries on with the processes that
   don't depend on it. Only starting the supervisor again gives that process another try.
 - **How long may a start hold up the watching?** Nothing is watched while the system starts a
-  program. That usually takes milliseconds, and fails after 30 seconds. In the three-process shop the
-  saw is never cutting during another's start, but it may be if the file lists an unrelated program.
+  program. That usually takes milliseconds, and fails after 30 seconds. In the three-process shop
+  the saw is never cutting during another's start, but it may be if the file lists an unrelated one.
 
 ## Rules that must always hold
 1. The saw is never started unless coolant and dust monitoring are both sending heartbeats.

@@ -82,8 +82,8 @@ watches nothing while the system is starting a program, which can take 30 second
 
 ## What's only tested
 That a good file is accepted and how its JSON is read, recognizing heartbeats, which signals are
-caught, the wording of the log and the lock are only tested. So is what Stet's library and the system
-do: reporting exits, delivering signals, ending a process's helpers and waking on time.
+caught, the wording of the log and the lock are only tested. So is what Stet's library and the
+system do: reporting exits, delivering signals, ending a process's helpers and waking on time.
 - src/main.tests runs the three-process shop in simulated time, and checks its log.
 - src/shops.tests generates shops of up to five processes, with their own dependencies, times,
   crashes, hangs and slow stops. Stand-ins record what they're sent, and src/shift.tests checks that
