@@ -1,0 +1,104 @@
+# What the scripts share. They run the built program, $PROGRAM, in an empty folder.
+import json
+import os
+import signal
+import subprocess
+import sys
+import tempfile
+import time
+from pathlib import Path
+
+STAND_IN = str(Path(__file__).resolve().with_name("stand_in.py"))
+HEARTBEAT_TIMEOUT = 2
+GRACE_PERIOD = 1.5
+PROMPTLY = 1  # This allows for a busy machine. It takes a few milliseconds on an idle one.
+
+
+def wait_for(condition):
+    deadline = time.monotonic() + 20
+    while not condition():
+        assert time.monotonic() < deadline, "gave up waiting"
+        time.sleep(0.02)
+
+
+def is_alive(pid):
+    try:
+        return ") Z " not in Path(f"/proc/{pid}/stat").read_text()
+    except (FileNotFoundError, ProcessLookupError):
+        return False
+
+
+class Shop:
+    """A supervisor of three stand-ins. Each keyword gives the traits of one."""
+
+    def __init__(self, output=None, **traits):
+        self.folder = Path(tempfile.mkdtemp(prefix="the shop's $1 ", dir="."))
+        processes = [
+            {
+                "name": name,
+                "command": [sys.executable, STAND_IN, name, *traits.get(name, "").split()],
+                "depends_on": ["coolant", "dust"] if name == "saw" else [],
+                "heartbeat_timeout": HEARTBEAT_TIMEOUT,
+                "grace_period": GRACE_PERIOD,
+                "restart_delay": 0.2,
+            }
+            for name in ["saw", "coolant", "dust"]
+        ]
+        (self.folder / "processes.json").write_text(json.dumps({"processes": processes}))
+        (self.folder / "events").touch()
+        with open(self.folder / "log", "w") as log:
+            self.command = [os.environ["PROGRAM"], self.folder]
+            # It leads a group, as a shell's job does. Signals can't suspend an orphaned group.
+            self.supervisor = subprocess.Popen(
+                self.command, stdout=output or log, stderr=output or log, preexec_fn=os.setpgrp
+            )
+
+    def __enter__(self):
+        return self
+
+    def __exit__(self, failure, *_):
+        self.supervisor.kill()
+        self.supervisor.wait()
+        if failure:
+            print(self.log(), (self.folder / "events").read_text(), sep="\n")
+
+    def log(self):
+        return (self.folder / "log").read_text()
+
+    def events(self):
+        return [line.split() for line in (self.folder / "events").read_text().splitlines()]
+
+    def times(self, event):
+        return [float(row[3]) for row in self.events() if row[:2] == event.split()]
+
+    def when(self, event, number=1):
+        """Waits for an event to have happened this many times, and returns the last one's time."""
+        wait_for(lambda: len(self.times(event)) >= number)
+        return self.times(event)[number - 1]
+
+    def signal(self, name, number):
+        sent = time.monotonic()
+        os.kill([int(row[2]) for row in self.events() if row[:2] == [name, "started"]][-1], number)
+        return sent
+
+    def survivors(self):
+        return [row for row in self.events() if is_alive(row[2])]
+
+    def shut_down(self, exit_code=0):
+        self.supervisor.terminate()
+        assert self.supervisor.wait(20) == exit_code, self.supervisor.returncode
+        assert not self.survivors()
+
+
+def check_still_watching(shop):
+    crashed = shop.signal("coolant", signal.SIGUSR2)
+    assert shop.when("saw told") - crashed < PROMPTLY
+    shop.when("saw beating", 2)
+
+
+def run_tests(definitions):
+    """Runs a script's tests, or just those that its command line names."""
+    for name, test in definitions.items():
+        if name.startswith("test_") and name in (sys.argv[1:] or [name]):
+            print(name, flush=True)
+            test()
