@@ -1,4 +1,5 @@
 # What the scripts share. They run the built program, $PROGRAM, in an empty folder.
+import fcntl
 import json
 import os
 import signal
@@ -9,6 +10,7 @@ import time
 from pathlib import Path
 
 STAND_IN = str(Path(__file__).resolve().with_name("stand_in.py"))
+NAMES = ["saw", "coolant", "dust"]
 HEARTBEAT_TIMEOUT = 2
 GRACE_PERIOD = 1.5
 PROMPTLY = 1  # This allows for a busy machine. It takes a few milliseconds on an idle one.
@@ -29,23 +31,35 @@ def is_alive(pid):
 
 
 class Shop:
-    """A supervisor of three stand-ins. Each keyword gives the traits of one."""
+    """A supervisor of three stand-ins. Each keyword gives the traits of one.
 
-    def __init__(self, output=None, **traits):
+    The program that's named as `stuck` doesn't load until `unstick`, as if its disk had stalled.
+    """
+
+    def __init__(self, output=None, stuck=None, **traits):
         self.folder = Path(tempfile.mkdtemp(prefix="the shop's $1 ", dir="."))
         processes = [
             {
                 "name": name,
-                "command": [sys.executable, STAND_IN, name, *traits.get(name, "").split()],
+                "command": [f"./{name}", sys.executable, STAND_IN, name]
+                + traits.get(name, "").split(),
                 "depends_on": ["coolant", "dust"] if name == "saw" else [],
                 "heartbeat_timeout": HEARTBEAT_TIMEOUT,
                 "grace_period": GRACE_PERIOD,
                 "restart_delay": 0.2,
             }
-            for name in ["saw", "coolant", "dust"]
+            for name in NAMES
         ]
         (self.folder / "processes.json").write_text(json.dumps({"processes": processes}))
         (self.folder / "events").touch()
+        for name in NAMES:
+            (self.folder / name).write_text('#!/bin/sh\nexec "$@"\n')
+            (self.folder / name).chmod(0o755)
+        if stuck:
+            # Whoever opens a leased file waits for its holder, who is told so by SIGIO.
+            signal.signal(signal.SIGIO, lambda *_: None)
+            self.lease = open(self.folder / stuck)
+            fcntl.fcntl(self.lease, fcntl.F_SETLEASE, fcntl.F_WRLCK)
         with open(self.folder / "log", "w") as log:
             self.command = [os.environ["PROGRAM"], self.folder]
             # It leads a group, as a shell's job does. Signals can't suspend an orphaned group.
@@ -61,6 +75,12 @@ class Shop:
         self.supervisor.wait()
         if failure:
             print(self.log(), (self.folder / "events").read_text(), sep="\n")
+
+    def wait_until_stuck(self):
+        wait_for(lambda: fcntl.fcntl(self.lease, fcntl.F_GETLEASE) != fcntl.F_WRLCK)
+
+    def unstick(self):
+        self.lease.close()
 
     def log(self):
         return (self.folder / "log").read_text()
