@@ -10,7 +10,7 @@ import time
 from pathlib import Path
 
 STAND_IN = str(Path(__file__).resolve().with_name("stand_in.py"))
-NAMES = ["saw", "coolant", "dust"]
+DEPENDS_ON = {"saw": ["coolant", "dust"], "coolant": [], "dust": [], "feeder": ["saw"]}
 HEARTBEAT_TIMEOUT = 2
 GRACE_PERIOD = 1.5
 PROMPTLY = 1  # This allows for a busy machine. It takes a few milliseconds on an idle one.
@@ -34,25 +34,27 @@ class Shop:
     """A supervisor of three stand-ins. Each keyword gives the traits of one.
 
     The program that's named as `stuck` doesn't load until `unstick`, as if its disk had stalled.
+    That may be a fourth, the feeder, which starts while the saw is cutting.
     """
 
     def __init__(self, output=None, stuck=None, **traits):
         self.folder = Path(tempfile.mkdtemp(prefix="the shop's $1 ", dir="."))
+        names = [name for name in DEPENDS_ON if name != "feeder" or name == stuck]
         processes = [
             {
                 "name": name,
                 "command": [f"./{name}", sys.executable, STAND_IN, name]
                 + traits.get(name, "").split(),
-                "depends_on": ["coolant", "dust"] if name == "saw" else [],
+                "depends_on": DEPENDS_ON[name],
                 "heartbeat_timeout": HEARTBEAT_TIMEOUT,
                 "grace_period": GRACE_PERIOD,
                 "restart_delay": 0.2,
             }
-            for name in NAMES
+            for name in names
         ]
         (self.folder / "processes.json").write_text(json.dumps({"processes": processes}))
         (self.folder / "events").touch()
-        for name in NAMES:
+        for name in names:
             (self.folder / name).write_text('#!/bin/sh\nexec "$@"\n')
             (self.folder / name).chmod(0o755)
         if stuck:
