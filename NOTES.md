@@ -8,9 +8,6 @@
   after its own grace period. The default times are guesses, which the shop has to set for its saw.
 - **What happens after a process is given up on?** The supervisor carries on with the processes that
   don't depend on it. Only starting the supervisor again gives that process another try.
-- **How long may a start hold up the watching?** Nothing is watched while the system starts a
-  program. That usually takes milliseconds, and fails after 30 seconds. In the three-process shop
-  the saw is never cutting during another's start, but it may be if the file lists an unrelated one.
 
 ## Rules that must always hold
 1. The saw is never started unless coolant and dust monitoring are both sending heartbeats.
@@ -24,6 +21,8 @@
 
 ## Other rules
 - Any exit that wasn't asked for is a failure, even with code 0. So is a program that won't start.
+- Each program is started through /bin/sh. The time that it takes to load is part of its
+  `startup_timeout`, and one that's missing or can't be run shows as an exit with code 127 or 126.
 - Only a start after a process's own failure counts as a restart. The saw's start after a failure of
   the pump doesn't. The count is made when the failed process has gone.
 - One heartbeat is enough for dependents to start. One that's read after its deadline doesn't count,

@@ -11,7 +11,7 @@ up on a process that restarts too often, and kills one that ignores a request to
 The example's coolant pump hangs after two seconds. You'll see the saw stopped, both restarted, and
 the pump given up on when it hangs again.
 
-It needs /proc and /bin/sh, which it uses as it starts to keep a terminal from suspending it.
+It needs /proc and /bin/sh. The shell and the supervisor's own file should be on a local disk.
 
 The log goes to standard output. The exit code is 0 after a shutdown, 1 if a process had been given
 up on, 2 if the supervisor couldn't start, and otherwise 3 if some of the log couldn't be written.
@@ -62,8 +62,8 @@ file, and no two share a name. What a process "depends on" below is exactly the 
 
 **The event loop** (src/runner.stet), up to its calls of Stet's library:
 - Each start, stop and kill that's chosen is carried out before the loop waits again, and it makes
-  no others. A start runs that process's command. A stop sends SIGTERM to that process's group, and
-  a kill sends SIGKILL.
+  no others. A start hands that process's command to /bin/sh. A stop sends SIGTERM to that process's
+  group, and a kill sends SIGKILL.
 - It asks to sleep only when nothing is due, and for no longer than the decisions allow.
 - A heartbeat or an exit counts only for the process that it came from. Each exit that's reported
   is noted, and so is each heartbeat that's recognized, unless its sender has died.
@@ -71,7 +71,7 @@ file, and no two share a name. What a process "depends on" below is exactly the 
   until that has finished. The exit code is then 1 if a process was given up on, and only then.
 
 The proofs are about what the loop asks for, and not how long the system takes. In particular, it
-watches nothing while the system is starting a program, which can take 30 seconds on a stuck disk.
+watches nothing while the system is starting /bin/sh. It doesn't wait for the program itself.
 
 ## What's checked as it runs
 - The starting order comes from a library. If it put a process before one that it depends on, the

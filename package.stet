@@ -4,6 +4,7 @@ stet 55 sha384:26ddffcae810c9e652173bd82c143449b901fbec22662ef3d37be99e9c436ea6b
 limits src/main.stet
   may read $1, /proc/self/status
   may edit $1/lock
-  may run anything
+  may run /bin/sh -c *
   only src/runner, src/suspension may use programs
   only src/runner may use exec.start
+  only src/runner, src/suspension may use exec.any_program

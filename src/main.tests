@@ -18,10 +18,15 @@ fn in_shop(scene: fn()) {
   scenarios.run(main, autostart: false, files: [("shop/processes.json", shop)], () => {
     // A scene can't exec, so here SIGTTIN and SIGTTOU are ignored from the start.
     write_file("/proc/self/status", "SigIgn:\t0000000000300000\n")
-    for name in ["saw", "coolant", "dust"] { Exec.register(name, beats(300)) }
+    for name in ["saw", "coolant", "dust"] { register(name, beats(300)) }
     scene()
   })
 }
+
+// Each program is started through the shell, whose last argument here is the program's name.
+fn register(name: Str, script: Script) { Exec.register("/bin/sh", script, [name]) }
+fn register_once(name: Str, script: Script) { Exec.register_once("/bin/sh", script, [name]) }
+fn started_names() -> List<Text> { Exec.calls.map(words => words[words.size - 1]) }
 
 // Sends a heartbeat after each second, and hangs once it has sent this many.
 fn beats(count: Int) -> Script { Script { steps: beat_steps(count) + [:sleep(24h)] } }
@@ -77,7 +82,7 @@ test "a missing or wrong file is reported" {
 
 test "the saw starts only once the slower of the two is sending heartbeats" {
   in_shop(() => {
-    Exec.register("dust", Script { steps: [:stdout("warming up\n"), :sleep(5s)] + beat_steps(99) })
+    register("dust", Script { steps: [:stdout("warming up\n"), :sleep(5s)] + beat_steps(99) })
     supervisor = start_command("shop")
     wait(1m)
     expect log_of(supervisor) == [
@@ -94,7 +99,7 @@ test "the saw starts only once the slower of the two is sending heartbeats" {
 test "a crash stops the saw at once, and they restart in order" (is_dust: Bool) {
   in_shop(() => {
     name = if is_dust { "dust" } else { "coolant" }
-    Exec.register_once(name, crashes_after(5))
+    register_once(name, crashes_after(5))
     supervisor = start_command("shop")
     wait(1m)
     expect log_of(supervisor, from: 5s) == [
@@ -111,8 +116,8 @@ test "a crash stops the saw at once, and they restart in order" (is_dust: Bool) 
 
 test "a hang stops the saw, and a saw that ignores that is killed" {
   in_shop(() => {
-    Exec.register_once("coolant", beats(5))
-    Exec.register_once("saw", Script { ..beats(99), ignores_signals: true })
+    register_once("coolant", beats(5))
+    register_once("saw", Script { ..beats(99), ignores_signals: true })
     supervisor = start_command("shop")
     wait(1m)
     expect log_of(supervisor, from: 5s) == [
@@ -132,7 +137,7 @@ test "a hang stops the saw, and a saw that ignores that is killed" {
 
 test "the last heartbeat of a process that has died doesn't start the saw" {
   in_shop(() => {
-    Exec.register_once("dust", Script { steps: [:sleep(1500ms), :stdout("heartbeat\n")] })
+    register_once("dust", Script { steps: [:sleep(1500ms), :stdout("heartbeat\n")] })
     supervisor = start_command("shop")
     wait(2s)
     expect log_of(supervisor, from: 1500ms) == ["1.5s dust: exited with code 0"]
@@ -141,9 +146,9 @@ test "the last heartbeat of a process that has died doesn't start the saw" {
 
 test "half a heartbeat isn't completed by another process, or by the next copy" {
   in_shop(() => {
-    Exec.register_once("coolant", Script { steps: [:stdout("heart"), :sleep(1s)] })
+    register_once("coolant", Script { steps: [:stdout("heart"), :sleep(1s)] })
     for name in ["coolant", "dust"] {
-      Exec.register(name, Script { steps: [:sleep(500ms), :stdout("beat\n"), :sleep(24h)] })
+      register(name, Script { steps: [:sleep(500ms), :stdout("beat\n"), :sleep(24h)] })
     }
 
     supervisor = start_command("shop")
@@ -156,7 +161,7 @@ test "half a heartbeat isn't completed by another process, or by the next copy" 
 test "shutdown stops the saw first, and kills whatever outlasts its grace period" {
   in_shop(() => {
     for name in ["saw", "dust"] {
-      Exec.register(name, Script { ..beats(99), ignores_signals: true })
+      register(name, Script { ..beats(99), ignores_signals: true })
     }
 
     supervisor = start_command("shop")
@@ -190,7 +195,7 @@ test "each request to stop is a shutdown, and Ctrl-Z isn't" {
     expect log_of(supervisor, from: 500ms) == ["500ms refusing to be suspended"]
     supervisor.signal(signal)
     expect supervisor.wait_for_exit(1s) == 0
-    expect Exec.calls == [["coolant"], ["dust"]] and Exec.signals == [:term, :term]
+    expect started_names() == ["coolant", "dust"] and Exec.signals == [:term, :term]
   })
 }
 
@@ -208,7 +213,7 @@ test "nothing is started if SIGTTIN and SIGTTOU could suspend the supervisor" {
 
 test "a process that keeps crashing is given up on, and the log says why the saw stays down" {
   in_shop(() => {
-    Exec.register("coolant", crashes_after(2))
+    register("coolant", crashes_after(2))
     supervisor = start_command("shop")
     wait(50550ms)
     supervisor.signal(:term)
@@ -224,13 +229,13 @@ test "a process that keeps crashing is given up on, and the log says why the saw
       "50.5s dust: ended by signal 15",
       "50.5s shut down: nothing is running",
     ]
-    expect Exec.calls.count(words => words == ["coolant"]) == 4
+    expect started_names().count(name => name == "coolant") == 4
   })
 }
 
 test "a program that can't be started is retried, and then given up on" {
   in_shop(() => {
-    Exec.register("dust", Script { runnable: false })
+    register("dust", Script { runnable: false })
     supervisor = start_command("shop")
     wait(1m)
     expect log_of(supervisor, from: 3s) == [
@@ -239,17 +244,17 @@ test "a program that can't be started is retried, and then given up on" {
       "3s dust: given up on, because it fails too often: its limit on restarts is 3 within 300s",
       "3s saw: staying down, because it depends on dust, which was given up on",
     ]
-    expect not Exec.calls.has(["saw"])
+    expect not started_names().has("saw")
   })
 }
 
 test "the supervisor carries on when its log can't be written, and says so by its exit code" {
   in_shop(() => {
-    Exec.register_once("coolant", crashes_after(5))
+    register_once("coolant", crashes_after(5))
     supervisor = start_command("shop")
     supervisor.close_output()
     wait(1m)
-    expect Exec.calls == [["coolant"], ["dust"], ["saw"], ["coolant"], ["saw"]]
+    expect started_names() == ["coolant", "dust", "saw", "coolant", "saw"]
     supervisor.signal(:term)
     expect supervisor.wait_for_exit(1s) == 3
   })
@@ -319,7 +324,7 @@ test "the rules hold however the three misbehave together" (lives: List<Life>, h
   in_shop(() => {
     for life in lives {
       script = if life.hangs { beats(life.beats) } else { crashes_after(life.beats) }
-      Exec.register_once(life.role.name, Script { ..script, ignores_signals: life.is_stubborn })
+      register_once(life.role.name, Script { ..script, ignores_signals: life.is_stubborn })
     }
 
     supervisor = start_command("shop")

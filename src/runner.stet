@@ -17,7 +17,7 @@ const heartbeat_line = "heartbeat"
 pub type Outcome = clean | gave_up
 
 type Runner {
-  folder: Path,
+  folder: Text,
   supervisor: Supervisor,
   children: children.Children<Id>,
   // Splits each process's standard output into lines.
@@ -104,7 +104,7 @@ pub fn run(plan: Plan, folder: Path, signals: sockets.SignalQueue) -> Outcome {
   claim if succeeds { (result is :gave_up) == was_any_given_up() }
 
   var runner = Runner {
-    folder,
+    folder: exec.path_argument(folder),
     supervisor: Supervisor.new(plan, Clock.monotonic()),
     children: children.Children<Id>.new(max_queued_bytes: 0),
     outputs: List.filled_by(plan.entries.size, _ => new_line_reader()),
@@ -220,6 +220,8 @@ fn Runner.handle_exit(edit self, id: Id, status: exec.ExitStatus) {
 
 fn describe_exit(status: exec.ExitStatus) -> LogLine {
   match status {
+    :exited(126) => "exited with code 126, which usually means that its program can't be run"
+    :exited(127) => "exited with code 127, which usually means that its program is missing"
     :exited(code) => "exited with code {code}"
     :killed(signal) => "ended by signal {signal}"
     :not_runnable => "couldn't be started: it isn't a program"
@@ -260,20 +262,30 @@ fn Runner.describe_reason(self, reason: StopReason) -> LogLine {
   }
 }
 
+// Nothing is watched until `exec.start` returns, and it waits for its folder and its program,
+// however slow their disk is. So it starts a shell, which does that waiting in the child, where it
+// can be timed and stopped. The shell then becomes the program, and doesn't interpret its words.
+fn shell_arguments(folder: Text, command: List<Text>) -> List<Text> {
+  claim result[4..] == command
+
+  ["-c", `CDPATH= cd -P "$1" && shift && exec "$@"`, "supervisor", folder] + command
+}
+
 fn Runner.start(edit self, id: Id) {
   // It runs that process's command once, and keeps the child under that id, with no time limit.
   spec command = (old @supervisor).plan.entries[id].command
   claim exec.start.calls.size == 1 and children.Children.add.calls.size == 1
   claim before exec.start(started, options) {
-    options.group == :tree(0s) and identical(started, exec.any_program(command[0], command[1..]))
+    options.group == :tree(0s)
+      and options.folder is none
+      and identical(started, exec.any_program("/bin/sh", shell_arguments(old @folder, command)))
   }
 
   claim before children.Children<Id>.add(_, key, _, timeout, _) { key == id and timeout == forever }
 
   @log(id, "starting")
-  words = @supervisor.plan.entries[id].command
+  words = shell_arguments(@folder, @supervisor.plan.entries[id].command)
   options = exec.Start {
-    folder: @folder,
     output: :pipe,
     error: :inherit,
     // A tree hasn't ended until all that the process started has, even in other process groups.
@@ -281,7 +293,7 @@ fn Runner.start(edit self, id: Id) {
   }
 
   @outputs[id] = new_line_reader()
-  if not @children.add(id, exec.start(exec.any_program(words[0], words[1..]), options)) {
+  if not @children.add(id, exec.start(exec.any_program("/bin/sh", words), options)) {
     panic("the Supervisor only starts a process that's down")
   }
 }

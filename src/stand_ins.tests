@@ -71,8 +71,9 @@ pub FakeFloor is Floor {
   fn runs(self) -> List<Run> { @history }
 }
 
-// The main of every stand-in.
-pub fn play(name: Str) -> u8 {
+// The main of every stand-in. It takes the place of the shell that would start it.
+pub fn play(_shell: Str) -> u8 {
+  name = "{Env.args().last() else panic("the shell is given a program")}"
   (number, life) = Floor.begin(name)
   (has_crashed, _) = sockets.receive_signals([:term], signals => {
     tasks.race(() => work(number, life), () => await_stop(number, life, signals))

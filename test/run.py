@@ -51,6 +51,25 @@ def test_giving_up():
         assert len(shop.times("coolant started")) == 4 and not shop.times("saw started")
 
 
+def test_a_program_that_is_missing_or_cannot_be_run():
+    for spoil, reason in [(os.unlink, "is missing"), (lambda p: p.chmod(0o644), "can't be run")]:
+        with Shop() as shop:
+            shop.when("saw beating")
+            spoil(shop.folder / "dust")
+            shop.signal("dust", signal.SIGUSR2)
+            wait_for(lambda: "dust: given up on" in shop.log())
+            shop.shut_down(exit_code=1)
+            assert shop.log().count(f"its program {reason}") == 3
+
+
+def test_arguments_arrive_as_they_were_written():
+    words = ["$HOME", "*", "a;b", "'", '"', "`id`", "-x", "\\"]
+    with Shop(saw=" ".join(words)) as shop:
+        shop.when("saw beating")
+        with open(f"/proc/{shop.pid('saw')}/cmdline") as arguments:
+            assert arguments.read().split("\0")[3:-1] == words
+
+
 def test_shutdown_kills_the_stubborn_and_their_helpers():
     with Shop(saw="stubborn has_helper", dust="has_helper") as shop:
         for event in ["saw beating", "saw helped", "dust helped"]:

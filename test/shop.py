@@ -98,9 +98,12 @@ class Shop:
         wait_for(lambda: len(self.times(event)) >= number)
         return self.times(event)[number - 1]
 
+    def pid(self, name):
+        return [int(row[2]) for row in self.events() if row[:2] == [name, "started"]][-1]
+
     def signal(self, name, number):
         sent = time.monotonic()
-        os.kill([int(row[2]) for row in self.events() if row[:2] == [name, "started"]][-1], number)
+        os.kill(self.pid(name), number)
         return sent
 
     def survivors(self):
@@ -120,7 +123,7 @@ def check_still_watching(shop):
 
 def run_tests(definitions):
     """Runs a script's tests, or just those that its command line names."""
-    for name, test in definitions.items():
+    for name, test in list(definitions.items()):
         if name.startswith("test_") and name in (sys.argv[1:] or [name]):
             print(name, flush=True)
             test()
