@@ -144,6 +144,20 @@ test "the last heartbeat of a process that has died doesn't start the saw" {
   })
 }
 
+test "a heartbeat that grew old while the supervisor was held up doesn't start the saw" {
+  in_shop(() => {
+    register_once("coolant", beats(1))
+    supervisor = start_command("shop")
+    wait(500ms)
+    supervisor.signal(:stop)
+    wait(7s)
+    supervisor.signal(:cont)
+    wait(2s)
+    expect started_names() == ["coolant", "dust"]
+    expect log_of(supervisor, from: 1s) == ["8s dust: sending heartbeats"]
+  })
+}
+
 test "half a heartbeat isn't completed by another process, or by the next copy" {
   in_shop(() => {
     register_once("coolant", Script { steps: [:stdout("heart"), :sleep(1s)] })
