@@ -1,6 +1,7 @@
 // These tests run the real main on other shops, and judge it by what its children saw.
 import json
 import sim
+import time
 import server/scenarios { HostProcess, start_command, wait, write_file }
 import ./main as program
 import ./plan { Entry }
@@ -23,11 +24,11 @@ fn entry(name: Str, depends_on: List<Text> = []) -> Entry {
 
 // Its times are in tenths of a second, since each simulated call takes a millisecond or so.
 fn describe(run: Run, launch: Moment) -> Text {
-  told = if run.told_to_stop is some(time) { ", told at {tenths(time - launch)}" } else { "" }
+  told = if run.told_to_stop is some(moment) { ", told at {tenths(moment - launch)}" } else { "" }
   "{run.name} at {tenths(run.started - launch)}{told}, {run.ending} at {tenths(run.last_seen - launch)}"
 }
 
-fn tenths(time: Duration) -> Duration { 100ms * ((time + 20ms) / 100ms) }
+fn tenths(span: Duration) -> Duration { 100ms * ((span + 20ms) / 100ms) }
 
 test "each process in a chain gets its own signals, at its own times" {
   Floor.add_life("water", Life { beats: [1s], stops_after: 300ms })
@@ -107,13 +108,18 @@ fn any_life() -> Life {
 
 const names: List<Text> = ["water", "coolant", "dust", "saw", "feeder"]
 
-test "the rules hold for any dependencies, times and misbehavior" (_seed: u32) {
+fn any_shop() -> List<Entry> {
   var entries = List<Entry>()
   for at, name in names[..1 + Sim.below(names.size)] {
     entries.insert(Sim.below(at + 1), any_entry(name, names[..at]))
     for _ in 0..Sim.below(6) { Floor.add_life(name, any_life()) }
   }
 
+  entries
+}
+
+test "the rules hold for any dependencies, times and misbehavior" (_seed: u32) {
+  entries = any_shop()
   in_shop(entries, supervisor => {
     launch = Clock.now()
     wait(tenths_from(1, 150))
@@ -130,5 +136,32 @@ test "the rules hold for any dependencies, times and misbehavior" (_seed: u32) {
       exit_code,
       log,
     }.check()
+  })
+}
+
+test "however the supervisor is held up, each start follows recent heartbeats" (_seed: u32) {
+  entries = any_shop().map(drawn => Entry { ..drawn, startup_timeout: tenths_from(2, 100) })
+  in_shop(entries, supervisor => {
+    for _ in 0..4 {
+      wait(tenths_from(0, 3) + 50ms)
+      supervisor.signal(:stop)
+      wait(tenths_from(1, 50))
+      supervisor.signal(:cont)
+    }
+
+    wait(1s)
+
+    // The log says when a start was chosen. Nothing can help a stall between that and the start.
+    for line in supervisor.stdout().lines() {
+      started =
+        entries.first_where(listed => line.ends_with(" {listed.name}: starting")) else continue
+      chosen = time.parse(line.cut(' ').0) else panic("a line has no time")
+      for needed in entries.filter(listed => started.depends_on.has(listed.name)) {
+        oldest = chosen - needed.heartbeat_timeout - 250ms  // NOTES.md gives this allowance.
+        expect Floor.runs().any(run => {
+          run.name == needed.name and run.beats.any(beat => oldest <= beat <= chosen)
+        })
+      }
+    }
   })
 }
