@@ -27,6 +27,8 @@
   the pump doesn't. The count is made when the failed process has gone.
 - One heartbeat is enough for dependents to start. One that's read after its deadline doesn't count,
   even if the supervisor itself was held up, so a long stall restarts everything.
+- The supervisor looks at its children at least ten times a second. After a stall it can't tell when
+  a heartbeat was sent, so it dates it no later than a quarter of a second after its last look began.
 - A failure signals all dependents at once, direct or not, so that none can hold up the saw's stop.
   A shutdown goes in reverse dependency order, so the grace periods along a chain add up.
 - A second signal doesn't hurry a shutdown. Ctrl-Z is refused, with a line in the log.

@@ -14,6 +14,10 @@ import ./supervisor { Action, Step, StopReason, Supervisor }
 
 const heartbeat_line = "heartbeat"
 
+// A heartbeat is only known to have come during this round or the last. Keeping two rounds within
+// `dating_error` means that it counts from when it's read, unless the supervisor was held up.
+const longest_wait = 100ms
+
 pub type Outcome = clean | gave_up
 
 type Runner {
@@ -22,6 +26,8 @@ type Runner {
   children: children.Children<Id>,
   // Splits each process's standard output into lines.
   outputs: List<streams.LineReader>,
+  // All that was sent before this has been read.
+  read_until: MonotonicTime,
 }
 
 // Ctrl-Z is caught only to be refused, since it would leave the saw running with nobody watching.
@@ -59,7 +65,7 @@ pub fn run(plan: Plan, folder: Path, signals: sockets.SignalQueue) -> Outcome {
       or (last Supervisor.next_step(_, asked_at) returned none
         and last Supervisor.wake_time(_, now) returned wake
         and now == asked_at
-        and time == wake - now)
+        and time == min(wake - now, longest_wait))
   }
 
   // Its only other wait is for a start. Adding a child and logging a line don't wait.
@@ -77,7 +83,7 @@ pub fn run(plan: Plan, folder: Path, signals: sockets.SignalQueue) -> Outcome {
   claim before Supervisor.next_step(_, _) { has_listened_since_choosing() }
 
   // A heartbeat or an exit is noted only for the process that it came from, at the present time.
-  claim before Supervisor.note_heartbeat(_, id, now) {
+  claim before Supervisor.note_heartbeat(_, id, _, now) {
     last children.Children<Id>.next returned event
       and event is some(:output(sender, bytes))
       and sender == id
@@ -108,6 +114,7 @@ pub fn run(plan: Plan, folder: Path, signals: sockets.SignalQueue) -> Outcome {
     supervisor: Supervisor.new(plan, Clock.monotonic()),
     children: children.Children<Id>.new(max_queued_bytes: 0),
     outputs: List.filled_by(plan.entries.size, _ => new_line_reader()),
+    read_until: Clock.monotonic(),
   }
 
   while not runner.supervisor.is_finished() {
@@ -120,8 +127,10 @@ pub fn run(plan: Plan, folder: Path, signals: sockets.SignalQueue) -> Outcome {
       runner.perform(step)
       runner.listen(signals, 0s)
     } else {
-      runner.listen(signals, runner.supervisor.wake_time(now) - now)
+      runner.listen(signals, min(runner.supervisor.wake_time(now) - now, longest_wait))
     }
+
+    runner.read_until = now
   }
 
   journal.line("shut down: nothing is running")
@@ -183,6 +192,7 @@ fn Runner.handle_output(edit self, id: Id, take bytes: List<u8>) {
       and not children.Children<Id>.child(key: id) returned none
       and not Exec.has_ended returned true)
 
+  claim before Supervisor.note_heartbeat(_, _, sent_after, _) { sent_after == old @read_until }
   claim before Exec.has_ended(child) {
     last children.Children<Id>.child(_, key) returned found and key == id and found == child.id()
   }
@@ -194,7 +204,7 @@ fn Runner.handle_output(edit self, id: Id, take bytes: List<u8>) {
   if Exec.has_ended(child) { return }
 
   was_starting = @supervisor.phase(id) is :starting(_)
-  @supervisor.note_heartbeat(id, Clock.monotonic())
+  @supervisor.note_heartbeat(id, @read_until, Clock.monotonic())
   if was_starting and @supervisor.phase(id) is :healthy(_) { @log(id, "sending heartbeats") }
 }
 

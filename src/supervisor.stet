@@ -65,17 +65,34 @@ pub fn Supervisor.new(plan: Plan, now: MonotonicTime) -> Supervisor {
 
 pub fn Supervisor.phase(self, id: Id) -> Phase { @states[id].phase }
 
-// A late heartbeat doesn't count, even if the delay was the supervisor's own, because there's no
-// telling how long it sat in the pipe.
-pub fn Supervisor.note_heartbeat(edit self, id: Id, now: MonotonicTime) {
+// A heartbeat is never taken to be newer than it is by more than this.
+const dating_error = 250ms
+
+// Notes a heartbeat that's read `now`. If the supervisor was held up, it may have sat in its pipe
+// ever since `sent_after`. So it doesn't count if it may have been late, or may have expired since.
+pub fn Supervisor.note_heartbeat(edit self, id: Id, sent_after: MonotonicTime, now: MonotonicTime) {
   spec was = (old @states)[id]
   spec timeout = (old @plan).entries[id].heartbeat_timeout
+  spec expiry = min(now, sent_after + dating_error) + timeout
   claim @states[id]
-    == if is_on_time(was, now) { State { ..was, phase: :healthy(now + timeout) } } else { was }
+    == if is_on_time(was, now) and now < expiry {
+      State { ..was, phase: :healthy(expiry) }
+    } else {
+      was
+    }
+
   claim changes_only(old self, self, id)
 
-  if @phase(id) is :starting(deadline) | :healthy(deadline) and now < deadline {
-    @states[id].phase = :healthy(now + @plan.entries[id].heartbeat_timeout)
+  // The harm to rule out is a saw that's started on the strength of an old heartbeat.
+  claim every later: MonotonicTime {
+    if is_beating(@states[id], later) {
+      is_beating(was, later) or later < sent_after + 250ms + timeout
+    }
+  }
+
+  next_deadline = min(now, sent_after + dating_error) + @plan.entries[id].heartbeat_timeout
+  if @phase(id) is :starting(deadline) | :healthy(deadline) and now < min(deadline, next_deadline) {
+    @states[id].phase = :healthy(next_deadline)
   }
 }
 

@@ -13,7 +13,7 @@ fn Bench.id(self, name: Str) -> Id {
 }
 
 fn Bench.beat(edit self, names: Str) {
-  for name in names.words() { @supervisor.note_heartbeat(@id(name), @now) }
+  for name in names.words() { @supervisor.note_heartbeat(@id(name), @now, @now) }
 }
 
 fn Bench.exit(edit self, names: Str) {
@@ -34,7 +34,9 @@ fn Bench.steps(edit self, after: Duration = 0s) -> Text {
 
 // Starts every process, and has each send a heartbeat.
 fn Bench.start_all(edit self) {
-  while @supervisor.next_step(@now) is some(step) { @supervisor.note_heartbeat(step.id, @now) }
+  while @supervisor.next_step(@now) is some(step) {
+    @supervisor.note_heartbeat(step.id, @now, @now)
+  }
 }
 
 fn shop() -> Bench {
