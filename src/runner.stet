@@ -78,6 +78,12 @@ pub fn run(plan: Plan, folder: Path, signals: sockets.SignalQueue) -> Outcome {
     journal.line,
   ]
 
+  // Nor does it use a file or print, since those block the thread without counting as a wait.
+  claim never uses files except [exec.start]
+  claim never uses Console
+  claim never uses Stdout
+  claim never uses Log
+
   // Each step is chosen at the present time, and after one more look at the children.
   claim before Supervisor.next_step(_, now) { last Clock.monotonic returned time and time == now }
   claim before Supervisor.next_step(_, _) { has_listened_since_choosing() }

@@ -73,4 +73,16 @@ def test_log_to_a_stuck_disk():
         assert "coolant: exited with code 3" in shop.log()
 
 
+def test_no_duty_waits_for_any_file():
+    with Shop(saw="stubborn") as shop:
+        wait_for(lambda: "saw: sending heartbeats" in shop.log())
+        with stalled(shop, ".", *os.listdir(shop.folder)):
+            hung = shop.signal("dust", signal.SIGUSR1)
+            assert shop.when("saw told") - hung < HEARTBEAT_TIMEOUT + PROMPTLY
+            shop.when("saw beating", 2)
+            shop.supervisor.terminate()
+            wait_for(lambda: not shop.survivors())
+        shop.shut_down()
+
+
 run_tests(globals())
