@@ -1,6 +1,7 @@
-// The log, which goes to standard output. A task of its own writes it, because an ordinary print
-// waits for its reader, and a paused terminal or a full pipe mustn't keep the saw from being
-// stopped.
+// The log, which goes to standard output. A thread of its own writes it, because a paused terminal,
+// a full pipe or a stuck disk mustn't keep the saw from being stopped. A task isn't enough, since a
+// write to a file blocks its whole thread.
+import cores
 import io
 import queue
 import system
@@ -10,7 +11,7 @@ import time
 // How long the last lines may wait for their reader, once the work is done.
 const final_wait = 5s
 
-pub shared port Unwritten = queue.Queue<Text> { handle }
+pub locked port Unwritten = queue.Queue<Text> { handle }
 
 pub fn new_queue() -> queue.Queue<Text> { queue.Queue<Text>.new(system.no_limit) }
 
@@ -27,9 +28,12 @@ pub fn line(message: LogLine) {
 
 // Writes the log while `work` runs. Returns the work's result, and whether every line was written.
 pub fn keep<R: Owned>(work: concurrent fn() -> R) -> (R, Bool) {
-  var is_whole = false
+  var is_whole = true
   (_, result) = tasks.race(
-    () => { is_whole = write_lines() },
+    () => {
+      // Core 0 is this thread.
+      cores.each(2, core => if core == 1 { write_lines() }) catch LinesLost(_) { is_whole = false }
+    },
     () => {
       work_result = work()
       queue.close(unwritten)
@@ -41,15 +45,17 @@ pub fn keep<R: Owned>(work: concurrent fn() -> R) -> (R, Bool) {
   (result, is_whole)
 }
 
-// Writes lines until the queue is closed and empty. Returns whether they were all written.
-fn write_lines() -> Bool {
+type LinesLost {}
+
+// Writes lines until the queue is closed and empty. Then it fails unless they were all written.
+fn write_lines() {
   var is_whole = true
   loop {
     match queue.pop(unwritten) {
       // A failure isn't the end, since a full disk may have room again later.
       :ok(text) => io.write_stdout(text) catch _ { is_whole = false }
-      :done => return is_whole
-      :not_yet => return false  // The task was canceled.
+      :done => if is_whole { return } else { fail LinesLost {} }
+      :not_yet => fail LinesLost {}  // The task was canceled.
     }
   }
 }
