@@ -299,6 +299,9 @@ fn Runner.start(edit self, id: Id) {
 
   claim before children.Children<Id>.add(_, key, _, timeout, _) { key == id and timeout == forever }
 
+  // Its exit is reported without waiting for its pipe to close, which another process can put off.
+  claim before children.Children<Id>.add(_, _, _, _, stop) { stop.read_after == 0s }
+
   @log(id, "starting")
   words = shell_arguments(@folder, @supervisor.plan.entries[id].command)
   options = exec.Start {
