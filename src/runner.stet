@@ -312,7 +312,8 @@ fn Runner.start(edit self, id: Id) {
   }
 
   @outputs[id] = new_line_reader()
-  if not @children.add(id, exec.start(exec.any_program("/bin/sh", words), options)) {
+  child = exec.start(exec.any_program("/bin/sh", words), options)
+  if not @children.add(id, child, stop: exec.StopOptions { read_after: 0s }) {
     panic("the Supervisor only starts a process that's down")
   }
 }
