@@ -1,5 +1,9 @@
 #!/usr/bin/env -S python3 -B
 # Tests the built program when part of a process outlives it.
+import os
+import signal
+from pathlib import Path
+
 from shop import Shop, check_still_watching, run_tests
 
 
@@ -14,6 +18,21 @@ def test_a_crash_is_noticed_while_its_output_is_held_open():
         with hold_output(shop, "coolant"):
             check_still_watching(shop)
             shop.shut_down()
+
+
+def kill_tracker(shop, name):
+    """Kills the stet-exec that would clear up after a process, as a lack of memory might."""
+    status = Path(f"/proc/{shop.pid(name)}/stat").read_text()
+    tracker = int(status.rpartition(")")[2].split()[1])
+    assert Path(f"/proc/{tracker}/cmdline").read_text().startswith("stet-exec")
+    os.kill(tracker, signal.SIGKILL)
+
+
+def test_shutdown_leaves_nothing_after_a_tracker_is_killed():
+    with Shop(saw="has_helper") as shop:
+        shop.when("saw helped")
+        kill_tracker(shop, "saw")
+        shop.shut_down()
 
 
 run_tests(globals())

@@ -1,4 +1,5 @@
 # What the scripts share. They run the built program, $PROGRAM, in an empty folder.
+import contextlib
 import fcntl
 import json
 import os
@@ -76,6 +77,9 @@ class Shop:
         self.supervisor.kill()
         self.supervisor.wait()
         if failure:
+            for row in self.survivors():
+                with contextlib.suppress(ProcessLookupError):
+                    os.kill(int(row[2]), signal.SIGKILL)
             print(self.log(), (self.folder / "events").read_text(), sep="\n")
 
     def wait_until_stuck(self):
