@@ -35,4 +35,21 @@ def test_shutdown_leaves_nothing_after_a_tracker_is_killed():
         shop.shut_down()
 
 
+def test_no_part_of_a_process_is_left_when_it_restarts():
+    names = ["coolant", "dust", "saw"]
+    with Shop(**dict.fromkeys(names, "has_helper has_nested_helper")) as shop:
+        for name in names:
+            for end in [kill_tracker, lambda shop, name: shop.signal(name, signal.SIGKILL)]:
+                shop.when("saw beating")
+                starts = len(shop.times(f"{name} started"))
+                saw_starts = len(shop.times("saw started"))
+                shop.when(f"{name} helped", 2 * starts)
+                parts = [row[2] for row in shop.events() if row[0] == name]
+                end(shop, name)
+                shop.when(f"{name} started", starts + 1)
+                assert not any(Path(f"/proc/{pid}").exists() for pid in parts)
+                shop.when("saw beating", saw_starts + 1)
+        shop.shut_down()
+
+
 run_tests(globals())

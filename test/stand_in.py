@@ -38,6 +38,8 @@ if "crashes" in traits:
 # The helper leaves the process group, ignores SIGTERM and holds the heartbeat pipe open.
 if "has_helper" in traits and os.fork() == 0:
     os.setsid()
+    if "has_nested_helper" in traits and os.fork() == 0:
+        os.setsid()
     signal.alarm(120)
     signal.signal(signal.SIGTERM, signal.SIG_IGN)
     record("helped")
