@@ -39,6 +39,8 @@
 - Stopping a process also stops all that it started. If the supervisor is killed, they're all killed
   at once, with no grace period. The control programs have to run as the supervisor's user, or it
   may not be able to kill them.
+- Each process has a `stet-exec` above it. Killing that counts as the process's exit, and the
+  supervisor kills what it leaves. If that won't die within 0.2 s, the log says so and it carries on.
 - Supervision never waits for the log. Unread lines are kept in memory, and get 5 seconds after a
   shutdown. Lines that can't be written, as on a full disk, are lost. If the log's disk is stuck, a
   shutdown stops every process on time, but the supervisor's own exit waits for the disk.

@@ -5,6 +5,6 @@ limits src/main.stet
   may read $1, /proc/self/status
   may edit $1/lock
   may run /bin/sh -c *
-  only src/runner, src/suspension may use programs
+  only src/runner, src/strays, src/suspension may use programs
   only src/runner may use exec.start
   only src/runner, src/suspension may use exec.any_program

@@ -8,6 +8,7 @@ import system
 import ./journal
 import ./plan { Plan }
 import ./runner
+import ./strays { Strays }
 import ./suspension
 
 // Keeps a stone saw's control processes running, in dependency order.
@@ -30,14 +31,14 @@ fn print_order(processes: Plan) {
 
 fn main() -> u8 {
   // The plan that's run is the one in the file.
-  claim before runner.run(running, _, _) {
+  claim before runner.run(running, _, _, _) {
     any plan.parse(parsed) returned found {
       found == running and any io.read(_, _) returned contents { contents == parsed }
     }
   }
 
   // The exit code is 1 after a give-up, and after no other run.
-  claim every runner.run(_, _, _) returned outcome { (result == 1) == (outcome is :gave_up) }
+  claim every runner.run(_, _, _, _) returned outcome { (result == 1) == (outcome is :gave_up) }
 
   options = cli.read<Options>("supervisor") catch e { return cli.report(e) }
   if not options.check {
@@ -63,9 +64,10 @@ fn main() -> u8 {
     return report(e.unquoted())
   }
 
+  adopted = Strays.adopt() catch e { return report("can't adopt stray processes: {e}") }
   (outcome, is_log_whole) = sockets.receive_signals(runner.caught_signals, signals => {
     with journal.Unwritten = journal.new_queue() {
-      journal.keep(() => runner.run(processes, folder, signals))
+      journal.keep(() => runner.run(processes, folder, adopted, signals))
     }
   })
 

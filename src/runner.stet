@@ -10,6 +10,7 @@ import tasks
 import unix
 import ./journal
 import ./plan { Id, Plan }
+import ./strays { Strays }
 import ./supervisor { Action, Step, StopReason, Supervisor }
 
 const heartbeat_line = "heartbeat"
@@ -24,6 +25,7 @@ type Runner {
   folder: Text,
   supervisor: Supervisor,
   children: children.Children<Id>,
+  strays: Strays,
   // Splits each process's standard output into lines.
   outputs: List<streams.LineReader>,
   // All that was sent before this has been read.
@@ -35,7 +37,7 @@ pub const caught_signals: List<unix.SignalKind> = [:term, :int, :hup, :quit, :ts
 
 // Runs the plan's processes, with `folder` as their working folder, until a signal has asked for a
 // shutdown and they've all gone.
-pub fn run(plan: Plan, folder: Path, signals: sockets.SignalQueue) -> Outcome {
+pub fn run(plan: Plan, folder: Path, strays: Strays, signals: sockets.SignalQueue) -> Outcome {
   // No process is started except by the step that the Supervisor has just chosen.
   claim before Runner.start(_, id) {
     last Supervisor.next_step returned step and step == Step { id, action: :start }
@@ -68,14 +70,15 @@ pub fn run(plan: Plan, folder: Path, signals: sockets.SignalQueue) -> Outcome {
         and time == min(wake - now, longest_wait))
   }
 
-  // Its only other wait is for a start. Adding a child and logging a line don't wait.
-  claim never uses Timer
+  // Its only other waits are for a start and for strays. Adding a child and logging don't wait.
+  claim never uses Timer except [Strays.kill_all]
   claim never uses tasks except [
     tasks.race,
     children.Children.wait,
     exec.start,
     children.Children.add,
     journal.line,
+    Strays.kill_all,
   ]
 
   // Nor does it use a file or print, since those block the thread without counting as a wait.
@@ -119,6 +122,7 @@ pub fn run(plan: Plan, folder: Path, signals: sockets.SignalQueue) -> Outcome {
     folder: exec.path_argument(folder),
     supervisor: Supervisor.new(plan, Clock.monotonic()),
     children: children.Children<Id>.new(max_queued_bytes: 0),
+    strays,
     outputs: List.filled_by(plan.entries.size, _ => new_line_reader()),
     read_until: Clock.monotonic(),
   }
@@ -230,8 +234,14 @@ fn Runner.handle_exit(edit self, id: Id, status: exec.ExitStatus) {
     gone == id and last Clock.monotonic returned time and time == now
   }
 
+  claim before Supervisor.note_exit(_, _, _) { Strays.kill_all returned _ }
+
+  is_clean = @strays.kill_all()
   @supervisor.note_exit(id, Clock.monotonic())
   @log(id, describe_exit(status))
+  if not is_clean {
+    @log(id, "may have left something running that can't be killed")
+  }
 }
 
 fn describe_exit(status: exec.ExitStatus) -> LogLine {

@@ -4,7 +4,7 @@ import os
 import signal
 from pathlib import Path
 
-from shop import Shop, check_still_watching, run_tests
+from shop import Shop, check_still_watching, run_tests, wait_for
 
 
 def hold_output(shop, name):
@@ -50,6 +50,15 @@ def test_no_part_of_a_process_is_left_when_it_restarts():
                 assert not any(Path(f"/proc/{pid}").exists() for pid in parts)
                 shop.when("saw beating", saw_starts + 1)
         shop.shut_down()
+
+
+def test_a_logger_that_it_inherits_is_spared():
+    with Shop(launcher=["bash", "-c", 'exec "$@" > >(cat)', "bash"]) as shop:
+        shop.when("saw beating")
+        check_still_watching(shop)
+        shop.shut_down()
+        wait_for(lambda: "shut down: nothing" in shop.log())
+        assert "may have left" not in shop.log()
 
 
 run_tests(globals())

@@ -38,7 +38,7 @@ class Shop:
     That may be a fourth, the feeder, which starts while the saw is cutting.
     """
 
-    def __init__(self, output=None, stuck=None, **traits):
+    def __init__(self, output=None, stuck=None, launcher=(), **traits):
         self.folder = Path(tempfile.mkdtemp(prefix="the shop's $1 ", dir="."))
         names = [name for name in DEPENDS_ON if name != "feeder" or name == stuck]
         processes = [
@@ -64,7 +64,7 @@ class Shop:
             self.lease = open(self.folder / stuck)
             fcntl.fcntl(self.lease, fcntl.F_SETLEASE, fcntl.F_WRLCK)
         with open(self.folder / "log", "w") as log:
-            self.command = [os.environ["PROGRAM"], self.folder]
+            self.command = [*launcher, os.environ["PROGRAM"], self.folder]
             # It leads a group, as a shell's job does. Signals can't suspend an orphaned group.
             self.supervisor = subprocess.Popen(
                 self.command, stdout=output or log, stderr=output or log, preexec_fn=os.setpgrp
