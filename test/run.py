@@ -87,11 +87,17 @@ def test_killing_the_supervisor_leaves_nothing():
         wait_for(lambda: not shop.survivors())
 
 
+def check_second_is_refused(shop):
+    second = subprocess.run(shop.command, capture_output=True, timeout=20)
+    assert second.returncode == 2 and b"another supervisor" in second.stderr
+
+
 def test_a_second_supervisor_is_refused():
     with Shop() as shop:
         shop.when("saw beating")
-        second = subprocess.run(shop.command, capture_output=True, timeout=20)
-        assert second.returncode == 2 and b"another supervisor" in second.stderr
+        check_second_is_refused(shop)
+        (shop.folder / "lock").unlink()  # Someone takes it for a stale one.
+        check_second_is_refused(shop)
         shop.shut_down()
         assert len(shop.times("coolant started")) == 1
 
