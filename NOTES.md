@@ -44,4 +44,5 @@
 - Supervision never waits for the log. Unread lines are kept in memory, and get 5 seconds after a
   shutdown. Lines that can't be written, as on a full disk, are lost. If the log's disk is stuck, a
   shutdown stops every process on time, but the supervisor's own exit waits for the disk.
-- Only one supervisor can use a folder at a time. It reads processes.json once, as it starts.
+- Only one supervisor can use a folder at a time, even if `lock` is deleted. It reads processes.json
+  once, as it starts.

@@ -2,6 +2,7 @@
 //
 // Reads FOLDER/processes.json, and keeps its processes running.
 import cli
+import exec
 import io
 import sockets
 import system
@@ -37,6 +38,9 @@ fn main() -> u8 {
     }
   }
 
+  // Locking the folder needs leave to edit it, but nothing there is saved or removed.
+  claim never uses files except [io.read, io.read_text, io.lock, exec.start, exec.replace]
+
   // The exit code is 1 after a give-up, and after no other run.
   claim every runner.run(_, _, _, _) returned outcome { (result == 1) == (outcome is :gave_up) }
 
@@ -55,8 +59,9 @@ fn main() -> u8 {
     return 0
   }
 
-  // A second supervisor would start a second saw. The system releases the lock however this ends.
-  _lock = io.lock("{folder}/lock", 0s) catch e {
+  // A second supervisor would start a second saw. The system releases the locks however this ends.
+  // The folder's holds even if the file is deleted, and the file's holds across a network share.
+  _locks = (io.lock("{folder}/", 0s), io.lock("{folder}/lock", 0s)) catch e {
     if e.reason is :busy {
       return report("another supervisor is using {folder.display()}")
     }
