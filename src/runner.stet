@@ -56,6 +56,11 @@ pub fn run(plan: Plan, folder: Path, strays: Strays, signals: sockets.SignalQueu
   // std/children has its own signals, as for a child that a terminal has suspended.
   claim never uses Exec.signal except [Runner.send, children.Children.add, children.Children.wait]
 
+  // Nor does the library kill or mute one for it, by a time limit, a pause or dropping the set.
+  claim never uses children.Children.set_time_limit
+  claim never uses children.Children.pause
+  claim children.Children.new.calls.size == 1
+
   // Each step is carried out before the loop waits again.
   claim before Runner.listen(_, _, _) {
     after Supervisor.next_step(_, _) returned some(step) { was_carried_out(step) }
@@ -100,6 +105,11 @@ pub fn run(plan: Plan, folder: Path, strays: Strays, signals: sockets.SignalQueu
       and chunk == bytes
       and last Clock.monotonic returned time
       and time == now
+  }
+
+  // What's taken as read goes up to the beginning of a round, and no further.
+  claim before Runner.listen(listener, _, _) {
+    Runner.listen never called or Supervisor.next_step(now: listener.read_until) called
   }
 
   claim before Runner.handle_exit(_, id, _) {
