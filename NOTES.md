@@ -8,6 +8,14 @@
   after its own grace period. The default times are guesses, which the shop has to set for its saw.
 - **What happens after a process is given up on?** The supervisor carries on with the processes that
   don't depend on it. Only starting the supervisor again gives that process another try.
+- **Does any program need a grace period of over 60 seconds?** The process that was started gets all
+  of it. But once that has exited, Stet kills what it started 60 seconds after the SIGTERM. So a
+  script should `exec` its control program. The alternative is to refuse a longer `grace_period`.
+- **Will it run under a service manager that kills its whole control group?** If the supervisor and
+  its `stet-exec` processes all get SIGKILL together, what the control programs started runs on.
+  That includes a saw whose script didn't `exec` it. Only something outside can prevent this.
+- **Should SIGUSR1 and the like begin a shutdown?** They kill the supervisor, as they do most
+  programs, so no process gets its grace period. They could be ignored, or treated as SIGTERM.
 
 ## Rules that must always hold
 1. The saw is never started unless coolant and dust monitoring are both sending heartbeats.
@@ -17,18 +25,20 @@
 4. There are never two copies of a process.
 5. A process that restarts too often is given up on, its dependents stay down, and the log says why.
 6. Shutdown leaves nothing running. A process gets its whole grace period, and is then killed.
+   The questions above give two exceptions, for what a process starts in its turn.
 7. No signal but SIGSTOP, which can't be refused, suspends the supervisor while its processes run.
 
 ## Other rules
 - Any exit that wasn't asked for is a failure, even with code 0. So is a program that won't start.
 - Each program is started through /bin/sh. The time that it takes to load is part of its
   `startup_timeout`, and one that's missing or can't be run shows as an exit with code 127 or 126.
+  The shell may drop environment variables whose names it can't use, such as `saw.speed`.
 - Only a start after a process's own failure counts as a restart. The saw's start after a failure of
   the pump doesn't. The count is made when the failed process has gone.
 - One heartbeat is enough for dependents to start. One that's read after its deadline doesn't count,
   even if the supervisor itself was held up, so a long stall restarts everything.
 - The supervisor looks at its children at least ten times a second. After a stall it can't tell when
-  a heartbeat was sent, so it dates it no later than a quarter of a second after its last look began.
+  a heartbeat was sent, so it dates it no later than 0.25 s after its last look began.
 - A failure signals all dependents at once, direct or not, so that none can hold up the saw's stop.
   A shutdown goes in reverse dependency order, so the grace periods along a chain add up.
 - A second signal doesn't hurry a shutdown. Ctrl-Z is refused, with a line in the log.
@@ -44,5 +54,5 @@
 - Supervision never waits for the log. Unread lines are kept in memory, and get 5 seconds after a
   shutdown. Lines that can't be written, as on a full disk, are lost. If the log's disk is stuck, a
   shutdown stops every process on time, but the supervisor's own exit waits for the disk.
-- Only one supervisor can use a folder at a time, even if `lock` is deleted. It reads processes.json
-  once, as it starts.
+- Only one supervisor can use a folder at a time, even if `lock` is deleted. It reads
+  processes.json once, as it starts.

@@ -24,7 +24,7 @@ these fields, whose times are in seconds and may have fractions.
 | Field | Default | Meaning |
 |-|-|-|
 | `name` | required | What the log and `depends_on` call it |
-| `command` | required | The program and its arguments. There's no shell |
+| `command` | required | The program and its arguments. No shell syntax is interpreted |
 | `depends_on` | required | The processes that have to be sending heartbeats while it runs |
 | `startup_timeout` | 10 | How long it may take over its first heartbeat |
 | `heartbeat_timeout` | 2 | How long it may take over each later one |
@@ -50,6 +50,8 @@ file, and no two share a name. What a process "depends on" below is exactly the 
 **The decisions** (src/supervisor.stet), for any dependencies and timing:
 - A process is started only when all that it depends on have sent a heartbeat within their timeouts,
   its last copy and its dependents have gone, and its delay is over.
+- A heartbeat counts for no longer than its timeout plus 0.25 s, from the time that the event loop
+  says it was sent after. That this time is true, even after a stall, is only tested.
 - While a process that has lost a dependency is yet to be told to stop, or one has outlasted its
   grace period and is yet to be killed, the supervisor neither rests nor starts anything. It never
   asks to sleep past a time at which something falls due.
@@ -64,14 +66,16 @@ file, and no two share a name. What a process "depends on" below is exactly the 
 - Each start, stop and kill that's chosen is carried out before the loop waits again, and it makes
   no others. A start hands that process's command to /bin/sh. A stop sends SIGTERM to that process's
   group, and a kill sends SIGKILL.
-- It asks to sleep only when nothing is due, and for no longer than the decisions allow.
+- It asks to sleep only when nothing is due, and for no longer than the decisions allow. That
+  this also ends its wait for the children is only tested. It never prints or uses a file itself.
 - A heartbeat or an exit counts only for the process that it came from. Each exit that's reported
   is noted, and so is each heartbeat that's recognized, unless its sender has died.
 - Any caught signal but Ctrl-Z begins a shutdown, and nothing else does. The loop doesn't return
   until that has finished. The exit code is then 1 if a process was given up on, and only then.
 
 The proofs are about what the loop asks for, and not how long the system takes. In particular, it
-watches nothing while the system is starting /bin/sh. It doesn't wait for the program itself.
+watches nothing while the system is starting /bin/sh, though it doesn't wait for the program itself.
+After an exit it also kills any strays (src/strays.stet), and gives them about 0.2 s to die.
 
 ## What's checked as it runs
 - The starting order comes from a library. If it put a process before one that it depends on, the
@@ -82,12 +86,17 @@ watches nothing while the system is starting /bin/sh. It doesn't wait for the pr
 
 ## What's only tested
 That a good file is accepted and how its JSON is read, recognizing heartbeats, which signals are
-caught, the wording of the log and the lock are only tested. So is what Stet's library and the
-system do: reporting exits, delivering signals, ending a process's helpers and waking on time.
+caught, what the shell does with a command, killing strays, the log and the locks are only tested.
+So is what Stet's library and the system do: reporting exits, delivering signals, ending a process's
+helpers and waking on time.
 - src/main.tests runs the three-process shop in simulated time, and checks its log.
 - src/shops.tests generates shops of up to five processes, with their own dependencies, times,
   crashes, hangs and slow stops. Stand-ins record what they're sent, and src/shift.tests checks that
   each start, SIGTERM and SIGKILL came when it was due, and that the log's reasons are true.
+  It also holds the supervisor up, and checks that no start rests on an old heartbeat.
 - test/run.py uses real stand-ins that hang, crash, ignore SIGTERM, flood their output and leave
   helpers behind. It also tries a log that nobody reads, the signals that suspend a program, and
   running in the background of a terminal.
+- test/stalls.py tries programs that are slow to load, and a log on a stuck disk. It needs strace.
+- test/leftovers.py tries output that another process holds open, and kills the `stet-exec` that
+  tracks a process.
