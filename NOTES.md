@@ -1,19 +1,9 @@
 # Notes
 
 ## Open questions about the spec
-- **Should the supervisor know which process is the saw?** It doesn't. The spec says that a file
-  gives the dependencies, so the saw is protected because the file says that it depends on coolant
-  and dust. To keep that from being forgotten, every process has to have a `depends_on`.
-- **How prompt is "promptly"?** The saw gets SIGTERM as soon as a failure is noticed, and SIGKILL
-  after its own grace period. The default times are guesses, which the shop has to set for its saw.
-- **What happens after a process is given up on?** The supervisor carries on with the processes that
-  don't depend on it. Only starting the supervisor again gives that process another try.
 - **Does any program need a grace period of over 60 seconds?** The process that was started gets all
   of it. But once that has exited, Stet kills what it started 60 seconds after the SIGTERM. So a
   script should `exec` its control program. The alternative is to refuse a longer `grace_period`.
-- **Will it run under a service manager that kills its whole control group?** If the supervisor and
-  its `stet-exec` processes all get SIGKILL together, what the control programs started runs on.
-  That includes a saw whose script didn't `exec` it. Only something outside can prevent this.
 - **Should SIGUSR1 and the like begin a shutdown?** They kill the supervisor, as they do most
   programs, so no process gets its grace period. They could be ignored, or treated as SIGTERM.
 
@@ -25,7 +15,7 @@
 4. There are never two copies of a process.
 5. A process that restarts too often is given up on, its dependents stay down, and the log says why.
 6. Shutdown leaves nothing running. A process gets its whole grace period, and is then killed.
-   The questions above give two exceptions, for what a process starts in its turn.
+   The question above gives one exception, and README.md gives the signals that allow no shutdown.
 7. No signal but SIGSTOP, which can't be refused, suspends the supervisor while its processes run.
 
 ## Other rules
@@ -35,6 +25,8 @@
   The shell may drop environment variables whose names it can't use, such as `saw.speed`.
 - Only a start after a process's own failure counts as a restart. The saw's start after a failure of
   the pump doesn't. The count is made when the failed process has gone.
+- After a give-up, the processes that don't depend on that one carry on. Only starting the
+  supervisor again gives it another try.
 - One heartbeat is enough for dependents to start. One that's read after its deadline doesn't count,
   even if the supervisor itself was held up, so a long stall restarts everything.
 - The supervisor looks at its children at least ten times a second. After a stall it can't tell when

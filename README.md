@@ -42,6 +42,16 @@ and its standard error is passed through. On SIGTERM it should make its machine 
 
 Killing a program doesn't cut its motor's power, so this is no substitute for a hardware interlock.
 
+## Stopping it
+**A service manager must send SIGTERM to the supervisor alone, and wait out the grace periods,**
+which add up along a chain of dependencies. If it signals every process at once, the pump can end
+while the saw is still stopping. With systemd, set `KillMode=mixed` and a `TimeoutStopSec`
+that's longer than their sum.
+
+If the supervisor and its `stet-exec` trackers all get SIGKILL together, what the control programs
+started runs on. That includes a saw whose script didn't `exec` it. Only something outside can
+prevent this, such as a service manager that kills the whole control group.
+
 ## What's proved
 **The file** (src/plan.stet). The plan that's run has exactly the entries that were decoded from the
 file, and no two share a name. What a process "depends on" below is exactly the processes that its
