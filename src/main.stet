@@ -6,6 +6,7 @@ import exec
 import io
 import sockets
 import system
+import unix
 import ./journal
 import ./plan { Plan }
 import ./runner
@@ -35,6 +36,14 @@ fn main() -> u8 {
   claim before runner.run(running, _, _, _) {
     any plan.parse(parsed) returned found {
       found == running and any io.read(_, _) returned contents { contents == parsed }
+    }
+  }
+
+  // A signal that can be caught never kills the processes, or suspends the supervisor. Those that
+  // would do neither are left alone, since catching one would begin a shutdown.
+  claim before sockets.receive_signals(caught, _) {
+    every signal: unix.SignalKind {
+      caught.has(signal) == (signal.can_be_received and signal is not :winch | :chld | :cont)
     }
   }
 
