@@ -4,8 +4,6 @@
 - **Does any program need a grace period of over 60 seconds?** The process that was started gets all
   of it. But once that has exited, Stet kills what it started 60 seconds after the SIGTERM. So a
   script should `exec` its control program. The alternative is to refuse a longer `grace_period`.
-- **Should SIGUSR1 and the like begin a shutdown?** They kill the supervisor, as they do most
-  programs, so no process gets its grace period. They could be ignored, or treated as SIGTERM.
 
 ## Rules that must always hold
 1. The saw is never started unless coolant and dust monitoring are both sending heartbeats.
@@ -17,6 +15,8 @@
 6. Shutdown leaves nothing running. A process gets its whole grace period, and is then killed.
    The question above gives one exception, and README.md gives the signals that allow no shutdown.
 7. No signal but SIGSTOP, which can't be refused, suspends the supervisor while its processes run.
+8. Each signal that README.md lists for a shutdown stops the saw first, and the coolant pump and the
+   dust monitor only once it has gone.
 
 ## Other rules
 - Any exit that wasn't asked for is a failure, even with code 0. So is a program that won't start.
@@ -33,7 +33,7 @@
   a heartbeat was sent, so it dates it no later than 0.25 s after its last look began.
 - A failure signals all dependents at once, direct or not, so that none can hold up the saw's stop.
   A shutdown goes in reverse dependency order, so the grace periods along a chain add up.
-- A second signal doesn't hurry a shutdown. Ctrl-Z is refused, with a line in the log.
+- Ctrl-Z is refused, with a line in the log.
 - SIGTTIN and SIGTTOU are ignored. For that the supervisor runs itself again through /bin/sh as it
   starts, unless /proc/self/status shows that they're ignored already. If it can't, it exits with 2.
   The control programs inherit this, so the terminal doesn't suspend them either: they can write to

@@ -6,7 +6,7 @@ up on a process that restarts too often, and kills one that ignores a request to
 
     stet build                  # writes tmp/main. To ship it, `stet release` writes out/
     tmp/main example --check    # checks example/processes.json, and prints the starting order
-    tmp/main example            # runs until Ctrl-C, SIGTERM, SIGHUP or SIGQUIT
+    tmp/main example            # runs until Ctrl-C, SIGTERM or another signal below
 
 The example's coolant pump hangs after two seconds. You'll see the saw stopped, both restarted, and
 the pump given up on when it hangs again.
@@ -43,6 +43,13 @@ and its standard error is passed through. On SIGTERM it should make its machine 
 Killing a program doesn't cut its motor's power, so this is no substitute for a hardware interlock.
 
 ## Stopping it
+| Signal | What it does |
+|-|-|
+| SIGTERM, SIGINT, SIGHUP, SIGQUIT, SIGUSR1, SIGUSR2, SIGALRM, SIGXCPU, SIGVTALRM, SIGPROF, SIGIO, SIGPWR, and 34 to 64 | Begins a shutdown, in which the saw stops first and each process gets its grace period. During a shutdown, it changes nothing |
+| SIGKILL, SIGILL, SIGTRAP, SIGABRT, SIGBUS, SIGFPE, SIGSEGV, SIGSTKFLT, SIGSYS, 32 and 33 | **Kills the supervisor outright,** and all its processes with no SIGTERM and no line in the log. Stet can't catch these |
+| SIGSTOP | Suspends the supervisor, so nothing is watched until SIGCONT |
+| Any other, such as SIGWINCH, SIGPIPE or Ctrl-Z | Neither ends nor suspends it |
+
 **A service manager must send SIGTERM to the supervisor alone, and wait out the grace periods,**
 which add up along a chain of dependencies. If it signals every process at once, the pump can end
 while the saw is still stopping. With systemd, set `KillMode=mixed` and a `TimeoutStopSec`
@@ -80,6 +87,7 @@ file, and no two share a name. What a process "depends on" below is exactly the 
   this also ends its wait for the children is only tested. It never prints or uses a file itself.
 - A heartbeat or an exit counts only for the process that it came from. Each exit that's reported
   is noted, and so is each heartbeat that's recognized, unless its sender has died.
+- It asks to catch every signal that Stet can, but for SIGWINCH, SIGCHLD and SIGCONT.
 - Any caught signal but Ctrl-Z begins a shutdown, and nothing else does. The loop doesn't return
   until that has finished. The exit code is then 1 if a process was given up on, and only then.
 
@@ -95,8 +103,8 @@ After an exit it also kills any strays (src/strays.stet), and gives them about 0
 - It starts nothing until /proc/self/status shows that SIGTTIN and SIGTTOU are ignored.
 
 ## What's only tested
-That a good file is accepted and how its JSON is read, recognizing heartbeats, which signals are
-caught, what the shell does with a command, killing strays, the log and the locks are only tested.
+That a good file is accepted and how its JSON is read, recognizing heartbeats, what the shell does
+with a command, killing strays, the log and the locks are only tested.
 So is what Stet's library and the system do: reporting exits, delivering signals, ending a process's
 helpers and waking on time.
 - src/main.tests runs the three-process shop in simulated time, and checks its log.
@@ -107,6 +115,7 @@ helpers and waking on time.
 - test/run.py uses real stand-ins that hang, crash, ignore SIGTERM, flood their output and leave
   helpers behind. It also tries a log that nobody reads, the signals that suspend a program, and
   running in the background of a terminal.
+- test/signals.py sends each signal that begins a shutdown, and each that's harmless.
 - test/stalls.py tries programs that are slow to load, and a log on a stuck disk. It needs strace.
 - test/leftovers.py tries output that another process holds open, and kills the `stet-exec` that
   tracks a process.

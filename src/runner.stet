@@ -32,8 +32,24 @@ type Runner {
   read_until: MonotonicTime,
 }
 
+// Uncaught, each of these would kill the supervisor, and its processes with no grace period.
+const shutdown_signals: List<unix.SignalKind> = [
+  :term,
+  :int,
+  :hup,
+  :quit,
+  :usr1,
+  :usr2,
+  :alrm,
+  :xcpu,
+  :vtalrm,
+  :prof,
+  :io,
+  :pwr,
+] + unix.SignalKind.all.filter(signal => signal.number >= unix.SignalKind.rt0.number)
+
 // Ctrl-Z is caught only to be refused, since it would leave the saw running with nobody watching.
-pub const caught_signals: List<unix.SignalKind> = [:term, :int, :hup, :quit, :tstp]
+pub const caught_signals: List<unix.SignalKind> = shutdown_signals + [:tstp]
 
 // Runs the plan's processes, with `folder` as their working folder, until a signal has asked for a
 // shutdown and they've all gone.
