@@ -1,6 +1,8 @@
 #!/usr/bin/env -S python3 -B
 # Tests what each signal does to the built program.
 import contextlib
+import signal
+import time
 
 from shop import Shop, check_still_watching, run_tests
 
@@ -21,6 +23,17 @@ def test_each_request_to_shut_down_lets_the_saw_stop_first():
                 assert f" shutting down, on signal {number}\n" in shop.log()
                 assert shop.when("saw stopped") < min(shop.when("coolant told"), shop.when("dust told"))
                 assert not shop.survivors()
+
+
+def test_signals_up_to_the_last_moment_leave_the_exit_code_alone():
+    for number in [signal.SIGTERM, signal.SIGUSR1, signal.SIGXCPU, signal.SIGPWR, signal.SIGRTMAX]:
+        with Shop() as shop:
+            shop.when("saw beating")
+            deadline = time.monotonic() + 20
+            while shop.supervisor.poll() is None and time.monotonic() < deadline:
+                shop.supervisor.send_signal(number)
+            assert shop.supervisor.returncode == 0, shop.supervisor.returncode
+            assert shop.log().count("shutting down, on signal") == 1
 
 
 def test_harmless_signals_stay_harmless():
