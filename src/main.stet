@@ -6,6 +6,7 @@ import exec
 import io
 import sockets
 import system
+import tasks
 import unix
 import ./journal
 import ./plan { Plan }
@@ -51,7 +52,12 @@ fn main() -> u8 {
   claim never uses files except [io.read, io.read_text, io.lock, exec.start, exec.replace]
 
   // The exit code is 1 after a give-up, and after no other run.
-  claim every runner.run(_, _, _, _) returned outcome { (result == 1) == (outcome is :gave_up) }
+  claim before tasks.Exit.quit(code) {
+    every runner.run(_, _, _, _) returned outcome { (code == 1) == (outcome is :gave_up) }
+  }
+
+  // After a run it quits with that code, while the signals are still caught.
+  claim if succeeds { runner.run never returned _ }
 
   options = cli.read<Options>("supervisor") catch e { return cli.report(e) }
   if not options.check {
@@ -79,14 +85,15 @@ fn main() -> u8 {
   }
 
   adopted = Strays.adopt() catch e { return report("can't adopt stray processes: {e}") }
-  (outcome, is_log_whole) = sockets.receive_signals(runner.caught_signals, signals => {
-    with journal.Unwritten = journal.new_queue() {
+  sockets.receive_signals(runner.caught_signals, signals => {
+    (outcome, is_log_whole) = with journal.Unwritten = journal.new_queue() {
       journal.keep(() => runner.run(processes, folder, adopted, signals))
     }
-  })
 
-  match outcome {
-    :gave_up => 1
-    :clean => if is_log_whole { 0 } else { 3 }
-  }
+    // A return would stop catching the signals, and a late one would then replace the exit code.
+    tasks.quit(match outcome {
+      :gave_up => 1
+      :clean => if is_log_whole { 0 } else { 3 }
+    })
+  })
 }
