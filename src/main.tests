@@ -80,6 +80,46 @@ test "a missing or wrong file is reported" {
   })
 }
 
+// Writes a chain of three, in which the process of this name has some more fields.
+fn write_chain(name: Str, fields: Str) {
+  chain = `
+    {"processes": [
+      {"name": "coolant", "command": ["./pump"], "depends_on": []},
+      {"name": "dust", "command": ["./monitor"], "depends_on": ["coolant"]},
+      {"name": "saw", "command": ["./saw"], "depends_on": ["coolant", "dust"]}
+    ]}
+    `
+  name_field = "\"name\": \"{name}\""
+  write_file("shop/processes.json", chain.replace(name_field, "{name_field}, {fields}"))
+}
+
+test "a grace period that's over 60 seconds or negative is refused, and nothing starts" {
+  name = each("coolant", "dust", "saw")
+  (seconds, reason) =
+    each(("60.001", "60 seconds"), ("61", "60 seconds"), ("90", "60 seconds"), ("-1", "negative"))
+  in_shop(() => {
+    write_chain(name, `"grace_period": ` + seconds)
+    for arguments in ["shop --check", "shop"] {
+      refusal = run_command(arguments)
+      expect refusal.exit_code == 2 and refusal.stdout == "" and Exec.calls.is_empty()
+      expect refusal.stderr.contains("grace_period") and refusal.stderr.contains(reason)
+    }
+  })
+}
+
+test "a grace period may be 0 or 60 seconds, and the other times have no limit" {
+  fields = each(
+    `"grace_period": 60`,
+    `"grace_period": 0, "startup_timeout": 120, "heartbeat_timeout": 90, `
+      + `"restart_delay": 600, "restart_window": 86400`,
+  )
+  in_shop(() => {
+    write_chain("saw", fields)
+    expect run_command("shop --check")
+      == CommandResult { stdout: "coolant\ndust, after coolant\nsaw, after coolant, dust\n" }
+  })
+}
+
 test "the saw starts only once the slower of the two is sending heartbeats" {
   in_shop(() => {
     register("dust", Script { steps: [:stdout("warming up\n"), :sleep(5s)] + beat_steps(99) })
