@@ -335,6 +335,10 @@ fn Runner.start(edit self, id: Id) {
 
   claim before children.Children<Id>.add(_, key, _, timeout, _) { key == id and timeout == forever }
 
+  // Once a script has exited, its tree kills what it started 60 s after the SIGTERM. So no process
+  // is started with a promise of longer.
+  claim before exec.start(_, _) { (old @supervisor).plan.entries[id].grace_period <= 60s }
+
   // Its exit is reported without waiting for its pipe to close, which another process can put off.
   claim before children.Children<Id>.add(_, _, _, _, stop) { stop.read_after == 0s }
 

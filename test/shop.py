@@ -36,9 +36,18 @@ class Shop:
 
     The program that's named as `stuck` doesn't load until `unstick`, as if its disk had stalled.
     That may be a fourth, the feeder, which starts while the saw is cutting.
+    Each is run by a shell script, whose one line is `script`.
     """
 
-    def __init__(self, output=None, stuck=None, launcher=(), **traits):
+    def __init__(
+        self,
+        output=None,
+        stuck=None,
+        launcher=(),
+        grace_period=GRACE_PERIOD,
+        script='exec "$@"',
+        **traits,
+    ):
         self.folder = Path(tempfile.mkdtemp(prefix="the shop's $1 ", dir="."))
         names = [name for name in DEPENDS_ON if name != "feeder" or name == stuck]
         processes = [
@@ -48,7 +57,7 @@ class Shop:
                 + traits.get(name, "").split(),
                 "depends_on": DEPENDS_ON[name],
                 "heartbeat_timeout": HEARTBEAT_TIMEOUT,
-                "grace_period": GRACE_PERIOD,
+                "grace_period": grace_period,
                 "restart_delay": 0.2,
             }
             for name in names
@@ -56,7 +65,7 @@ class Shop:
         (self.folder / "processes.json").write_text(json.dumps({"processes": processes}))
         (self.folder / "events").touch()
         for name in names:
-            (self.folder / name).write_text('#!/bin/sh\nexec "$@"\n')
+            (self.folder / name).write_text(f"#!/bin/sh\n{script}\n")
             (self.folder / name).chmod(0o755)
         if stuck:
             # Whoever opens a leased file waits for its holder, who is told so by SIGIO.
