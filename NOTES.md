@@ -1,9 +1,7 @@
 # Notes
 
 ## Open questions about the spec
-- **Does any program need a grace period of over 60 seconds?** The process that was started gets all
-  of it. But once that has exited, Stet kills what it started 60 seconds after the SIGTERM. So a
-  script should `exec` its control program. The alternative is to refuse a longer `grace_period`.
+None.
 
 ## Rules that must always hold
 1. The saw is never started unless coolant and dust monitoring are both sending heartbeats.
@@ -12,8 +10,8 @@
    unless something that they depend on themselves has failed.
 4. There are never two copies of a process.
 5. A process that restarts too often is given up on, its dependents stay down, and the log says why.
-6. Shutdown leaves nothing running. A process gets its whole grace period, and is then killed.
-   The question above gives one exception, and README.md gives the signals that allow no shutdown.
+6. Shutdown leaves nothing running. Every process gets the whole grace period that an accepted file
+   gives it, and is then killed.
 7. No signal but SIGSTOP, which can't be refused, suspends the supervisor while its processes run.
 8. Each signal that README.md lists for a shutdown stops the saw first, and the coolant pump and the
    dust monitor only once it has gone.

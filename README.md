@@ -28,7 +28,7 @@ these fields, whose times are in seconds and may have fractions.
 | `depends_on` | required | The processes that have to be sending heartbeats while it runs |
 | `startup_timeout` | 10 | How long it may take over its first heartbeat |
 | `heartbeat_timeout` | 2 | How long it may take over each later one |
-| `grace_period` | 3 | How long it has between SIGTERM and SIGKILL |
+| `grace_period` | 3 | How long it has between SIGTERM and SIGKILL. A file with over 60 is refused |
 | `restart_delay` | 1 | The least time between its exit and its next start |
 | `max_restarts` | 3 | If it fails with this many restarts in its window, it's given up on |
 | `restart_window` | 300 | How far back restarts are counted |
@@ -62,7 +62,8 @@ prevent this, such as a service manager that kills the whole control group.
 ## What's proved
 **The file** (src/plan.stet). The plan that's run has exactly the entries that were decoded from the
 file, and no two share a name. What a process "depends on" below is exactly the processes that its
-`depends_on` names, and all that those depend on. Nothing can know whether the file itself is right.
+`depends_on` names, and all that those depend on. No grace period is over 60 seconds. Nothing can
+know whether the file itself is right.
 
 **The decisions** (src/supervisor.stet), for any dependencies and timing:
 - A process is started only when all that it depends on have sent a heartbeat within their timeouts,
@@ -119,3 +120,5 @@ helpers and waking on time.
 - test/stalls.py tries programs that are slow to load, and a log on a stuck disk. It needs strace.
 - test/leftovers.py tries output that another process holds open, and kills the `stet-exec` that
   tracks a process.
+- slow/grace.py times grace periods of up to 60 seconds, for saws that a script runs with and
+  without `exec`. It takes a minute, so it's run by hand.

@@ -9,6 +9,9 @@ pub type Timeout = time.Seconds where it > 0s, "must be more than 0"
 pub type Delay = time.Seconds where it >= 0s, "can't be negative"
 pub type Count = Int where it >= 0, "can't be negative"
 
+// Once a script has exited, Stet kills what it started 60 s after the SIGTERM, whatever we promise.
+pub type GracePeriod = Delay where it <= 60s, "can't be more than 60 seconds"
+
 fn is_command(words: [Text]) -> Bool {
   words.size > 0 and not words[0].is_empty() and not words.any(word => word.has(0))
 }
@@ -21,7 +24,7 @@ pub data Entry {
   depends_on: List<Text>,
   startup_timeout: Timeout = 10s,
   heartbeat_timeout: Timeout = 2s,
-  grace_period: Delay = 3s,
+  grace_period: GracePeriod = 3s,
   restart_delay: Delay = 1s,
   max_restarts: Count = 3,
   restart_window: Timeout = 5m,

@@ -107,7 +107,7 @@ test "times that are as good as forever don't wrap around" {
     ..entry(name),
     startup_timeout: forever,
     heartbeat_timeout: forever,
-    grace_period: forever,
+    grace_period: 60s,  // This is the only time that has a limit.
     restart_delay: forever,
     restart_window: forever,
   })
