@@ -1,8 +1,11 @@
 // These tests run the real main on a simulated machine, with scripts in place of its children.
 import exec { Script, ScriptStep }
+import io
 import time
 import unix
-import server/scenarios { CommandResult, HostProcess, run_command, start_command, wait, write_file }
+import server/scenarios {
+  CommandResult, HostProcess, main_host, run_command, start_command, wait, write_file,
+}
 
 const shop = `
   {"processes": [
@@ -327,6 +330,33 @@ test "only one supervisor at a time can use a folder" {
     _ = start_command("shop")
     wait(5s)
     expect Exec.calls.size == 6
+  })
+}
+
+// Whether another program could lock this without waiting.
+fn can_lock(path: Path) -> Bool {
+  main_host().run_function(() => {
+    _lock = io.lock(path, 0s) catch e {
+      expect e.reason is :busy
+      return false
+    }
+
+    true
+  })
+}
+
+// Across a network share only the file's lock counts, so the folder's mustn't stand in for it.
+test "each lock is held until the last process has gone" {
+  in_shop(() => {
+    register("coolant", Script { ..beats(300), ignores_signals: true })
+    supervisor = start_command("shop")
+    wait(2m)
+    expect started_names().has("saw") and not can_lock("shop/lock") and not can_lock("shop/")
+    supervisor.signal(:term)
+    wait(2900ms)
+    expect not can_lock("shop/lock") and not can_lock("shop/")
+    expect supervisor.wait_for_exit(1s) == 0
+    expect can_lock("shop/lock") and can_lock("shop/")
   })
 }
 

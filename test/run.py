@@ -1,6 +1,7 @@
 #!/usr/bin/env -S python3 -B
 # Tests the built program with real processes and signals.
 import contextlib
+import fcntl
 import os
 import pty
 import signal
@@ -100,6 +101,23 @@ def test_a_second_supervisor_is_refused():
         check_second_is_refused(shop)
         shop.shut_down()
         assert len(shop.times("coolant started")) == 1
+
+
+def can_lock(path):
+    with open(path, "r+") as file:
+        try:
+            fcntl.flock(file, fcntl.LOCK_EX | fcntl.LOCK_NB)
+        except BlockingIOError:
+            return False
+        return True
+
+
+def test_the_file_stays_locked_until_the_supervisor_exits():
+    with Shop() as shop:
+        shop.when("saw beating")
+        assert not can_lock(shop.folder / "lock")
+        shop.shut_down()
+        assert can_lock(shop.folder / "lock")
 
 
 def test_signals_that_would_suspend_it():
