@@ -1,5 +1,5 @@
 // These tests run the real main on a simulated machine, with scripts in place of its children.
-import exec { Script, ScriptStep }
+import exec { Orphan, Script, ScriptStep }
 import io
 import time
 import unix
@@ -330,6 +330,32 @@ test "only one supervisor at a time can use a folder" {
     _ = start_command("shop")
     wait(5s)
     expect Exec.calls.size == 6
+  })
+}
+
+// The next exit will leave a stray, as when a tracker is killed.
+fn leave_stray(can_be_killed: Bool) {
+  Exec.orphans.push(Orphan { pid: 7777, is_running: true })
+  if can_be_killed { return }
+
+  // It's tried every millisecond, for 200 ms.
+  for _ in 0..=200 { Exec.signal_adopted.answer_next(:failed(:denied)) }
+}
+
+test "a stray that can't be killed is logged, and doesn't keep the saw from being stopped" {
+  in_shop(() => {
+    register_once("coolant", crashes_after(5))
+    supervisor = start_command("shop")
+    wait(5s)
+    leave_stray(can_be_killed: false)
+    wait(750ms)  // That's 0.25 s after the crash.
+    expect Exec.signals == [:term]
+    expect log_of(supervisor, from: 5s) == [
+      "5.7s coolant: exited with code 3",
+      "5.7s coolant: may have left something running that can't be killed",
+      "5.7s saw: stopping, because it depends on coolant, which failed",
+      "5.7s saw: ended by signal 15",
+    ]
   })
 }
 

@@ -262,6 +262,10 @@ fn Runner.handle_exit(edit self, id: Id, status: exec.ExitStatus) {
 
   claim before Supervisor.note_exit(_, _, _) { Strays.kill_all returned _ }
 
+  // The log says so if a stray may be left, and only then.
+  claim Runner.log(id: id, message: "may have left something running that can't be killed") called
+    == (Strays.kill_all returned false)
+
   is_clean = @strays.kill_all()
   @supervisor.note_exit(id, Clock.monotonic())
   @log(id, describe_exit(status))
