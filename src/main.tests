@@ -356,6 +356,11 @@ test "a stray that can't be killed is logged, and doesn't keep the saw from bein
       "5.7s saw: stopping, because it depends on coolant, which failed",
       "5.7s saw: ended by signal 15",
     ]
+
+    wait(1m)
+    supervisor.signal(:term)
+    expect supervisor.wait_for_exit(1s) == 0
+    expect supervisor.stdout().ends_with(" shut down: something may still be running\n")
   })
 }
 
