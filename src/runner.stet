@@ -144,6 +144,17 @@ pub fn run(plan: Plan, folder: Path, strays: Strays, signals: sockets.SignalQueu
   claim if succeeds { last Supervisor.is_finished returned true }
   claim if succeeds { (result is :gave_up) == was_any_given_up() }
 
+  // Someone may reach into the saw on the last line's word, so it never takes back a warning.
+  claim if succeeds {
+    last journal.line(said) returned _
+      and said
+        == if may_have_left_strays() {
+          "shut down: something may still be running"
+        } else {
+          "shut down: nothing is running"
+        }
+  }
+
   var runner = Runner {
     folder: exec.path_argument(folder),
     supervisor: Supervisor.new(plan, Clock.monotonic()),

@@ -40,3 +40,5 @@ spec fn was_asked_to_stop() -> Bool {
 spec fn was_any_given_up() -> Bool {
   any Supervisor.next_step(_, _) returned step { step?.action == :give_up }
 }
+
+spec fn may_have_left_strays() -> Bool { Strays.kill_all returned false }
