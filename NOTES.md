@@ -15,6 +15,9 @@ None.
 7. No signal but SIGSTOP, which can't be refused, suspends the supervisor while its processes run.
 8. Each signal that README.md lists for a shutdown stops the saw first, and the coolant pump and the
    dust monitor only once it has gone.
+9. The log says when a stray can't be killed, and never says afterward that nothing is running.
+10. There's only one supervisor to a folder, even if `lock` is deleted. Across a network share only
+    that file's lock keeps a second out, so it's held until the supervisor exits.
 
 ## Other rules
 - Any exit that wasn't asked for is a failure, even with code 0. So is a program that won't start.
@@ -44,5 +47,4 @@ None.
 - Supervision never waits for the log. Unread lines are kept in memory, and get 5 seconds after a
   shutdown. Lines that can't be written, as on a full disk, are lost. If the log's disk is stuck, a
   shutdown stops every process on time, but the supervisor's own exit waits for the disk.
-- Only one supervisor can use a folder at a time, even if `lock` is deleted. It reads
-  processes.json once, as it starts.
+- The supervisor reads processes.json once, as it starts.

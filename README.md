@@ -50,6 +50,10 @@ Killing a program doesn't cut its motor's power, so this is no substitute for a 
 | SIGSTOP | Suspends the supervisor, so nothing is watched until SIGCONT |
 | Any other, such as SIGWINCH, SIGPIPE or Ctrl-Z | Neither ends nor suspends it |
 
+The log's last line is `shut down: nothing is running`. But if it has warned at any time in the run
+that a process may have left something that can't be killed, the line is
+`shut down: something may still be running`. The exit code doesn't show this.
+
 **A service manager must send SIGTERM to the supervisor alone, and wait out the grace periods,**
 which add up along a chain of dependencies. If it signals every process at once, the pump can end
 while the saw is still stopping. With systemd, set `KillMode=mixed` and a `TimeoutStopSec`
@@ -91,6 +95,8 @@ know whether the file itself is right.
 - It asks to catch every signal that Stet can, but for SIGWINCH, SIGCHLD and SIGCONT.
 - Any caught signal but Ctrl-Z begins a shutdown, and nothing else does. The loop doesn't return
   until that has finished. The exit code is then 1 if a process was given up on, and only then.
+- If killing strays is reported to have failed, it logs a warning, and its last line then says that
+  something may still be running. Only otherwise does that line say that nothing is.
 
 The proofs are about what the loop asks for, and not how long the system takes. In particular, it
 watches nothing while the system is starting /bin/sh, though it doesn't wait for the program itself.
@@ -105,10 +111,12 @@ After an exit it also kills any strays (src/strays.stet), and gives them about 0
 
 ## What's only tested
 That a good file is accepted and how its JSON is read, recognizing heartbeats, what the shell does
-with a command, killing strays, the log and the locks are only tested.
+with a command, finding and killing strays, the locks, the log's other lines and the writing of all
+of them are only tested.
 So is what Stet's library and the system do: reporting exits, delivering signals, ending a process's
 helpers and waking on time.
-- src/main.tests runs the three-process shop in simulated time, and checks its log.
+- src/main.tests runs the three-process shop in simulated time, and checks its log and its locks. It
+  also tries a stray that can't be killed.
 - src/shops.tests generates shops of up to five processes, with their own dependencies, times,
   crashes, hangs and slow stops. Stand-ins record what they're sent, and src/shift.tests checks that
   each start, SIGTERM and SIGKILL came when it was due, and that the log's reasons are true.

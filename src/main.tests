@@ -364,6 +364,28 @@ test "a stray that can't be killed is logged, and doesn't keep the saw from bein
   })
 }
 
+test "the last line tells of a stray at any exit, and the exit code doesn't" {
+  can_be_killed = each(true, false)
+  is_during_shutdown = each(true, false)
+  gives_up = each(true, false)
+  in_shop(() => {
+    register_once("dust", crashes_after(5))
+    if gives_up { register("dust", crashes_after(1)) }
+    supervisor = start_command("shop")
+    wait(5s)
+    if not is_during_shutdown { leave_stray(can_be_killed) }
+    wait(1m)
+    if is_during_shutdown { leave_stray(can_be_killed) }
+    supervisor.signal(:term)
+    expect supervisor.wait_for_exit(1s) == Int(gives_up)
+
+    log = supervisor.stdout()
+    verdict = if can_be_killed { "nothing is running" } else { "something may still be running" }
+    expect log.ends_with(" shut down: {verdict}\n") and log.count("shut down: ") == 1
+    expect log.count("may have left something running") == Int(not can_be_killed)
+  })
+}
+
 // Whether another program could lock this without waiting.
 fn can_lock(path: Path) -> Bool {
   main_host().run_function(() => {

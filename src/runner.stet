@@ -30,6 +30,8 @@ type Runner {
   outputs: List<streams.LineReader>,
   // All that was sent before this has been read.
   read_until: MonotonicTime,
+  // Whether the log has ever warned that something may have been left running.
+  has_warned: Bool = false,
 }
 
 // Uncaught, each of these would kill the supervisor, and its processes with no grace period.
@@ -166,6 +168,7 @@ pub fn run(plan: Plan, folder: Path, strays: Strays, signals: sockets.SignalQueu
 
   while not runner.supervisor.is_finished() {
     invariant runner.supervisor.has_given_up() == was_any_given_up()
+    invariant runner.has_warned == may_have_left_strays()
     invariant has_listened_since_choosing()
 
     // There's one step in each round, so that every step is chosen on the latest news.
@@ -180,7 +183,12 @@ pub fn run(plan: Plan, folder: Path, strays: Strays, signals: sockets.SignalQueu
     runner.read_until = now
   }
 
-  journal.line("shut down: nothing is running")
+  if runner.has_warned {
+    journal.line("shut down: something may still be running")
+  } else {
+    journal.line("shut down: nothing is running")
+  }
+
   if runner.supervisor.has_given_up() { :gave_up } else { :clean }
 }
 
@@ -197,6 +205,7 @@ fn Runner.listen(edit self, signals: sockets.SignalQueue, time: Duration) {
   claim sockets.SignalQueue.next.calls.size == 1
   claim children.Children.wait.calls.size == 1
   claim @supervisor.has_given_up() == (old @supervisor).has_given_up()
+  claim @has_warned == (old @has_warned or may_have_left_strays())
 
   // No event is left unread, and none is dropped.
   claim last children.Children<Id>.next returned none
@@ -208,6 +217,10 @@ fn Runner.listen(edit self, signals: sockets.SignalQueue, time: Duration) {
   (_, received) = tasks.race(() => @children.wait(), () => signals.next(wait: time))
   if received is some(signal) { @handle_signal(signal) }
   while @children.next() is some(event) {
+    invariant @supervisor.is_shutting_down
+      == ((old @supervisor).is_shutting_down or was_asked_to_stop())
+    invariant @has_warned == (old @has_warned or may_have_left_strays())
+
     match take event {
       :output(id, bytes) => @handle_output(id, bytes)
       :exited(id, result) => @handle_exit(id, result.status)
@@ -275,12 +288,13 @@ fn Runner.handle_exit(edit self, id: Id, status: exec.ExitStatus) {
 
   // The log says so if a stray may be left, and only then.
   claim Runner.log(id: id, message: "may have left something running that can't be killed") called
-    == (Strays.kill_all returned false)
+    == may_have_left_strays()
 
   is_clean = @strays.kill_all()
   @supervisor.note_exit(id, Clock.monotonic())
   @log(id, describe_exit(status))
   if not is_clean {
+    @has_warned = true
     @log(id, "may have left something running that can't be killed")
   }
 }
