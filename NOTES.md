@@ -11,7 +11,8 @@ None.
 4. There are never two copies of a process.
 5. A process that restarts too often is given up on, its dependents stay down, and the log says why.
 6. Shutdown leaves nothing running. Every process gets the whole grace period that an accepted file
-   gives it, and is then killed.
+   gives it, and is then killed. README.md gives the limits: a stray that can't be killed, and
+   SIGKILL to the supervisor and its trackers together.
 7. No signal but SIGSTOP, which can't be refused, suspends the supervisor while its processes run.
 8. Each signal that README.md lists for a shutdown stops the saw first, and the coolant pump and the
    dust monitor only once it has gone.

@@ -66,8 +66,7 @@ prevent this, such as a service manager that kills the whole control group.
 ## What's proved
 **The file** (src/plan.stet). The plan that's run has exactly the entries that were decoded from the
 file, and no two share a name. What a process "depends on" below is exactly the processes that its
-`depends_on` names, and all that those depend on. No grace period is over 60 seconds. Nothing can
-know whether the file itself is right.
+`depends_on` names, and all that those depend on. Nothing can know whether the file itself is right.
 
 **The decisions** (src/supervisor.stet), for any dependencies and timing:
 - A process is started only when all that it depends on have sent a heartbeat within their timeouts,
@@ -87,7 +86,7 @@ know whether the file itself is right.
 **The event loop** (src/runner.stet), up to its calls of Stet's library:
 - Each start, stop and kill that's chosen is carried out before the loop waits again, and it makes
   no others. A start hands that process's command to /bin/sh. A stop sends SIGTERM to that process's
-  group, and a kill sends SIGKILL.
+  group, and a kill sends SIGKILL. No process is started with a grace period of over 60 seconds.
 - It asks to sleep only when nothing is due, and for no longer than the decisions allow. That
   this also ends its wait for the children is only tested. It never prints or uses a file itself.
 - A heartbeat or an exit counts only for the process that it came from. Each exit that's reported
@@ -112,9 +111,8 @@ After an exit it also kills any strays (src/strays.stet), and gives them about 0
 ## What's only tested
 That a good file is accepted and how its JSON is read, recognizing heartbeats, what the shell does
 with a command, finding and killing strays, the locks, the log's other lines and the writing of all
-of them are only tested.
-So is what Stet's library and the system do: reporting exits, delivering signals, ending a process's
-helpers and waking on time.
+of them are only tested. So is what Stet's library and the system do: reporting exits, delivering
+signals, leaving a process's helpers alone for its grace period, ending them, and waking on time.
 - src/main.tests runs the three-process shop in simulated time, and checks its log and its locks. It
   also tries a stray that can't be killed.
 - src/shops.tests generates shops of up to five processes, with their own dependencies, times,
@@ -124,7 +122,8 @@ helpers and waking on time.
 - test/run.py uses real stand-ins that hang, crash, ignore SIGTERM, flood their output and leave
   helpers behind. It also tries a log that nobody reads, the signals that suspend a program, and
   running in the background of a terminal.
-- test/signals.py sends each signal that begins a shutdown, and each that's harmless.
+- test/signals.py sends each signal that begins a shutdown, and each that's harmless. The
+  list of those that kill the supervisor outright was only tried by hand.
 - test/stalls.py tries programs that are slow to load, and a log on a stuck disk. It needs strace.
 - test/leftovers.py tries output that another process holds open, and kills the `stet-exec` that
   tracks a process.
