@@ -1,7 +1,11 @@
 # Notes
 
 ## Open questions about the spec
-None.
+- Does a release skip `restart_delay`? The ticket says "by the usual rules", so it doesn't. A
+  `manual_start` process's release is refused until its delay is over, and the refusal says so.
+- Can a held process be given up on? Rule 5 has no exception, so it can, if it fails with its window
+  full. Its status is then `given up, held`. For a `manual_start` process that takes a
+  `max_restarts` of 0, since each release forgets its restarts.
 
 ## Rules that must always hold
 1. The saw is never started unless coolant and dust monitoring are both sending heartbeats.
@@ -9,7 +13,8 @@ None.
 3. The coolant pump and the dust monitor are neither stopped nor restarted until the saw has gone,
    unless something that they depend on themselves has failed.
 4. There are never two copies of a process.
-5. A process that restarts too often is given up on, its dependents stay down, and the log says why.
+5. A process that restarts too often is given up on, its dependents stay down until it's released,
+   and the log says why.
 6. Shutdown leaves nothing running. Every process gets the whole grace period that an accepted file
    gives it, and is then killed. README.md gives the limits: a stray that can't be killed, and
    SIGKILL to the supervisor and its trackers together.
@@ -19,6 +24,14 @@ None.
 9. The log says when a stray can't be killed, and never says afterward that nothing is running.
 10. There's only one supervisor to a folder, even if `lock` is deleted. Across a network share only
     that file's lock keeps a second out, so it's held until the supervisor exits.
+11. Once a hold has succeeded, neither that process nor any that depends on it runs until it's
+    released, even if the supervisor is restarted.
+12. A `manual_start` process starts only straight after its own release, once for each.
+13. No command, even a stuck one, delays the saw's stop, or stops the coolant or dust before the saw
+    has gone. None makes a supervisor's start fail.
+14. A release that's refused, or that the supervisor didn't take within 5 seconds, changes nothing,
+    then or later.
+15. Only a user who may write to the folder can hold or release, and nothing listens on the network.
 
 ## Other rules
 - Any exit that wasn't asked for is a failure, even with code 0. So is a program that won't start.
@@ -27,14 +40,14 @@ None.
   The shell may drop environment variables whose names it can't use, such as `saw.speed`.
 - Only a start after a process's own failure counts as a restart. The saw's start after a failure of
   the pump doesn't. The count is made when the failed process has gone.
-- After a give-up, the processes that don't depend on that one carry on. Only starting the
-  supervisor again gives it another try.
+- After a give-up, the processes that don't depend on that one carry on. Only a release, or
+  starting the supervisor again, gives it another try. A give-up isn't saved.
 - One heartbeat is enough for dependents to start. One that's read after its deadline doesn't count,
   even if the supervisor itself was held up, so a long stall restarts everything.
 - The supervisor looks at its children at least ten times a second. After a stall it can't tell when
   a heartbeat was sent, so it dates it no later than 0.25 s after its last look began.
 - A failure signals all dependents at once, direct or not, so that none can hold up the saw's stop.
-  A shutdown goes in reverse dependency order, so the grace periods along a chain add up.
+  A shutdown or a hold goes in reverse dependency order, so the grace periods along a chain add up.
 - Ctrl-Z is refused, with a line in the log.
 - SIGTTIN and SIGTTOU are ignored. For that the supervisor runs itself again through /bin/sh as it
   starts, unless /proc/self/status shows that they're ignored already. If it can't, it exits with 2.
@@ -49,3 +62,17 @@ None.
   shutdown. Lines that can't be written, as on a full disk, are lost. If the log's disk is stuck, a
   shutdown stops every process on time, but the supervisor's own exit waits for the disk.
 - The supervisor reads processes.json once, as it starts.
+- A process that fails while it's waiting for its turn to stop for a hold has failed as usual.
+- Only holds from `--hold` are saved. Those of `manual_start` come from the file at each start. A
+  saved hold whose name isn't in the file is kept, and counts again if the name comes back.
+- A hold that couldn't be saved is saved along with the next hold or release that can be.
+- Once the supervisor has taken a request, the command waits as long as the stops and the disk take.
+  If the supervisor is killed meanwhile, the command fails, and its change may have been saved.
+- A release is also refused if, while it's being saved, a shutdown begins, another hold or release
+  of that process comes, or a `manual_start` process loses its chance. It's called off if its
+  command ends meanwhile. Interrupting a hold doesn't call it off.
+- With no supervisor, a `manual_start` process's release is refused, since it can't start at once.
+- Anyone who can read the folder can ask for the status.
+- A supervisor that can't make its socket says so on standard error, and supervises without it.
+- To see whether there's a supervisor, a command shares its locks for an instant. If the command is
+  suspended just then, a supervisor that's starting waits for it.
