@@ -66,6 +66,11 @@ spec fn are_dependents_gone(s: Supervisor, id: Int) -> Bool {
   }
 }
 
+// It's held, or something that it needs is.
+spec fn is_under_hold(s: Supervisor, id: Int) -> Bool {
+  s.states[id].is_held or any needed in s.plan.needs[id] { s.states[needed].is_held }
+}
+
 // It has failed, and its window is already full of restarts.
 spec fn restarts_too_often(s: Supervisor, id: Int, now: MonotonicTime) -> Bool {
   entry = s.plan.entries[id]
@@ -77,13 +82,14 @@ spec fn is_ready(s: Supervisor, id: Int, now: MonotonicTime) -> Bool {
   s.states[id].phase is :down(not_before)
     and not_before <= now
     and not s.is_shutting_down
+    and not is_under_hold(s, id)
     and are_needs_beating(s, id, now)
     and are_dependents_gone(s, id)
     and not restarts_too_often(s, id, now)
 }
 
 spec fn needs_stopping(s: Supervisor, id: Int, now: MonotonicTime) -> Bool {
-  is_unwanted = s.is_shutting_down or s.states[id].phase is :quiet
+  is_unwanted = s.is_shutting_down or s.states[id].phase is :quiet or is_under_hold(s, id)
   is_left_to_run(s.states[id])
     and (not are_needs_beating(s, id, now) or (is_unwanted and are_dependents_gone(s, id)))
 }
@@ -93,6 +99,9 @@ spec fn is_true_reason(s: Supervisor, id: Int, reason: StopReason) -> Bool {
   match reason {
     :lost_dependency(lost) => s.plan.needs[id].has(lost) and s.states[lost].has_failed
     :went_quiet => s.states[id].phase is :quiet and are_dependents_gone(s, id)
+    :held(held) => (held == id or s.plan.needs[id].has(held))
+      and s.states[held].is_held
+      and are_dependents_gone(s, id)
     :shutting_down => s.is_shutting_down and are_dependents_gone(s, id)
   }
 }
@@ -131,6 +140,7 @@ spec fn is_recorded(before: Supervisor, after: Supervisor, step: Step, now: Mono
       recent = was.restarts.filter(time => now - time < entry.restart_window)
       state.phase == :starting(now + entry.startup_timeout)
         and not state.has_failed
+        and state.is_held == was.is_held
         and if was.has_failed {
           state.restarts == recent + [now]
         } else {
@@ -157,7 +167,7 @@ spec fn are_needs_healthy(s: Supervisor, id: Int) -> Bool {
 }
 
 spec fn has_nothing_urgent(s: Supervisor, id: Int, now: MonotonicTime) -> Bool {
-  is_unwanted = s.is_shutting_down or s.states[id].phase is :quiet
+  is_unwanted = s.is_shutting_down or s.states[id].phase is :quiet or is_under_hold(s, id)
   not is_overdue(s.states[id], now)
     and not has_outlasted_grace(s.states[id], now)
     and not needs_giving_up(s, id, now)

@@ -339,6 +339,7 @@ fn Runner.describe_reason(self, reason: StopReason) -> LogLine {
   match reason {
     :lost_dependency(lost) => "it depends on {@name(lost)}, which failed"
     :went_quiet => "it went quiet"
+    :held(held) => "{@name(held)} is held"
     :shutting_down => "the supervisor is shutting down"
   }
 }

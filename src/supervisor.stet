@@ -21,7 +21,7 @@ pub fn Phase.is_running(self) -> Bool {
 }
 
 pub type Action = start | declare_quiet | stop(StopReason) | kill | give_up
-pub type StopReason = lost_dependency(Id) | went_quiet | shutting_down
+pub type StopReason = lost_dependency(Id) | went_quiet | held(Id) | shutting_down
 pub data Step { id: Id, action: Action }
 
 pub data State {
@@ -31,6 +31,8 @@ pub data State {
   has_failed: Bool = false,
   // When it was restarted. Those that have left its window are dropped at the next restart.
   restarts: List<MonotonicTime> = [],
+  // A hold keeps it and its dependents down.
+  is_held: Bool = false,
 }
 
 pub type Supervisor {
@@ -101,9 +103,9 @@ pub fn Supervisor.note_exit(edit self, id: Id, now: MonotonicTime) {
   require @phase(id).is_running()
   spec was = (old @states)[id]
   claim @states[id] == State {
+    ..was,
     phase: :down(now + @plan.entries[id].restart_delay),
     has_failed: was.has_failed or was.phase is :starting(_) | :healthy(_),
-    restarts: was.restarts,
   }
 
   claim changes_only(old self, self, id)
@@ -116,6 +118,20 @@ pub fn Supervisor.shut_down(edit self) {
   claim @is_shutting_down and @states == old @states
 
   @is_shutting_down = true
+}
+
+pub fn Supervisor.hold(edit self, id: Id) {
+  claim @states[id] == State { ..(old @states)[id], is_held: true }
+  claim changes_only(old self, self, id)
+
+  @states[id].is_held = true
+}
+
+// Whether a hold has done its work.
+pub fn Supervisor.is_held_down(self, id: Id) -> Bool {
+  claim result == (@states[id].is_held and is_gone(@states[id]) and are_dependents_gone(self, id))
+
+  @states[id].is_held and not @phase(id).is_running() and not @has_running_dependent(id)
 }
 
 pub fn Supervisor.is_finished(self) -> Bool {
@@ -166,6 +182,12 @@ pub fn Supervisor.next_step(edit self, now: MonotonicTime) -> Step? {
         every name in @plan.entries[id].depends_on { is_name_beating(self, name, now) }
       }
     }
+  }
+
+  // Another is a saw that starts while someone is changing its blade, or working on its pump.
+  claim if result is some(chosen) and chosen.action is :start {
+    not @states[chosen.id].is_held
+      and every needed in @plan.needs[chosen.id] { not @states[needed].is_held }
   }
 
   step = try @choose_step(now)
@@ -219,6 +241,8 @@ fn Supervisor.reason_to_stop(self, id: Id) -> StopReason? {
   // The pump is left alone until the saw has gone. Even a quiet one may still be pumping.
   reason: StopReason = if @phase(id) is :quiet {
     :went_quiet
+  } else if @hold_on(id) is some(held) {
+    :held(held)
   } else if @is_shutting_down {
     :shutting_down
   } else {
@@ -240,6 +264,7 @@ fn Supervisor.may_start(self, id: Id, now: MonotonicTime) -> Bool {
   @phase(id) is :down(not_before)
     and now >= not_before
     and not @is_shutting_down
+    and @hold_on(id) is none
     and @lost_dependency(id) is none
     and not @has_running_dependent(id)
 }
@@ -255,6 +280,21 @@ fn Supervisor.lost_dependency(self, id: Id) -> Id? {
   // The needs are in starting order, so the first that's down is one where the trouble began.
   for needed in @plan.needs[id] {
     if @phase(needed) is not :healthy(_) { return needed }
+  }
+
+  none
+}
+
+// Returns the process itself if it's held, and otherwise the first of its needs that is.
+fn Supervisor.hold_on(self, id: Id) -> Id? {
+  claim (result is not none) == is_under_hold(self, id)
+  claim if result is some(held) {
+    (held == id or @plan.needs[id].has(held)) and @states[held].is_held
+  }
+
+  if @states[id].is_held { return id }
+  for needed in @plan.needs[id] {
+    if @states[needed].is_held { return needed }
   }
 
   none

@@ -20,6 +20,8 @@ fn Bench.exit(edit self, names: Str) {
   for name in names.words() { @supervisor.note_exit(@id(name), @now) }
 }
 
+fn Bench.hold(edit self, name: Str) { @supervisor.hold(@id(name)) }
+
 // Lets some time pass, and then takes all the steps that are due.
 fn Bench.steps(edit self, after: Duration = 0s) -> Text {
   @now += after
@@ -207,4 +209,41 @@ test "being stopped for a dependency doesn't use up the saw's restarts" {
     bench.beat("coolant dust")
     expect bench.steps() == "start saw"
   }
+}
+
+fn running_shop_with_feed() -> Bench {
+  var bench =
+    Bench([("coolant", []), ("dust", []), ("saw", ["coolant", "dust"]), ("feed", ["saw"])])
+  bench.start_all()
+  bench
+}
+
+test "a hold stops the dependents one after another, and then the process, which isn't a failure" {
+  var bench = running_shop_with_feed()
+  bench.hold("coolant")
+  for name in ["feed", "saw", "coolant"] {
+    expect bench.supervisor.next_step(bench.now)
+      == Step { id: bench.id(name), action: :stop(:held(bench.id("coolant"))) }
+    expect bench.steps() == "" and not bench.supervisor.is_held_down(bench.id("coolant"))
+    bench.exit(name)
+  }
+
+  expect bench.supervisor.is_held_down(bench.id("coolant")) and bench.steps(after: 1s) == ""
+  expect not bench.supervisor.states.any(state => state.has_failed)
+}
+
+test "a failure during a hold still stops the saw at once" {
+  var bench = running_shop_with_feed()
+  bench.hold("coolant")
+  expect bench.steps() == "stop feed"
+  bench.exit("dust")
+  expect bench.steps() == "stop saw"
+}
+
+test "nothing starts on a held process that has yet to be stopped" {
+  var bench = Bench([("coolant", []), ("saw", ["coolant"]), ("polisher", ["coolant"])])
+  bench.start_all()
+  bench.exit("saw")
+  bench.hold("coolant")
+  expect bench.steps(after: 1s) == "stop polisher"
 }
