@@ -2,7 +2,7 @@
 // slip can't change both a decision and the rule that checks it.
 part of supervisor
 
-spec fn is_gone(state: State) -> Bool { state.phase is :down(_) | :given_up }
+spec fn is_gone(state: State) -> Bool { state.phase is :down(_) | :given_up(_) }
 
 // It's running, and hasn't been told to stop.
 spec fn is_left_to_run(state: State) -> Bool { state.phase is :starting(_) | :healthy(_) | :quiet }
@@ -35,7 +35,7 @@ spec fn time_of(state: State) -> MonotonicTime? {
 spec fn is_failure_marked(state: State) -> Bool {
   match state.phase {
     :starting(_) | :healthy(_) => not state.has_failed
-    :quiet | :given_up => state.has_failed
+    :quiet | :given_up(_) => state.has_failed
     :down(_) | :stopping(_) | :killed => true
   }
 }
@@ -141,6 +141,7 @@ spec fn is_recorded(before: Supervisor, after: Supervisor, step: Step, now: Mono
       state.phase == :starting(now + entry.startup_timeout)
         and not state.has_failed
         and state.is_held == was.is_held
+        and state.release == was.release
         and if was.has_failed {
           state.restarts == recent + [now]
         } else {
@@ -150,8 +151,32 @@ spec fn is_recorded(before: Supervisor, after: Supervisor, step: Step, now: Mono
     :declare_quiet => state == State { ..was, phase: :quiet, has_failed: true }
     :stop(_) => state == State { ..was, phase: :stopping(now + entry.grace_period) }
     :kill => state == State { ..was, phase: :killed }
-    :give_up => state == State { ..was, phase: :given_up }
+    :give_up => was.phase is :down(time) and state == State { ..was, phase: :given_up(time) }
   }
+}
+
+spec fn may_be_released(s: Supervisor, id: Int) -> Bool {
+  (s.states[id].is_held or s.states[id].phase is :given_up(_))
+    and not s.is_shutting_down
+    and is_gone(s.states[id])
+    and are_dependents_gone(s, id)
+}
+
+// Nothing is left of its past but its restart delay.
+spec fn is_released(was: State, state: State) -> Bool {
+  was.phase is :down(time) | :given_up(time)
+    and state == State {
+      phase: :down(time),
+      has_failed: false,
+      restarts: [],
+      is_held: false,
+      release: none,
+    }
+}
+
+spec fn is_kept_down_as_before(was: State, state: State) -> Bool {
+  (state.is_held or not was.is_held)
+    and (state.phase is :given_up(_) or was.phase is not :given_up(_))
 }
 
 spec fn changes_only(before: Supervisor, after: Supervisor, id: Int) -> Bool {

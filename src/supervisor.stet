@@ -11,18 +11,21 @@ pub type Phase =
   | quiet  // It missed its deadline, and hasn't been told to stop yet.
   | stopping(deadline: MonotonicTime)
   | killed
-  | given_up
+  | given_up(not_before: MonotonicTime)  // The time only matters once it's released.
 
 pub fn Phase.is_running(self) -> Bool {
   match self {
     :starting(_) | :healthy(_) | :quiet | :stopping(_) | :killed => true
-    :down(_) | :given_up => false
+    :down(_) | :given_up(_) => false
   }
 }
 
 pub type Action = start | declare_quiet | stop(StopReason) | kill | give_up
 pub type StopReason = lost_dependency(Id) | went_quiet | held(Id) | shutting_down
 pub data Step { id: Id, action: Action }
+
+// Why a release is refused.
+pub type Refusal = not_held | shutting_down | yet_to_go(Id) | overtaken
 
 pub data State {
   phase: Phase,
@@ -33,6 +36,8 @@ pub data State {
   restarts: List<MonotonicTime> = [],
   // A hold keeps it and its dependents down.
   is_held: Bool = false,
+  // The number of the release that has begun, and may finish once it's been saved.
+  release: Int? = none,
 }
 
 pub type Supervisor {
@@ -49,13 +54,17 @@ pub type Supervisor {
     }
   }
 
-  // A process that's been given up on never comes back, and a shutdown is never called off.
+  // A shutdown is never called off.
   claim every method {
-    @plan == old @plan
-      and (@is_shutting_down or not old @is_shutting_down)
-      and every id in 0..@states.size {
-        if (old @states)[id].phase is :given_up { @states[id].phase is :given_up }
-      }
+    @plan == old @plan and (@is_shutting_down or not old @is_shutting_down)
+  }
+
+  // Only its own release ends a process's give-up or its hold.
+  claim every method {
+    every id in 0..@states.size {
+      is_kept_down_as_before((old @states)[id], @states[id])
+        or ((old @states)[id].release is not none and @states[id].release is none)
+    }
   }
 
 pub fn Supervisor.new(plan: Plan, now: MonotonicTime) -> Supervisor {
@@ -121,17 +130,57 @@ pub fn Supervisor.shut_down(edit self) {
 }
 
 pub fn Supervisor.hold(edit self, id: Id) {
-  claim @states[id] == State { ..(old @states)[id], is_held: true }
+  claim @states[id] == State { ..(old @states)[id], is_held: true, release: none }
   claim changes_only(old self, self, id)
 
   @states[id].is_held = true
+  @states[id].release = none
 }
 
 // Whether a hold has done its work.
 pub fn Supervisor.is_held_down(self, id: Id) -> Bool {
   claim result == (@states[id].is_held and is_gone(@states[id]) and are_dependents_gone(self, id))
 
-  @states[id].is_held and not @phase(id).is_running() and not @has_running_dependent(id)
+  @states[id].is_held and not @phase(id).is_running() and @running_dependent(id) is none
+}
+
+// A release takes two calls, since it has to be saved in between, and supervision can't wait for
+// that. This one changes nothing that shows. Each release has a number of its own.
+pub fn Supervisor.begin_release(edit self, id: Id, number: Int) -> Refusal? {
+  spec was = (old @states)[id]
+  claim (result is none) == may_be_released(old self, id)
+  claim @states[id] == if result is none { State { ..was, release: number } } else { was }
+  claim changes_only(old self, self, id)
+
+  if @release_refusal(id) is some(refusal) { return refusal }
+  @states[id].release = number
+  none
+}
+
+pub fn Supervisor.finish_release(edit self, id: Id, number: Int) -> Refusal? {
+  spec was = (old @states)[id]
+  claim (result is none) == (may_be_released(old self, id) and was.release == number)
+  claim if result is none { is_released(was, @states[id]) } else { @states[id] == was }
+  claim changes_only(old self, self, id)
+
+  if @release_refusal(id) is some(refusal) { return refusal }
+  if @states[id].release != number { return :overtaken }
+  @states[id] = State { phase: :down(@not_before(id)) }
+  none
+}
+
+fn Supervisor.release_refusal(self, id: Id) -> Refusal? {
+  claim (result is none) == may_be_released(self, id)
+
+  if not @states[id].is_held and @phase(id) is not :given_up(_) { return :not_held }
+  if @is_shutting_down { return :shutting_down }
+  if @running_dependent(id) is some(dependent) { return :yet_to_go(dependent) }
+  if @phase(id).is_running() { return :yet_to_go(id) }
+  none
+}
+
+fn Supervisor.not_before(self, id: Id) -> MonotonicTime {
+  if @phase(id) is :down(time) | :given_up(time) { time } else { panic("it has gone") }
 }
 
 pub fn Supervisor.is_finished(self) -> Bool {
@@ -141,9 +190,9 @@ pub fn Supervisor.is_finished(self) -> Bool {
 }
 
 pub fn Supervisor.has_given_up(self) -> Bool {
-  claim result == any state in @states { state.phase == :given_up }
+  claim result == any state in @states { state.phase is :given_up(_) }
 
-  @states.any(state => state.phase is :given_up)
+  @states.any(state => state.phase is :given_up(_))
 }
 
 // Returns the most urgent step that's due, and from then on takes it as done.
@@ -231,7 +280,7 @@ fn Supervisor.urgent_action(self, id: Id, now: MonotonicTime) -> Action? {
     :starting(_) | :healthy(_) | :quiet => :stop(try @reason_to_stop(id))
     :stopping(deadline) if now >= deadline => :kill
     :down(_) if @is_out_of_restarts(id, now) and not @is_shutting_down => :give_up
-    :stopping(_) | :killed | :down(_) | :given_up => none
+    :stopping(_) | :killed | :down(_) | :given_up(_) => none
   }
 }
 
@@ -249,7 +298,7 @@ fn Supervisor.reason_to_stop(self, id: Id) -> StopReason? {
     return none
   }
 
-  if @has_running_dependent(id) { none } else { reason }
+  if @running_dependent(id) is none { reason } else { none }
 }
 
 fn Supervisor.is_out_of_restarts(self, id: Id, now: MonotonicTime) -> Bool {
@@ -266,7 +315,7 @@ fn Supervisor.may_start(self, id: Id, now: MonotonicTime) -> Bool {
     and not @is_shutting_down
     and @hold_on(id) is none
     and @lost_dependency(id) is none
-    and not @has_running_dependent(id)
+    and @running_dependent(id) is none
 }
 
 fn Supervisor.lost_dependency(self, id: Id) -> Id? {
@@ -300,10 +349,14 @@ fn Supervisor.hold_on(self, id: Id) -> Id? {
   none
 }
 
-fn Supervisor.has_running_dependent(self, id: Id) -> Bool {
-  claim result == not are_dependents_gone(self, id)
+fn Supervisor.running_dependent(self, id: Id) -> Id? {
+  claim (result is none) == are_dependents_gone(self, id)
 
-  any other in 0..@states.size { @phase(other).is_running() and @plan.needs[other].has(id) }
+  for other in 0..@states.size {
+    if @phase(other).is_running() and @plan.needs[other].has(id) { return other }
+  }
+
+  none
 }
 
 fn State.apply(edit self, action: Action, entry: Entry, now: MonotonicTime) {
@@ -323,7 +376,10 @@ fn State.apply(edit self, action: Action, entry: Entry, now: MonotonicTime) {
     }
     :stop(_) => @phase = :stopping(now + entry.grace_period)
     :kill => @phase = :killed
-    :give_up => @phase = :given_up
+    :give_up => {
+      :down(not_before) = @phase else panic("only a process that's down is given up on")
+      @phase = :given_up(not_before)
+    }
   }
 }
 

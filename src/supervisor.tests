@@ -22,6 +22,18 @@ fn Bench.exit(edit self, names: Str) {
 
 fn Bench.hold(edit self, name: Str) { @supervisor.hold(@id(name)) }
 
+fn Bench.begin_release(edit self, name: Str, number: Int = 0) -> Refusal? {
+  @supervisor.begin_release(@id(name), number)
+}
+
+fn Bench.finish_release(edit self, name: Str, number: Int = 0) -> Refusal? {
+  @supervisor.finish_release(@id(name), number)
+}
+
+fn Bench.release(edit self, name: Str) -> Refusal? {
+  @begin_release(name) else @finish_release(name)
+}
+
 // Lets some time pass, and then takes all the steps that are due.
 fn Bench.steps(edit self, after: Duration = 0s) -> Text {
   @now += after
@@ -246,4 +258,53 @@ test "nothing starts on a held process that has yet to be stopped" {
   bench.exit("saw")
   bench.hold("coolant")
   expect bench.steps(after: 1s) == "stop polisher"
+}
+
+test "a release is refused until all have gone, and then they start by the usual rules" {
+  var bench = running_shop()
+  expect bench.release("coolant") == :not_held
+  bench.hold("coolant")
+  for name in ["saw", "coolant"] {
+    expect bench.steps() == "stop {name}"
+    expect bench.release("coolant") == :yet_to_go(bench.id(name))
+    bench.exit(name)
+  }
+
+  expect bench.release("saw") == :not_held and bench.release("coolant") is none
+  expect bench.steps(after: 999ms) == "" and bench.steps(after: 1ms) == "start coolant"
+  bench.beat("coolant")
+  expect bench.steps() == "start saw"
+}
+
+test "a release leaves a dependent's own hold alone" {
+  var bench = Bench([("coolant", []), ("saw", ["coolant"])])
+  for name in ["coolant", "saw"] { bench.hold(name) }
+  expect bench.release("coolant") is none and bench.steps() == "start coolant"
+  bench.beat("coolant")
+  expect bench.steps() == ""
+}
+
+test "a release ends a give-up and forgets the restarts, but not the delay" {
+  var bench = Bench([("coolant", [])])
+  for _ in 0..2 {
+    for _ in 0..4 {
+      expect bench.steps(after: 1s) == "start coolant"
+      bench.exit("coolant")
+    }
+
+    expect bench.steps() == "give_up coolant" and bench.release("coolant") is none
+    expect bench.steps() == "" and not bench.supervisor.has_given_up()
+  }
+}
+
+test "a release that's being saved gives way to a hold, a later release or a shutdown" {
+  var bench = Bench([("saw", [])])
+  bench.hold("saw")
+  expect bench.begin_release("saw", 1) is none and bench.steps() == ""
+  bench.hold("saw")
+  expect bench.finish_release("saw", 1) == :overtaken
+  expect bench.begin_release("saw", 2) is none and bench.finish_release("saw", 1) == :overtaken
+  bench.supervisor.shut_down()
+  expect bench.finish_release("saw", 2) == :shutting_down and bench.release("saw") == :shutting_down
+  expect bench.supervisor.is_held_down(bench.id("saw"))
 }
