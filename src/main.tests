@@ -472,3 +472,17 @@ test "the rules hold however the three misbehave together" (lives: List<Life>, h
     check_rules(log_of(supervisor))
   })
 }
+
+fn make_saw_manual() {
+  write_file("shop/processes.json", shop.replace(`["saw"]`, `["saw"], "manual_start": true`))
+}
+
+test "a manual saw is held from the start, and --check doesn't show it" {
+  in_shop(() => {
+    make_saw_manual()
+    expect run_command("shop --check").stdout == "coolant\ndust\nsaw, after coolant, dust\n"
+    supervisor = start_command("shop")
+    wait(1m)
+    expect log_of(supervisor)[0] == "0s saw: held" and started_names() == ["coolant", "dust"]
+  })
+}

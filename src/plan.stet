@@ -28,6 +28,7 @@ pub data Entry {
   restart_delay: Delay = 1s,
   max_restarts: Count = 3,
   restart_window: Timeout = 5m,
+  manual_start: Bool = false,
 }
 
 pub Entry is Json

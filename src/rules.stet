@@ -4,6 +4,8 @@ part of supervisor
 
 spec fn is_gone(state: State) -> Bool { state.phase is :down(_) | :given_up(_) }
 
+spec fn is_down_unheld(state: State) -> Bool { is_gone(state) and not state.is_held }
+
 // It's running, and hasn't been told to stop.
 spec fn is_left_to_run(state: State) -> Bool { state.phase is :starting(_) | :healthy(_) | :quiet }
 
@@ -110,6 +112,22 @@ spec fn needs_giving_up(s: Supervisor, id: Int, now: MonotonicTime) -> Bool {
   s.states[id].phase is :down(_) and restarts_too_often(s, id, now) and not s.is_shutting_down
 }
 
+// Its delay is over, and all that it needs are beating and aren't held.
+spec fn has_chance(s: Supervisor, id: Int, now: MonotonicTime) -> Bool {
+  s.states[id].phase is :down(not_before) | :given_up(not_before)
+    and not_before <= now
+    and are_needs_beating(s, id, now)
+    and every needed in s.plan.needs[id] { not s.states[needed].is_held }
+}
+
+// It's started by hand, its release has begun or finished, and it can't start at once.
+spec fn needs_holding_again(s: Supervisor, id: Int, now: MonotonicTime) -> Bool {
+  s.plan.entries[id].manual_start
+    and is_gone(s.states[id])
+    and (s.states[id].release is not none or not s.states[id].is_held)
+    and not has_chance(s, id, now)
+}
+
 spec fn is_allowed(s: Supervisor, step: Step, now: MonotonicTime) -> Bool {
   match step.action {
     :start => is_ready(s, step.id, now)
@@ -117,6 +135,7 @@ spec fn is_allowed(s: Supervisor, step: Step, now: MonotonicTime) -> Bool {
     :stop(reason) => needs_stopping(s, step.id, now) and is_true_reason(s, step.id, reason)
     :kill => has_outlasted_grace(s.states[step.id], now)
     :give_up => needs_giving_up(s, step.id, now)
+    :hold_again => needs_holding_again(s, step.id, now)
   }
 }
 
@@ -125,6 +144,7 @@ spec fn is_attended_to(s: Supervisor, id: Int, now: MonotonicTime) -> Bool {
     and not needs_stopping(s, id, now)
     and not has_outlasted_grace(s.states[id], now)
     and not needs_giving_up(s, id, now)
+    and not needs_holding_again(s, id, now)
 }
 
 spec fn is_at_rest(s: Supervisor, now: MonotonicTime) -> Bool {
@@ -135,6 +155,7 @@ spec fn is_recorded(before: Supervisor, after: Supervisor, step: Step, now: Mono
   entry = before.plan.entries[step.id]
   was = before.states[step.id]
   state = after.states[step.id]
+  is_held = was.is_held or entry.manual_start
   match step.action {
     :start => {
       recent = was.restarts.filter(time => now - time < entry.restart_window)
@@ -148,18 +169,20 @@ spec fn is_recorded(before: Supervisor, after: Supervisor, step: Step, now: Mono
           state.restarts == was.restarts
         }
     }
-    :declare_quiet => state == State { ..was, phase: :quiet, has_failed: true }
-    :stop(_) => state == State { ..was, phase: :stopping(now + entry.grace_period) }
+    :declare_quiet => state == State { ..was, phase: :quiet, has_failed: true, is_held }
+    :stop(_) => state == State { ..was, phase: :stopping(now + entry.grace_period), is_held }
     :kill => state == State { ..was, phase: :killed }
     :give_up => was.phase is :down(time) and state == State { ..was, phase: :given_up(time) }
+    :hold_again => state == State { ..was, is_held: true, release: none }
   }
 }
 
-spec fn may_be_released(s: Supervisor, id: Int) -> Bool {
+spec fn may_be_released(s: Supervisor, id: Int, now: MonotonicTime) -> Bool {
   (s.states[id].is_held or s.states[id].phase is :given_up(_))
     and not s.is_shutting_down
     and is_gone(s.states[id])
     and are_dependents_gone(s, id)
+    and (has_chance(s, id, now) or not s.plan.entries[id].manual_start)
 }
 
 // Nothing is left of its past but its restart delay.
@@ -196,6 +219,7 @@ spec fn has_nothing_urgent(s: Supervisor, id: Int, now: MonotonicTime) -> Bool {
   not is_overdue(s.states[id], now)
     and not has_outlasted_grace(s.states[id], now)
     and not needs_giving_up(s, id, now)
+    and not needs_holding_again(s, id, now)
     and if is_left_to_run(s.states[id]) {
       are_needs_healthy(s, id) and not (is_unwanted and are_dependents_gone(s, id))
     }

@@ -30,6 +30,8 @@ type Runner {
   outputs: List<streams.LineReader>,
   // All that was sent before this has been read.
   read_until: MonotonicTime,
+  // For each process, whether the log has said that it's held, and not since that it's released.
+  logged_holds: List<Bool>,
   // Whether the log has ever warned that something may have been left running.
   has_warned: Bool = false,
 }
@@ -164,7 +166,10 @@ pub fn run(plan: Plan, folder: Path, strays: Strays, signals: sockets.SignalQueu
     strays,
     outputs: List.filled_by(plan.entries.size, _ => new_line_reader()),
     read_until: Clock.monotonic(),
+    logged_holds: List.filled(plan.entries.size, false),
   }
+
+  for id in 0..plan.entries.size { runner.log_new_hold(id) }
 
   while not runner.supervisor.is_finished() {
     invariant runner.supervisor.has_given_up() == was_any_given_up()
@@ -198,6 +203,13 @@ fn new_line_reader() -> streams.LineReader { streams.LineReader.new(heartbeat_li
 fn Runner.name(self, id: Id) -> LogLine { system.unquoted_line(@supervisor.plan.entries[id].name) }
 
 fn Runner.log(self, id: Id, message: LogLine) { journal.line("{@name(id)}: {message}") }
+
+fn Runner.log_new_hold(edit self, id: Id) {
+  if @supervisor.states[id].is_held and not @logged_holds[id] {
+    @logged_holds[id] = true
+    @log(id, "held")
+  }
+}
 
 // Waits up to `time` for something to happen, and handles all that has.
 fn Runner.listen(edit self, signals: sockets.SignalQueue, time: Duration) {
@@ -297,6 +309,8 @@ fn Runner.handle_exit(edit self, id: Id, status: exec.ExitStatus) {
     @has_warned = true
     @log(id, "may have left something running that can't be killed")
   }
+
+  @log_new_hold(id)
 }
 
 fn describe_exit(status: exec.ExitStatus) -> LogLine {
@@ -321,7 +335,10 @@ fn Runner.perform(edit self, step: Step) {
     :stop(reason) => @send(id, :term, "stopping, because {@describe_reason(reason)}")
     :kill => @send(id, :kill, "killing, because it's still running after {entry.grace_period}")
     :give_up => @log_giving_up(id)
+    :hold_again => {}
   }
+
+  @log_new_hold(id)
 }
 
 fn Runner.log_giving_up(self, id: Id) {

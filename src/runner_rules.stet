@@ -5,7 +5,7 @@ spec fn signal_for(action: Action) -> unix.SignalKind? {
   match action {
     :stop(_) => :term
     :kill => :kill
-    :start | :declare_quiet | :give_up => none
+    :start | :declare_quiet | :give_up | :hold_again => none
   }
 }
 
@@ -15,7 +15,7 @@ spec fn was_carried_out(step: Step) -> Bool {
     :stop(_) => Runner.send(id: step.id, signal: :term) called
     :kill => Runner.send(id: step.id, signal: :kill) called
     :give_up => Runner.log_giving_up(id: step.id) called
-    :declare_quiet => true
+    :declare_quiet | :hold_again => true
   }
 }
 

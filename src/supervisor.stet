@@ -20,12 +20,20 @@ pub fn Phase.is_running(self) -> Bool {
   }
 }
 
-pub type Action = start | declare_quiet | stop(StopReason) | kill | give_up
+pub type Action = start | declare_quiet | stop(StopReason) | kill | give_up | hold_again
 pub type StopReason = lost_dependency(Id) | went_quiet | held(Id) | shutting_down
 pub data Step { id: Id, action: Action }
 
 // Why a release is refused.
-pub type Refusal = not_held | shutting_down | yet_to_go(Id) | overtaken
+pub type Refusal =
+  | not_held
+  | shutting_down
+  | yet_to_go(Id)
+  | overtaken
+  // The rest keep a `manual_start` process from starting at once.
+  | needs_not_running(List<Id>)
+  | need_held(Id)
+  | delayed(Duration)
 
 pub data State {
   phase: Phase,
@@ -40,6 +48,12 @@ pub data State {
   release: Int? = none,
 }
 
+pub fn State.is_healthy_at(self, now: MonotonicTime) -> Bool {
+  claim result == is_beating(self, now)
+
+  @phase is :healthy(deadline) and now < deadline
+}
+
 pub type Supervisor {
   pub readonly plan: Plan,
   pub readonly states: List<State>,
@@ -51,6 +65,22 @@ pub type Supervisor {
   claim every id in 0..@states.size {
     if not is_gone(@states[id]) {
       every needed in @plan.needs[id] { is_up_barring_failure(@plan, @states, needed) }
+    }
+  }
+
+  // A `manual_start` process is held from the moment that it goes quiet or is told to stop.
+  claim every id in 0..@states.size {
+    if @plan.entries[id].manual_start and @states[id].phase is :quiet | :stopping(_) | :killed {
+      @states[id].is_held
+    }
+  }
+
+  // So each of its starts uses up a release: nothing else leaves it down and not held.
+  claim every method {
+    every id in 0..@states.size {
+      if @plan.entries[id].manual_start and is_down_unheld(@states[id]) {
+        is_down_unheld((old @states)[id]) or (old @states)[id].release is not none
+      }
     }
   }
 
@@ -69,9 +99,12 @@ pub type Supervisor {
 
 pub fn Supervisor.new(plan: Plan, now: MonotonicTime) -> Supervisor {
   claim result.plan == plan and not result.is_shutting_down
-  claim every state in result.states { state == State { phase: :down(now) } }
+  claim every id, entry in plan.entries {
+    result.states[id] == State { phase: :down(now), is_held: entry.manual_start }
+  }
 
-  Supervisor { plan, states: List.filled(plan.entries.size, State { phase: :down(now) }) }
+  states = plan.entries.map(entry => State { phase: :down(now), is_held: entry.manual_start })
+  Supervisor { plan, states }
 }
 
 pub fn Supervisor.phase(self, id: Id) -> Phase { @states[id].phase }
@@ -115,11 +148,13 @@ pub fn Supervisor.note_exit(edit self, id: Id, now: MonotonicTime) {
     ..was,
     phase: :down(now + @plan.entries[id].restart_delay),
     has_failed: was.has_failed or was.phase is :starting(_) | :healthy(_),
+    is_held: was.is_held or @plan.entries[id].manual_start,
   }
 
   claim changes_only(old self, self, id)
 
   if @phase(id) is :starting(_) | :healthy(_) { @states[id].has_failed = true }
+  if @plan.entries[id].manual_start { @states[id].is_held = true }
   @states[id].phase = :down(now + @plan.entries[id].restart_delay)
 }
 
@@ -146,37 +181,54 @@ pub fn Supervisor.is_held_down(self, id: Id) -> Bool {
 
 // A release takes two calls, since it has to be saved in between, and supervision can't wait for
 // that. This one changes nothing that shows. Each release has a number of its own.
-pub fn Supervisor.begin_release(edit self, id: Id, number: Int) -> Refusal? {
+pub fn Supervisor.begin_release(edit self, id: Id, number: Int, now: MonotonicTime) -> Refusal? {
   spec was = (old @states)[id]
-  claim (result is none) == may_be_released(old self, id)
+  claim (result is none) == may_be_released(old self, id, now)
   claim @states[id] == if result is none { State { ..was, release: number } } else { was }
   claim changes_only(old self, self, id)
 
-  if @release_refusal(id) is some(refusal) { return refusal }
+  if @release_refusal(id, now) is some(refusal) { return refusal }
   @states[id].release = number
   none
 }
 
-pub fn Supervisor.finish_release(edit self, id: Id, number: Int) -> Refusal? {
+pub fn Supervisor.finish_release(edit self, id: Id, number: Int, now: MonotonicTime) -> Refusal? {
   spec was = (old @states)[id]
-  claim (result is none) == (may_be_released(old self, id) and was.release == number)
+  claim (result is none) == (may_be_released(old self, id, now) and was.release == number)
   claim if result is none { is_released(was, @states[id]) } else { @states[id] == was }
   claim changes_only(old self, self, id)
 
-  if @release_refusal(id) is some(refusal) { return refusal }
+  if @release_refusal(id, now) is some(refusal) { return refusal }
   if @states[id].release != number { return :overtaken }
   @states[id] = State { phase: :down(@not_before(id)) }
   none
 }
 
-fn Supervisor.release_refusal(self, id: Id) -> Refusal? {
-  claim (result is none) == may_be_released(self, id)
+fn Supervisor.release_refusal(self, id: Id, now: MonotonicTime) -> Refusal? {
+  claim (result is none) == may_be_released(self, id, now)
 
   if not @states[id].is_held and @phase(id) is not :given_up(_) { return :not_held }
   if @is_shutting_down { return :shutting_down }
   if @running_dependent(id) is some(dependent) { return :yet_to_go(dependent) }
   if @phase(id).is_running() { return :yet_to_go(id) }
-  none
+  if @plan.entries[id].manual_start { @obstacle(id, now) } else { none }
+}
+
+// Says what would keep a process that has gone from starting now, if it were released.
+fn Supervisor.obstacle(self, id: Id, now: MonotonicTime) -> Refusal? {
+  require not @phase(id).is_running()
+  claim (result is none) == has_chance(self, id, now)
+
+  needs = @plan.needs[id]
+  if needs.any(needed => not @states[needed].is_healthy_at(now)) {
+    return :needs_not_running(needs.filter(needed => not @states[needed].is_healthy_at(now)))
+  }
+
+  for needed in needs {
+    if @states[needed].is_held { return :need_held(needed) }
+  }
+
+  if now < @not_before(id) { :delayed(@not_before(id) - now) } else { none }
 }
 
 fn Supervisor.not_before(self, id: Id) -> MonotonicTime {
@@ -205,7 +257,7 @@ pub fn Supervisor.next_step(edit self, now: MonotonicTime) -> Step? {
       and changes_only(old self, self, chosen.id)
   }
 
-  // It doesn't start anything, or rest, while a stop, a kill or a give-up is owed.
+  // It doesn't start anything, or rest, while a stop, a kill, a give-up or a hold is owed.
   claim if result is none or result?.action == :start {
     every id in 0..@states.size { is_attended_to(old self, id, now) }
   }
@@ -280,8 +332,17 @@ fn Supervisor.urgent_action(self, id: Id, now: MonotonicTime) -> Action? {
     :starting(_) | :healthy(_) | :quiet => :stop(try @reason_to_stop(id))
     :stopping(deadline) if now >= deadline => :kill
     :down(_) if @is_out_of_restarts(id, now) and not @is_shutting_down => :give_up
+    :down(_) | :given_up(_) if @has_lost_chance(id, now) => :hold_again
     :stopping(_) | :killed | :down(_) | :given_up(_) => none
   }
+}
+
+// A `manual_start` process's release is no good once it can't start at once, even if it could
+// later.
+fn Supervisor.has_lost_chance(self, id: Id, now: MonotonicTime) -> Bool {
+  @plan.entries[id].manual_start
+    and (not @states[id].is_held or @states[id].release is not none)
+    and @obstacle(id, now) is not none
 }
 
 fn Supervisor.reason_to_stop(self, id: Id) -> StopReason? {
@@ -373,12 +434,20 @@ fn State.apply(edit self, action: Action, entry: Entry, now: MonotonicTime) {
     :declare_quiet => {
       @phase = :quiet
       @has_failed = true
+      if entry.manual_start { @is_held = true }
     }
-    :stop(_) => @phase = :stopping(now + entry.grace_period)
+    :stop(_) => {
+      @phase = :stopping(now + entry.grace_period)
+      if entry.manual_start { @is_held = true }
+    }
     :kill => @phase = :killed
     :give_up => {
       :down(not_before) = @phase else panic("only a process that's down is given up on")
       @phase = :given_up(not_before)
+    }
+    :hold_again => {
+      @is_held = true
+      @release = none
     }
   }
 }

@@ -1,8 +1,11 @@
 // A Supervisor with a clock that the test moves, and processes that go by name.
 type Bench { supervisor: Supervisor, now: MonotonicTime }
 
-fn Bench.new(processes: [(Str, List<Text>)]) -> Bench {
-  entries = processes.map(((name, depends_on)) => Entry { name, command: ["run"], depends_on })
+fn Bench.new(processes: [(Str, List<Text>)], manual: Str = "") -> Bench {
+  entries = processes.map(((name, depends_on)) => {
+    Entry { name, command: ["run"], depends_on, manual_start: name == manual }
+  })
+
   arranged = plan.arrange(entries) catch e { panic("{e}") }
   now = Clock.monotonic()
   Bench { supervisor: Supervisor.new(arranged, now), now }
@@ -23,11 +26,11 @@ fn Bench.exit(edit self, names: Str) {
 fn Bench.hold(edit self, name: Str) { @supervisor.hold(@id(name)) }
 
 fn Bench.begin_release(edit self, name: Str, number: Int = 0) -> Refusal? {
-  @supervisor.begin_release(@id(name), number)
+  @supervisor.begin_release(@id(name), number, @now)
 }
 
 fn Bench.finish_release(edit self, name: Str, number: Int = 0) -> Refusal? {
-  @supervisor.finish_release(@id(name), number)
+  @supervisor.finish_release(@id(name), number, @now)
 }
 
 fn Bench.release(edit self, name: Str) -> Refusal? {
@@ -307,4 +310,61 @@ test "a release that's being saved gives way to a hold, a later release or a shu
   bench.supervisor.shut_down()
   expect bench.finish_release("saw", 2) == :shutting_down and bench.release("saw") == :shutting_down
   expect bench.supervisor.is_held_down(bench.id("saw"))
+}
+
+// Coolant and dust are running, and the saw is waiting for its release.
+fn manual_shop() -> Bench {
+  var bench = Bench([("coolant", []), ("dust", []), ("saw", ["coolant", "dust"])], manual: "saw")
+  bench.start_all()
+  bench
+}
+
+fn Bench.is_held(self, name: Str) -> Bool { @supervisor.states[@id(name)].is_held }
+
+test "a manual saw starts once for each release, however it ends" {
+  ending = each("exit", "quiet", "coolant")
+  var bench = manual_shop()
+  expect bench.steps() == "" and bench.release("saw") is none and bench.steps() == "start saw"
+  bench.beat("saw")
+  bench.now += 1s
+  bench.beat("coolant dust")
+  match ending {
+    "exit" => bench.exit("saw")
+    "quiet" => expect bench.steps(after: 1s) == "declare_quiet saw, stop saw"
+    else => {
+      bench.exit("coolant")
+      expect bench.steps() == "stop saw"
+    }
+  }
+
+  expect bench.is_held("saw")
+  bench.beat("coolant dust")
+  if ending != "exit" { bench.exit("saw") }
+  bench.now += 1s
+  bench.start_all()
+  expect bench.steps() == "" and bench.supervisor.is_held_down(bench.id("saw"))
+  expect bench.release("saw") is none and bench.steps() == "start saw"
+}
+
+test "a manual saw's release is refused for whatever would delay its start" {
+  var bench = manual_shop()
+  expect bench.release("saw") is none and bench.steps() == "start saw"
+  bench.exit("saw")
+  bench.now += 400ms
+  expect bench.release("saw") == :delayed(600ms)
+  bench.hold("dust")
+  expect bench.release("saw") == :need_held(bench.id("dust"))
+  bench.now += 1600ms  // Their heartbeats have run out, though no step has said so yet.
+  expect bench.release("saw") == :needs_not_running([bench.id("coolant"), bench.id("dust")])
+}
+
+test "a manual saw whose chance passes is held again, even if the chance comes back" {
+  is_finished = each(true, false)
+  var bench = manual_shop()
+  expect bench.begin_release("saw") is none
+  if is_finished { expect bench.finish_release("saw") is none }
+  bench.exit("coolant")
+  expect bench.steps() == "hold_again saw" and bench.steps(after: 1s) == "start coolant"
+  bench.beat("coolant")
+  expect bench.finish_release("saw") == :overtaken and bench.steps() == ""
 }
