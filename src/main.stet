@@ -9,6 +9,7 @@ import system
 import tasks
 import unix
 import ./journal
+import ./locks
 import ./plan { Plan }
 import ./runner
 import ./strays { Strays }
@@ -49,7 +50,13 @@ fn main() -> u8 {
   }
 
   // Locking the folder needs leave to edit it, but nothing there is saved or removed.
-  claim never uses files except [io.read, io.read_text, io.lock, exec.start, exec.replace]
+  claim never uses files except [
+    io.read,
+    io.read_text,
+    locks.for_supervisor,
+    exec.start,
+    exec.replace,
+  ]
 
   // The exit code is 1 after a give-up, and after no other run.
   claim before tasks.Exit.quit(code) {
@@ -74,14 +81,9 @@ fn main() -> u8 {
     return 0
   }
 
-  // A second supervisor would start a second saw. The system releases the locks however this ends.
-  // The folder's holds even if the file is deleted, and the file's holds across a network share.
-  _locks = (io.lock("{folder}/", 0s), io.lock("{folder}/lock", 0s)) catch e {
-    if e.reason is :busy {
-      return report("another supervisor is using {folder.display()}")
-    }
-
-    return report(e.unquoted())
+  taken = locks.for_supervisor(folder) catch e { return report(e.unquoted()) }
+  if taken is none {
+    return report("another supervisor is using {folder.display()}")
   }
 
   adopted = Strays.adopt() catch e { return report("can't adopt stray processes: {e}") }

@@ -1,0 +1,61 @@
+// A second supervisor would start a second saw, so each takes two locks, which the system releases
+// however it ends. The folder's holds even if the file `lock` is deleted, and that file's holds
+// across a network share. A command that finds no supervisor shares them while it works.
+import file_details
+import io
+import tasks
+
+const retry_delay = 5ms
+const silent_wait = 5s
+
+pub type Locks { folder: io.Lock, file: io.File? }
+
+// Returns none if another supervisor has the folder. If only commands do, it waits for them.
+pub fn for_supervisor(folder: Path) -> Locks? {
+  var warn_at = Clock.monotonic() + silent_wait
+  loop {
+    if try_exclusive(folder) is some(taken) { return taken }
+    if for_command(folder) is none { return none }
+    if Clock.monotonic() >= warn_at {
+      Log.line("supervisor: waiting for a command that's using {folder.display()}")
+      warn_at = MonotonicTime.distant_future()
+    }
+
+    _ = tasks.sleep(retry_delay)
+  }
+}
+
+fn try_exclusive(folder: Path) -> Locks? {
+  {
+    folder_lock = io.lock("{folder}/", 0s)
+    file = io.open_to_write("{folder}/lock", durable: false)
+    file.lock(0s)
+
+    // Another user's command has to open it. If this fails, that command will say so.
+    let_all_read(file) catch _ {}
+    Locks { folder: folder_lock, file }
+  } catch io.Error { reason: :busy, .. } {
+    none
+  }
+}
+
+fn let_all_read(file: io.File) {
+  file_details.set_metadata(file, mode: file_details.metadata_of(file).mode | 0o444)
+}
+
+// Returns none if a supervisor has the folder. Otherwise none can start until these are dropped.
+pub fn for_command(folder: Path) -> Locks? {
+  {
+    folder_lock = io.lock("{folder}/", 0s, shared: true)
+
+    // If a command made this file, the supervisor's user might not be able to write it.
+    file = io.open("{folder}/lock") catch io.Error { reason: :missing, .. } {
+      return Locks { folder: folder_lock, file: none }
+    }
+
+    file.lock(0s, shared: true)
+    Locks { folder: folder_lock, file }
+  } catch io.Error { reason: :busy, .. } {
+    none
+  }
+}
