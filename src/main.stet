@@ -8,6 +8,7 @@ import sockets
 import system
 import tasks
 import unix
+import ./holds
 import ./journal
 import ./locks
 import ./plan { Plan }
@@ -35,10 +36,16 @@ fn print_order(processes: Plan) {
 
 fn main() -> u8 {
   // The plan that's run is the one in the file.
-  claim before runner.run(running, _, _, _) {
+  claim before runner.run(running, _, _, _, _) {
     any plan.parse(parsed) returned found {
       found == running and any io.read(_, _) returned contents { contents == parsed }
     }
+  }
+
+  // Its holds were read once the locks were taken, so no command can have saved one since.
+  claim before holds.load(_) { locks.for_supervisor returned some(_) }
+  claim before runner.run(_, held, _, _, _) {
+    last holds.load returned saved and identical(saved, held)
   }
 
   // A signal that can be caught never kills the processes, or suspends the supervisor. Those that
@@ -54,13 +61,14 @@ fn main() -> u8 {
     io.read,
     io.read_text,
     locks.for_supervisor,
+    holds.load,
     exec.start,
     exec.replace,
   ]
 
   // The exit code is 1 after a give-up, and after no other run.
   claim before tasks.Exit.quit(code) {
-    every runner.run(_, _, _, _) returned outcome { (code == 1) == (outcome is :gave_up) }
+    every runner.run(_, _, _, _, _) returned outcome { (code == 1) == (outcome is :gave_up) }
   }
 
   // After a run it quits with that code, while the signals are still caught.
@@ -86,10 +94,11 @@ fn main() -> u8 {
     return report("another supervisor is using {folder.display()}")
   }
 
+  saved_holds = holds.load(folder) catch e { return report("{e}") }
   adopted = Strays.adopt() catch e { return report("can't adopt stray processes: {e}") }
   sockets.receive_signals(runner.caught_signals, signals => {
     (outcome, is_log_whole) = with journal.Unwritten = journal.new_queue() {
-      journal.keep(() => runner.run(processes, folder, adopted, signals))
+      journal.keep(() => runner.run(processes, saved_holds, folder, adopted, signals))
     }
 
     // A return would stop catching the signals, and a late one would then replace the exit code.

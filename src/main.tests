@@ -486,3 +486,24 @@ test "a manual saw is held from the start, and --check doesn't show it" {
     expect log_of(supervisor)[0] == "0s saw: held" and started_names() == ["coolant", "dust"]
   })
 }
+
+test "a saved hold keeps a process and its dependents down, and one for another name is ignored" {
+  in_shop(() => {
+    write_file("shop/holds.json", `{"held": ["lathe", "dust"]}`)
+    supervisor = start_command("shop")
+    wait(1m)
+    expect log_of(supervisor)
+      == ["0s dust: held", "0s coolant: starting", "1s coolant: sending heartbeats"]
+  })
+}
+
+test "a supervisor that can't read its saved holds starts nothing" {
+  damaged = each("", `{}`, `{"held": ["saw"`, `{"held": null}`, `{"held": [], "more": ["saw"]}`)
+  in_shop(() => {
+    write_file("shop/holds.json", damaged)
+    refusal = run_command("shop")
+    expect refusal.exit_code == 2 and refusal.stdout == "" and Exec.calls.is_empty()
+    expect refusal.stderr.starts_with("supervisor: can't read the saved holds: holds.json: ")
+    expect run_command("shop --check").exit_code == 0
+  })
+}

@@ -57,7 +57,13 @@ pub const caught_signals: List<unix.SignalKind> = shutdown_signals + [:tstp]
 
 // Runs the plan's processes, with `folder` as their working folder, until a signal has asked for a
 // shutdown and they've all gone.
-pub fn run(plan: Plan, folder: Path, strays: Strays, signals: sockets.SignalQueue) -> Outcome {
+pub fn run(
+  plan: Plan,
+  saved_holds: Set<Text>,
+  folder: Path,
+  strays: Strays,
+  signals: sockets.SignalQueue,
+) -> Outcome {
   // No process is started except by the step that the Supervisor has just chosen.
   claim before Runner.start(_, id) {
     last Supervisor.next_step returned step and step == Step { id, action: :start }
@@ -141,8 +147,10 @@ pub fn run(plan: Plan, folder: Path, strays: Strays, signals: sockets.SignalQueu
   claim never uses Supervisor.note_exit except [Runner.handle_exit]
   claim never uses Supervisor.shut_down except [Runner.listen]
 
-  // There's one Supervisor, and it has this plan.
-  claim before Supervisor.new(supervised, _) { supervised == plan and Supervisor.new never called }
+  // There's one Supervisor, and it has this plan and these holds.
+  claim before Supervisor.new(supervised, held, _) {
+    supervised == plan and identical(held, saved_holds) and Supervisor.new never called
+  }
 
   // It returns only once the shutdown has finished, and says whether it gave up on anything.
   claim if succeeds { last Supervisor.is_finished returned true }
@@ -161,7 +169,7 @@ pub fn run(plan: Plan, folder: Path, strays: Strays, signals: sockets.SignalQueu
 
   var runner = Runner {
     folder: exec.path_argument(folder),
-    supervisor: Supervisor.new(plan, Clock.monotonic()),
+    supervisor: Supervisor.new(plan, saved_holds, Clock.monotonic()),
     children: children.Children<Id>.new(max_queued_bytes: 0),
     strays,
     outputs: List.filled_by(plan.entries.size, _ => new_line_reader()),

@@ -97,13 +97,18 @@ pub type Supervisor {
     }
   }
 
-pub fn Supervisor.new(plan: Plan, now: MonotonicTime) -> Supervisor {
+pub fn Supervisor.new(plan: Plan, saved_holds: Set<Text>, now: MonotonicTime) -> Supervisor {
   claim result.plan == plan and not result.is_shutting_down
   claim every id, entry in plan.entries {
-    result.states[id] == State { phase: :down(now), is_held: entry.manual_start }
+    result.states[id]
+      == State { phase: :down(now), is_held: entry.manual_start or saved_holds.has(entry.name) }
   }
 
-  states = plan.entries.map(entry => State { phase: :down(now), is_held: entry.manual_start })
+  states = plan.entries.map(entry => State {
+    phase: :down(now),
+    is_held: entry.manual_start or saved_holds.has(entry.name),
+  })
+
   Supervisor { plan, states }
 }
 

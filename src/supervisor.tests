@@ -8,7 +8,7 @@ fn Bench.new(processes: [(Str, List<Text>)], manual: Str = "") -> Bench {
 
   arranged = plan.arrange(entries) catch e { panic("{e}") }
   now = Clock.monotonic()
-  Bench { supervisor: Supervisor.new(arranged, now), now }
+  Bench { supervisor: Supervisor.new(arranged, Set(), now), now }
 }
 
 fn Bench.id(self, name: Str) -> Id {
