@@ -26,16 +26,39 @@ pub fn load(folder: Path) -> Set<Text> {
 }
 
 // Callers have to take turns. After a failure, the file may have either the old names or the new.
-//
+pub fn save(folder: Path, names: Set<Text>) {
+  write_draft("{folder}/holds.new", names)
+  io.rename("{folder}/holds.new", "{folder}/holds.json")
+}
+
+// Saves a release. A save can fail after it has replaced the file, and the disk may then take no
+// more writes. So the old names are written first, and only need renaming to be put back.
+pub fn save_without(folder: Path, names: Set<Text>, name: Str) {
+  write_draft("{folder}/holds.old", names)
+  save(folder, Set.of(names.keys().filter(other => other != name))) catch e {
+    put_back(folder) catch _ {}
+    fail e
+  }
+}
+
+// Undoes the last `save_without`.
+pub fn put_back(folder: Path) {
+  io.rename("{folder}/holds.old", "{folder}/holds.json", durable: false)
+  io.sync(folder)
+}
+
+// Ends the chance to undo it.
+pub fn tidy(folder: Path) {
+  io.remove("{folder}/holds.old", durable: false) catch _ {}
+}
+
 // Several users may hold and release, so the file has to be one that any of them can read and
 // replace. `io.save` would refuse to replace another user's.
-pub fn save(folder: Path, names: Set<Text>) {
-  draft: Path = "{folder}/holds.new"
-  io.remove(draft, durable: false)
-  file = io.create_new(draft, replacing: none)
+fn write_draft(path: Path, names: Set<Text>) {
+  io.remove(path, durable: false)
+  file = io.create_new(path, replacing: none)
   file_details.set_metadata(file, mode: 0o644) catch _ {}  // Some disks have no modes.
   file.add(json.encode(File { held: names.keys() }) + "\n")
   file.sync()
   file.close()
-  io.rename(draft, "{folder}/holds.json")
 }

@@ -59,3 +59,19 @@ pub fn for_command(folder: Path) -> Locks? {
     none
   }
 }
+
+// The same, for a command that changes the saved holds, so it's none while another is doing that.
+// Commands mustn't wait in line with these locks shared, or a supervisor might never get them.
+pub fn for_change(folder: Path) -> (Locks, io.File)? {
+  kept = try for_command(folder)
+
+  // On a local disk, it's enough to be able to read another user's file.
+  path: Path = "{folder}/holds.lock"
+  turn = io.open_to_write(path, durable: false) catch e {
+    if e.reason is :denied and io.exists(path) { io.open(path) } else { fail e }
+  }
+
+  let_all_read(turn) catch _ {}
+  turn.lock(0s) catch io.Error { reason: :busy, .. } { return none }
+  (kept, turn)
+}

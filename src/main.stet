@@ -1,13 +1,15 @@
-// supervisor FOLDER
+// supervisor FOLDER [--check | --status | --hold NAME | --release NAME]
 //
 // Reads FOLDER/processes.json, and keeps its processes running.
 import cli
+import error
 import exec
 import io
 import sockets
 import system
 import tasks
 import unix
+import ./commands { Command }
 import ./holds
 import ./journal
 import ./locks
@@ -20,9 +22,22 @@ import ./suspension
 data Options {
   folder: cli.File,  // the folder that has processes.json
   check: Bool,       // print the starting order, and start nothing
+  status: Bool,      // print each process's state
+  hold: Text?,       // stop this process and its dependents, and keep them down
+  release: Text?,    // lift this process's hold, and any give-up
+}
+  where Int(check) + Int(status) + Int(hold is not none) + Int(release is not none) <= 1,
+    "give only one of --check, --status, --hold and --release"
+
+Options is cli.Cli {
+  folder as "FOLDER", hold as "--hold NAME", release as "--release NAME"
 }
 
-Options is cli.Cli { folder as "FOLDER" }
+fn Options.command(self) -> Command? {
+  if @hold is some(name) { return :hold(name) }
+  if @release is some(name) { return :release(name) }
+  if @status { :status } else { none }
+}
 
 fn report(message: Str) -> u8 { io.report(2, "supervisor: {system.unquoted_line(message)}") }
 
@@ -32,6 +47,26 @@ fn print_order(processes: Plan) {
     after = if needs.is_empty() { "" } else { ", after {processes.names(needs)}" }
     Console.print("{entry.name}{after}")
   }
+}
+
+fn print_answer(folder: Path, command: Command) -> u8 {
+  lines = commands.run(folder, command) catch e {
+    reason: Text = match e {
+      commands.Failure(failure) => failure.reason
+      io.Error(cause) => cause.unquoted()
+      plan.Invalid(cause) => "processes.json: {cause}"
+      error.Error(cause) => "{cause}"
+    }
+
+    return report(match command {
+      :status => reason
+      :hold(name) => "the hold of {name} failed: {reason}"
+      :release(name) => "{name} wasn't released: {reason}"
+    })
+  }
+
+  for line in lines { Console.print(line) }
+  0
 }
 
 fn main() -> u8 {
@@ -56,12 +91,13 @@ fn main() -> u8 {
     }
   }
 
-  // Locking the folder needs leave to edit it, but nothing there is saved or removed.
+  // Only the locks and the operator's commands change anything in the folder.
   claim never uses files except [
     io.read,
     io.read_text,
     locks.for_supervisor,
     holds.load,
+    commands.run,
     exec.start,
     exec.replace,
   ]
@@ -74,14 +110,16 @@ fn main() -> u8 {
   // After a run it quits with that code, while the signals are still caught.
   claim if succeeds { runner.run never returned _ }
 
-  options = cli.read<Options>("supervisor") catch e { return cli.report(e) }
+  options = cli.read<Options>("supervisor", reject_repeats: true) catch e { return cli.report(e) }
+  folder = options.folder.path()
+  if options.command() is some(command) { return print_answer(folder, command) }
+
   if not options.check {
     suspension.ignore_terminal_signals() catch e {
       return report("can't ignore SIGTTIN and SIGTTOU: {e}")
     }
   }
 
-  folder = options.folder.path()
   source = io.read("{folder}/processes.json") catch e { return report(e.unquoted()) }
   processes = plan.parse(source) catch e { return report("processes.json: {e}") }
   if options.check {
