@@ -4,6 +4,8 @@ stet 55 sha384:26ddffcae810c9e652173bd82c143449b901fbec22662ef3d37be99e9c436ea6b
 limits src/main.stet
   may read /proc/self/status
   may edit $1
+  may listen on $1/socket
+  may connect to $1/socket
   may run /bin/sh -c *
   only src/runner, src/strays, src/suspension may use programs
   only src/runner may use exec.start

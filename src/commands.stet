@@ -1,9 +1,12 @@
 // `--status`, `--hold` and `--release`. Each returns the lines to print, or fails with its reason.
 import io
+import net
+import system
 import tasks
 import ./holds
 import ./locks
 import ./plan { Plan }
+import ./protocol { Greeting, patience }
 import ./status { Snapshot }
 import ./supervisor { Supervisor }
 
@@ -12,8 +15,6 @@ pub type Command = status | hold(Text) | release(Text)
 // A command that fails or is refused says this, after the name that it's about.
 pub data Failure { reason: Text }
 
-// How long a supervisor has to take a request.
-const patience = 5s
 const retry_delay = 20ms
 
 // A supervisor may be starting or exiting, so this looks again until it has been served.
@@ -23,12 +24,24 @@ pub fn run(folder: Path, command: Command) -> List<Text> {
     if locks.for_command(folder) is not none {
       if run_alone(folder, command) is some(lines) { return lines }
       deadline = Clock.monotonic() + patience
+    } else if reach(folder, deadline - Clock.monotonic()) is some((_, greeting)) {
+      if command is not :status { fail Failure { reason: "a supervisor is running" } }
+      return greeting.status
     } else if Clock.monotonic() >= deadline {
       fail Failure { reason: "the supervisor didn't take the request within {patience}" }
     }
 
     _ = tasks.sleep(retry_delay)
   }
+}
+
+// Returns none unless the supervisor greets this command in time.
+fn reach(folder: Path, time: Duration) -> (net.Conn, Greeting)? {
+  tasks.limit_waits(time, () => {
+    peer = net.connect_at("{folder}/socket") catch _ { return none }
+    greeting = try protocol.receive<Greeting>(peer, system.no_limit)
+    (peer, greeting)
+  })
 }
 
 // Works on the saved holds. Returns none if a supervisor or another command has got there first.

@@ -27,17 +27,24 @@ pub fn line(message: LogLine) {
 }
 
 // Writes the log while `work` runs. Returns the work's result, and whether every line was written.
-pub fn keep<R: Owned>(work: concurrent fn() -> R) -> (R, Bool) {
+// Threads can only be started in one place, so this also gives one to `beside`.
+pub fn keep<R: Owned>(work: concurrent fn() -> R, beside: concurrent fn()) -> (R, Bool) {
   var is_whole = true
   (_, result) = tasks.race(
     () => {
       // Core 0 is this thread.
-      cores.each(2, core => if core == 1 { write_lines() }) catch LinesLost(_) { is_whole = false }
+      cores.each(3, core => if core == 1 {
+        write_lines()
+      } else if core == 2 {
+        beside()
+      }) catch LinesLost(_) {
+        is_whole = false
+      }
     },
     () => {
       work_result = work()
       queue.close(unwritten)
-      _ = tasks.sleep(final_wait)  // The writer cuts this short when it's done.
+      _ = tasks.sleep(final_wait)  // The others cut this short when they're done.
       work_result
     },
   )

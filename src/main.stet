@@ -10,9 +10,11 @@ import system
 import tasks
 import unix
 import ./commands { Command }
+import ./desk
 import ./holds
 import ./journal
 import ./locks
+import ./orders { Board, Orders }
 import ./plan { Plan }
 import ./runner
 import ./strays { Strays }
@@ -135,8 +137,11 @@ fn main() -> u8 {
   saved_holds = holds.load(folder) catch e { return report("{e}") }
   adopted = Strays.adopt() catch e { return report("can't adopt stray processes: {e}") }
   sockets.receive_signals(runner.caught_signals, signals => {
-    (outcome, is_log_whole) = with journal.Unwritten = journal.new_queue() {
-      journal.keep(() => runner.run(processes, saved_holds, folder, adopted, signals))
+    (outcome, is_log_whole) = with journal.Unwritten = journal.new_queue(), Orders = Board.new() {
+      journal.keep(
+        () => runner.run(processes, saved_holds, folder, adopted, signals),
+        () => desk.serve(folder, processes),
+      )
     }
 
     // A return would stop catching the signals, and a late one would then replace the exit code.

@@ -358,6 +358,8 @@ test "a stray that can't be killed is logged, and doesn't keep the saw from bein
     ]
 
     wait(1m)
+    expect run_command("shop --status").stdout
+      == "coolant: running\ndust: running\nsaw: running\nsomething may still be running\n"
     supervisor.signal(:term)
     expect supervisor.wait_for_exit(1s) == 0
     expect supervisor.stdout().ends_with(" shut down: something may still be running\n")

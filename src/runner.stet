@@ -9,7 +9,9 @@ import system
 import tasks
 import unix
 import ./journal
+import ./orders { Order, Orders, Ticket }
 import ./plan { Id, Plan }
+import ./status { Snapshot }
 import ./strays { Strays }
 import ./supervisor { Action, Step, StopReason, Supervisor }
 
@@ -101,7 +103,8 @@ pub fn run(
         and time == min(wake - now, longest_wait))
   }
 
-  // Its only other waits are for a start and for strays. Adding a child and logging don't wait.
+  // Its only other waits are for a start and for strays. Adding a child, logging and replying to an
+  // order don't wait.
   claim never uses Timer except [Strays.kill_all]
   claim never uses tasks except [
     tasks.race,
@@ -109,6 +112,9 @@ pub fn run(
     exec.start,
     children.Children.add,
     journal.line,
+    orders.wait_for_order,
+    orders.Board.reply,
+    orders.Board.close,
     Strays.kill_all,
   ]
 
@@ -194,8 +200,12 @@ pub fn run(
     }
 
     runner.read_until = now
+
+    // There's at most one order too, so that no crowd of commands can hold up a stop.
+    if Orders.next() is some((ticket, order)) { runner.obey(ticket, order) }
   }
 
+  Orders.close()
   if runner.has_warned {
     journal.line("shut down: something may still be running")
   } else {
@@ -234,7 +244,11 @@ fn Runner.listen(edit self, signals: sockets.SignalQueue, time: Duration) {
   // Any signal but Ctrl-Z begins a shutdown, and nothing else does.
   claim @supervisor.is_shutting_down == ((old @supervisor).is_shutting_down or was_asked_to_stop())
 
-  (_, received) = tasks.race(() => @children.wait(), () => signals.next(wait: time))
+  (_, (_, received)) = tasks.race(
+    () => @children.wait(),
+    () => tasks.race(() => orders.wait_for_order(), () => signals.next(wait: time)),
+  )
+
   if received is some(signal) { @handle_signal(signal) }
   while @children.next() is some(event) {
     invariant @supervisor.is_shutting_down
@@ -245,6 +259,16 @@ fn Runner.listen(edit self, signals: sockets.SignalQueue, time: Duration) {
       :output(id, bytes) => @handle_output(id, bytes)
       :exited(id, result) => @handle_exit(id, result.status)
       :error(_, _) | :writable(_) => panic("only a child's output is a pipe")
+    }
+  }
+}
+
+fn Runner.obey(self, ticket: Ticket, order: Order) {
+  now = Clock.monotonic()
+  match order {
+    :look => {
+      snapshot = Snapshot { states: @supervisor.states, time: now, has_warned: @has_warned }
+      Orders.reply(ticket, :seen(snapshot))
     }
   }
 }

@@ -1,0 +1,67 @@
+// Carries orders from the desk's thread to the event loop, and the replies back. The loop takes
+// them in the order that they were posted, and never waits for the desk.
+import tasks
+import ./status { Snapshot }
+
+pub type Order = look
+
+pub type Reply = seen(Snapshot)
+
+// Each order has a number of its own, which its reply is kept under.
+pub type Ticket = Int
+
+pub locked port Orders = Board { post, next, has_next, reply, collect, close, is_closed, changed }
+
+pub type Board {
+  last_ticket: Ticket = 0,
+  unread: Deque<(Ticket, Order)> = Deque(),
+  replies: Map<Ticket, Reply> = Map(),
+  has_closed: Bool = false,
+  notify: tasks.Notify,
+}
+
+pub fn Board.new() -> Board { Board { notify: tasks.Notify.new() } }
+
+pub fn Board.post(edit self, order: Order) -> Ticket {
+  @last_ticket += 1
+  @unread.push_back((@last_ticket, order))
+  @notify.wake_all()
+  @last_ticket
+}
+
+pub fn Board.next(edit self) -> (Ticket, Order)? { @unread.pop_front() }
+
+pub fn Board.has_next(self) -> Bool { not @unread.is_empty() }
+
+pub fn Board.reply(edit self, ticket: Ticket, take reply: Reply) {
+  @replies[ticket] = reply
+  @notify.wake_all()
+}
+
+pub fn Board.collect(edit self, ticket: Ticket) -> Reply? { @replies.swap_remove(ticket) }
+
+// The event loop has ended, so there will be no more replies.
+pub fn Board.close(edit self) {
+  @has_closed = true
+  @notify.wake_all()
+}
+
+pub fn Board.is_closed(self) -> Bool { @has_closed }
+
+pub fn Board.changed(self) -> tasks.Notify { @notify }
+
+pub fn wait_for_order() { _ = Orders.changed().wait_until(() => Orders.has_next()) }
+
+pub fn wait_for_close() { _ = Orders.changed().wait_until(() => Orders.is_closed()) }
+
+// Returns none if the event loop ended without replying, or the task was canceled.
+pub fn wait_for_reply(ticket: Ticket) -> Reply? {
+  var found: Reply? = none
+  _ = Orders.changed().wait_until(() => {
+    was_closed = Orders.is_closed()  // The last reply may come just before the close.
+    found = Orders.collect(ticket)
+    found is not none or was_closed
+  })
+
+  found
+}
