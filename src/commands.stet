@@ -5,8 +5,9 @@ import system
 import tasks
 import ./holds
 import ./locks
-import ./plan { Plan }
-import ./protocol { Greeting, patience }
+import ./passes
+import ./plan { Id }
+import ./protocol { Answer, Greeting, Request, Verb, patience }
 import ./status { Snapshot }
 import ./supervisor { Supervisor }
 
@@ -24,9 +25,8 @@ pub fn run(folder: Path, command: Command) -> List<Text> {
     if locks.for_command(folder) is not none {
       if run_alone(folder, command) is some(lines) { return lines }
       deadline = Clock.monotonic() + patience
-    } else if reach(folder, deadline - Clock.monotonic()) is some((_, greeting)) {
-      if command is not :status { fail Failure { reason: "a supervisor is running" } }
-      return greeting.status
+    } else if reach(folder, deadline - Clock.monotonic()) is some((peer, greeting)) {
+      return run_through(peer, greeting, folder, command)
     } else if Clock.monotonic() >= deadline {
       fail Failure { reason: "the supervisor didn't take the request within {patience}" }
     }
@@ -44,9 +44,37 @@ fn reach(folder: Path, time: Duration) -> (net.Conn, Greeting)? {
   })
 }
 
+fn run_through(peer: net.Conn, greeting: Greeting, folder: Path, command: Command) -> List<Text> {
+  match command {
+    :status => greeting.status
+    :hold(name) => {
+      ask(peer, greeting, folder, :hold, name)
+      ["{name}: held"]
+    }
+    :release(_) => fail Failure { reason: "a supervisor is running" }
+  }
+}
+
+fn ask(peer: net.Conn, greeting: Greeting, folder: Path, verb: Verb, name: Str) {
+  request = Request { verb, id: find(greeting.names, name) }
+  answer = passes.show(folder, greeting.pass, () => {
+    protocol.send(peer, request)
+    protocol.receive<Answer>(peer, system.no_limit)
+  }) catch e {
+    fail Failure { reason: "it needs to write to {folder.display()}: {e.reason}" }
+  }
+
+  match answer {
+    some(:done) => {}
+    some(:failed(reason)) => fail Failure { reason }
+    none => fail Failure { reason: "the supervisor hung up, so see what the status says" }
+  }
+}
+
 // Works on the saved holds. Returns none if a supervisor or another command has got there first.
 fn run_alone(folder: Path, command: Command) -> List<Text>? {
   processes = plan.parse(io.read("{folder}/processes.json"))
+  names = processes.entries.map(entry => Text(entry.name))
   match command {
     :status => {
       time = Clock.monotonic()
@@ -54,7 +82,7 @@ fn run_alone(folder: Path, command: Command) -> List<Text>? {
       ["no supervisor is running"] + status.lines(processes, Snapshot { states, time })
     }
     :hold(name) => {
-      _ = find(processes, name)
+      _ = find(names, name)
       _locks = try locks.for_change(folder)
       var held = holds.load(folder)
       held.add(name)
@@ -62,7 +90,7 @@ fn run_alone(folder: Path, command: Command) -> List<Text>? {
       ["{name}: held"]
     }
     :release(name) => {
-      if find(processes, name).manual_start {
+      if processes.entries[find(names, name)].manual_start {
         fail Failure { reason: "it can't start at once, because no supervisor is running" }
       }
 
@@ -76,7 +104,7 @@ fn run_alone(folder: Path, command: Command) -> List<Text>? {
   }
 }
 
-fn find(processes: Plan, name: Str) -> read plan.Entry {
-  processes.entries.first_where(entry => entry.name == name)
+fn find(names: [Text], name: Str) -> Id {
+  names.find_where(listed => listed == name)
     else fail Failure { reason: "no process has that name" }
 }

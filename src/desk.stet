@@ -4,36 +4,83 @@ import error
 import net
 import sockets { Sockets }
 import tasks
+import ./ledger
 import ./orders { Orders }
-import ./plan { Plan }
-import ./protocol { Greeting }
+import ./passes { Pass }
+import ./plan { Id, Plan }
+import ./protocol { Answer, Greeting, Request, patience }
 import ./status
 
 // Any more wait their turn, so that they can't use up the descriptors that a start needs.
 const max_clients = 256
 
-// Returns once the event loop has ended.
+// A request has only a verb and a number.
+const max_request_bytes = 64
+
+data Desk { folder: Path, plan: Plan }
+
+// Returns once the event loop has ended, and each request that was taken has been answered.
 pub fn serve(folder: Path, plan: Plan) {
   listener = open(folder) catch e {
     Log.line("supervisor: commands won't work, since there's no socket in {folder.display()}: {e}")
     return
   }
 
+  desk = Desk { folder, plan }
   tasks.cancel_when(
-    () => tasks.workers(max_clients, () => listener.next_client(), client => attend(client, plan)),
+    () => tasks.workers(max_clients, () => listener.next_client(), client => desk.attend(client)),
     () => orders.wait_for_close(),
   )
 }
 
-// Whoever can reach the socket may ask for the status.
+// Whoever can reach the socket may ask for the status. Anything more may need a pass.
 fn open(folder: Path) -> net.Conn {
   listener = net.listen_at("{folder}/socket")
   if Sockets.set_permissions(listener, 0o666, none, none) is :failed(e) { fail error.other("{e}") }
   listener
 }
 
-fn attend(client: net.Conn, plan: Plan) {
+fn Desk.attend(self, client: net.Conn) {
   some(:seen(snapshot)) = orders.wait_for_reply(Orders.post(:look)) else return
-  greeting = Greeting { status: status.lines(plan, snapshot) }
-  tasks.limit_waits(protocol.patience, () => protocol.send(client, greeting)) catch _ {}
+  greeting = Greeting {
+    names: @plan.entries.map(entry => Text(entry.name)),
+    status: status.lines(@plan, snapshot),
+    pass: passes.demand(client),
+  }
+
+  request = tasks.limit_waits(patience, () => {
+    protocol.send(client, greeting)
+    protocol.receive<Request>(client, max_request_bytes)
+  }) else return
+
+  is_allowed = if greeting.pass is some(pass) { passes.was_shown(@folder, pass) } else { true }
+
+  // Not even the end of a shutdown may leave a change half made.
+  tasks.uncanceled(forever, () => {
+    answer: Answer = if not is_allowed {
+      :failed("only a user who may write to the folder can do that")
+    } else if request.id >= @plan.entries.size {
+      :failed("there's no such process")
+    } else {
+      match request.verb {
+        :hold => @hold(request.id)
+      }
+    }
+
+    tasks.limit_waits(patience, () => protocol.send(client, answer))
+    Net.close(client)
+  })
+}
+
+// It takes effect at once, and doesn't wait for the save.
+fn Desk.hold(self, id: Id) -> Answer {
+  ticket = Orders.post(:hold(id))
+  trouble = ledger.in_turn(() => ledger.save_hold(@folder, @plan.entries[id].name))
+  some(:held_down(has_warned)) =
+    orders.wait_for_reply(ticket) else return :failed("the supervisor has just shut down")
+
+  var troubles = List<Text>()
+  if has_warned { troubles.push("something may still be running") }
+  if trouble is some(cause) { troubles.push("it couldn't be saved: {cause}") }
+  if troubles.is_empty() { :done } else { :failed("it's in effect, but {troubles.join(", and ")}") }
 }

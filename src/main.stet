@@ -13,6 +13,7 @@ import ./commands { Command }
 import ./desk
 import ./holds
 import ./journal
+import ./ledger { HeldNames, Ledger }
 import ./locks
 import ./orders { Board, Orders }
 import ./plan { Plan }
@@ -100,6 +101,7 @@ fn main() -> u8 {
     locks.for_supervisor,
     holds.load,
     commands.run,
+    desk.serve,
     exec.start,
     exec.replace,
   ]
@@ -137,7 +139,9 @@ fn main() -> u8 {
   saved_holds = holds.load(folder) catch e { return report("{e}") }
   adopted = Strays.adopt() catch e { return report("can't adopt stray processes: {e}") }
   sockets.receive_signals(runner.caught_signals, signals => {
-    (outcome, is_log_whole) = with journal.Unwritten = journal.new_queue(), Orders = Board.new() {
+    (outcome, is_log_whole) = with journal.Unwritten = journal.new_queue(),
+        Orders = Board.new(),
+        Ledger = HeldNames.new(saved_holds) {
       journal.keep(
         () => runner.run(processes, saved_holds, folder, adopted, signals),
         () => desk.serve(folder, processes),

@@ -509,3 +509,23 @@ test "a supervisor that can't read its saved holds starts nothing" {
     expect run_command("shop --check").exit_code == 0
   })
 }
+
+test "a hold fails after a warning of a stray, but takes effect and is saved" {
+  is_from_the_hold = each(true, false)
+  in_shop(() => {
+    if not is_from_the_hold { register_once("coolant", crashes_after(5)) }
+    supervisor = start_command("shop")
+    wait(5s)
+    leave_stray(can_be_killed: false)
+    wait(10s)
+    expect run_command("shop --hold saw") == CommandResult {
+      exit_code: 2,
+      stderr: "supervisor: the hold of saw failed: it's in effect, but something may still be running\n",
+    }
+
+    expect run_command("shop --status").stdout.contains("saw: down, held\n")
+    supervisor.signal(:term)
+    expect supervisor.wait_for_exit(1s) == 0
+    expect run_command("shop --status").stdout.ends_with("saw: down, held\n")
+  })
+}

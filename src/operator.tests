@@ -1,9 +1,16 @@
 // These tests give commands to the real main while it's running a shop, and judge it by what its
 // children saw.
+import io
 import json
-import server/scenarios { CommandResult, HostProcess, run_command, start_command, wait, write_file }
+import net
+import sockets { Credentials, Sockets }
+import server/scenarios {
+  CommandResult, HostProcess, main_host, run_command, set_disk_fault, start_command, wait,
+  write_file,
+}
 import ./main as program
 import ./plan { Entry }
+import ./protocol { Answer, Greeting, Request }
 import ./stand_ins { FakeFloor, Floor, Life }
 
 with scenarios, Floor = FakeFloor.new()
@@ -28,6 +35,21 @@ fn status() -> Text {
   expect answer.exit_code == 0 and answer.stderr == ""
   answer.stdout.lines().join("; ")
 }
+
+// What became of each start, in tenths of a second since the first.
+fn history() -> List<Text> {
+  runs = Floor.runs()
+  runs.map(run => {
+    start = "{run.name} at {tenths(run.started - runs[0].started)}"
+    told = run.told_to_stop else return start
+    "{start}, told at {tenths(told - runs[0].started)}, {run.ending} at {tenths(run.last_seen - runs[0].started)}"
+  })
+}
+
+// Each simulated call takes a millisecond or so.
+fn tenths(span: Duration) -> Duration { 100ms * ((span + 20ms) / 100ms) }
+
+fn prints(line: Str) -> CommandResult { CommandResult { stdout: "{line}\n" } }
 
 fn says(reason: Str) -> CommandResult {
   CommandResult { exit_code: 2, stderr: "supervisor: {reason}\n" }
@@ -88,5 +110,128 @@ test "a supervisor that can't make its socket says so, and supervises" {
     expect supervisor.stdout().contains("coolant: sending heartbeats")
     supervisor.signal(:term)
     expect supervisor.wait_for_exit(1s) == 0
+  })
+}
+
+test "a hold stops the saw and then the pump, and returns once both have gone" {
+  Floor.add_life("saw", Life { ..steady, stops_after: 500ms })
+  Floor.add_life("coolant", Life { ..steady, stops_after: 300ms })
+  in_shop([saw, coolant, dust].map(entry => Entry { ..entry, max_restarts: 0 }), supervisor => {
+    wait(2s)
+    asked = Clock.now()
+    expect run_command("shop --hold coolant") == prints("coolant: held")
+    expect tenths(Clock.now() - asked) == 800ms
+    expect run_command("shop --hold coolant") == prints("coolant: held")
+    wait(10s)
+    expect status() == "coolant: down, held; dust: running; saw: down, waiting for coolant"
+    expect history() == [
+      "coolant at 0s, told at 2.5s, stopped at 2.8s",
+      "dust at 0s",
+      "saw at 200ms, told at 2s, stopped at 2.5s",
+    ]
+
+    for line in [
+      "coolant: held",
+      "saw: stopping, because coolant is held",
+      "coolant: stopping, because coolant is held",
+    ] {
+      expect supervisor.stdout().count(" {line}\n") == 1
+    }
+  })
+}
+
+test "a failure during a hold stops the saw at once, without waiting for the feed" {
+  Floor.add_life("feed", Life { ..steady, stops_after: none })
+  Floor.add_life("dust", Life { beats: List.filled(14, 200ms), crashes_after: 200ms })
+  feed = Entry { name: "feed", command: ["feed"], depends_on: ["saw"], grace_period: 5s }
+  in_shop([saw, coolant, dust, feed], _ => {
+    wait(2s)
+    expect run_command("shop --hold coolant") == prints("coolant: held")
+    expect history()[..4] == [
+      "coolant at 0s, told at 7s, stopped at 7s",
+      "dust at 0s",
+      "saw at 200ms, told at 3s, stopped at 3s",
+      "feed at 400ms, told at 2s, killed at 7s",
+    ]
+  })
+}
+
+test "a hold that can't be saved takes effect but fails, and a later one saves it" {
+  in_shop([saw, coolant, dust], supervisor => {
+    wait(1s)
+    set_disk_fault(:full)
+    failure = run_command("shop --hold saw")
+    expect failure.exit_code == 2 and failure.stdout == ""
+    expect failure.stderr.contains(
+      "the hold of saw failed: it's in effect, but it couldn't be saved"
+    )
+    expect status() == "coolant: running; dust: running; saw: down, held"
+
+    set_disk_fault(:ok)
+    expect run_command("shop --hold dust") == prints("dust: held")
+    supervisor.signal(:kill)
+    wait(1s)
+    expect status() == "no supervisor is running; coolant: down; dust: down, held; saw: down, held"
+  })
+}
+
+test "a slow save delays no stop, and the exit waits for it" {
+  in_shop([saw, coolant, dust], supervisor => {
+    wait(1s)
+    set_disk_fault(:slow(10s))
+    command = start_command("shop --hold saw")
+    wait(1s)
+    supervisor.signal(:term)
+    wait(8s)
+    expect command.exit_code() is none and supervisor.exit_code() is none
+    expect history() == [
+      "coolant at 0s, told at 2s, stopped at 2s",
+      "dust at 0s, told at 2s, stopped at 2s",
+      "saw at 200ms, told at 1s, stopped at 1s",
+    ]
+
+    expect command.wait_for_exit(1m) == 0 and supervisor.wait_for_exit(1s) == 0
+    expect status() == "no supervisor is running; coolant: down; dust: down; saw: down, held"
+  })
+}
+
+fn be_another_user() {
+  Sockets.peer_credentials.answer_next(:known(Credentials { process: 9, user: 1000, group: 1000 }))
+}
+
+// Sends a request as no real command would, with no pass.
+fn ask_directly(request: Request) -> Answer? {
+  main_host().run_function(() => {
+    peer = net.connect_at("shop/socket")
+    expect protocol.receive<Greeting>(peer, 1000) is not none
+    protocol.send(peer, request)
+    protocol.receive<Answer>(peer, 1000)
+  })
+}
+
+test "another user has to write to the folder to hold a process" {
+  in_shop([coolant], _ => {
+    wait(1s)
+    be_another_user()
+    expect ask_directly(Request { verb: :hold, id: 0 })
+      == :failed("only a user who may write to the folder can do that")
+
+    be_another_user()
+    expect status() == "coolant: running"
+    be_another_user()
+    expect run_command("shop --hold coolant") == prints("coolant: held")
+    expect main_host().run_function(() => io.list_names("shop"))
+      == ["holds.json", "lock", "processes.json", "socket"]
+  })
+}
+
+test "only the running supervisor's names are known" {
+  in_shop([coolant], _ => {
+    wait(1s)
+    write_file("shop/processes.json", `{"processes": ` + json.encode([dust]) + "}")
+    expect run_command("shop --hold dust")
+      == says("the hold of dust failed: no process has that name")
+    expect ask_directly(Request { verb: :hold, id: 1 }) == :failed("there's no such process")
+    expect run_command("shop --hold coolant") == prints("coolant: held")
   })
 }

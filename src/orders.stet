@@ -1,11 +1,14 @@
 // Carries orders from the desk's thread to the event loop, and the replies back. The loop takes
 // them in the order that they were posted, and never waits for the desk.
 import tasks
+import ./plan { Id }
 import ./status { Snapshot }
 
-pub type Order = look
+pub type Order = look | hold(Id)
 
-pub type Reply = seen(Snapshot)
+pub type Reply =
+  | seen(Snapshot)
+  | held_down(has_warned: Bool)  // This comes once the process and its dependents have gone.
 
 // Each order has a number of its own, which its reply is kept under.
 pub type Ticket = Int

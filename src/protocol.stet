@@ -3,16 +3,30 @@
 import json { Json }
 import net
 import streams
+import ./passes { Pass }
+import ./plan { Id }
 
 // How long either side has for its first line.
 pub const patience = 5s
 
-// The supervisor speaks first, once its event loop has shown that it's running.
-pub data Greeting { status: List<Text> }
+// The supervisor speaks first, once its event loop has shown that it's running. That's all
+// that `--status` needs. Any other command sends its request only if the greeting came in time, and
+// then waits for the answer, so one that has given up has left nothing to be carried out later.
+pub data Greeting { names: List<Text>, status: List<Text>, pass: Pass? }
+
+// The id is a position in the greeting's names.
+pub data Request { verb: Verb, id: Id }
+pub type Verb = hold
+pub type Answer = done | failed(Text)
 
 pub Greeting is Json
+pub Request is Json
+pub Answer is Json
 
-pub fn send<T: Json>(peer: net.Conn, message: T) { peer.add(json.encode(message) + "\n") }
+// If this fails, the peer has gone or isn't reading, and the next `receive` will show that.
+pub fn send<T: Json>(peer: net.Conn, message: T) {
+  peer.add(json.encode(message) + "\n") catch _ {}
+}
 
 // Returns none if the peer hung up, ran out of time or said anything else.
 pub fn receive<T: Json + Owned>(peer: net.Conn, max_bytes: Size) -> T? {

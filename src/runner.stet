@@ -34,6 +34,8 @@ type Runner {
   read_until: MonotonicTime,
   // For each process, whether the log has said that it's held, and not since that it's released.
   logged_holds: List<Bool>,
+  // The holds that have yet to be replied to.
+  awaited_holds: List<(Ticket, Id)> = [],
   // Whether the log has ever warned that something may have been left running.
   has_warned: Bool = false,
 }
@@ -203,6 +205,7 @@ pub fn run(
 
     // There's at most one order too, so that no crowd of commands can hold up a stop.
     if Orders.next() is some((ticket, order)) { runner.obey(ticket, order) }
+    runner.reply_to_holds()
   }
 
   Orders.close()
@@ -263,12 +266,27 @@ fn Runner.listen(edit self, signals: sockets.SignalQueue, time: Duration) {
   }
 }
 
-fn Runner.obey(self, ticket: Ticket, order: Order) {
+fn Runner.obey(edit self, ticket: Ticket, order: Order) {
   now = Clock.monotonic()
   match order {
     :look => {
       snapshot = Snapshot { states: @supervisor.states, time: now, has_warned: @has_warned }
       Orders.reply(ticket, :seen(snapshot))
+    }
+    :hold(id) => {
+      @supervisor.hold(id)
+      @log_new_hold(id)
+      @awaited_holds.push((ticket, id))
+    }
+  }
+}
+
+fn Runner.reply_to_holds(edit self) {
+  for (ticket, id) in replace(edit @awaited_holds, []) {
+    if @supervisor.is_held_down(id) {
+      Orders.reply(ticket, :held_down(@has_warned))
+    } else {
+      @awaited_holds.push((ticket, id))
     }
   }
 }
