@@ -51,7 +51,10 @@ fn run_through(peer: net.Conn, greeting: Greeting, folder: Path, command: Comman
       ask(peer, greeting, folder, :hold, name)
       ["{name}: held"]
     }
-    :release(_) => fail Failure { reason: "a supervisor is running" }
+    :release(name) => {
+      ask(peer, greeting, folder, :release, name)
+      ["{name}: released"]
+    }
   }
 }
 

@@ -38,7 +38,7 @@ test "holds and releases work on the saved holds" {
       "saw: down, waiting for coolant, dust",
     ])
 
-    expect run_command("shop --release saw") == says("saw wasn't released: it isn't held")
+    expect run_command("shop --release saw") == says("the release of saw failed: it isn't held")
     expect run_command("shop --release dust") == prints(["dust: released"])
     expect run_command("shop --status") == prints([
       "no supervisor is running",
@@ -60,7 +60,7 @@ test "a manual saw is held, and can't be released" {
     ])
 
     expect run_command("shop --release saw")
-      == says("saw wasn't released: it can't start at once, because no supervisor is running")
+      == says("the release of saw failed: it can't start at once, because no supervisor is running")
   })
 }
 
@@ -69,7 +69,7 @@ test "an unknown name is refused" {
     expect run_command("shop --hold blade")
       == says("the hold of blade failed: no process has that name")
     expect run_command("shop --release blade")
-      == says("blade wasn't released: no process has that name")
+      == says("the release of blade failed: no process has that name")
   })
 }
 

@@ -5,11 +5,12 @@ import net
 import sockets { Sockets }
 import tasks
 import ./ledger
-import ./orders { Orders }
+import ./orders { Orders, Ticket }
 import ./passes { Pass }
 import ./plan { Id, Plan }
 import ./protocol { Answer, Greeting, Request, patience }
 import ./status
+import ./supervisor { Refusal }
 
 // Any more wait their turn, so that they can't use up the descriptors that a start needs.
 const max_clients = 256
@@ -64,6 +65,7 @@ fn Desk.attend(self, client: net.Conn) {
     } else {
       match request.verb {
         :hold => @hold(request.id)
+        :release => @release(request.id, client)
       }
     }
 
@@ -83,4 +85,40 @@ fn Desk.hold(self, id: Id) -> Answer {
   if has_warned { troubles.push("something may still be running") }
   if trouble is some(cause) { troubles.push("it couldn't be saved: {cause}") }
   if troubles.is_empty() { :done } else { :failed("it's in effect, but {troubles.join(", and ")}") }
+}
+
+// It takes effect only once it has been saved, and if the command is still there to hear of it.
+fn Desk.release(self, id: Id, client: net.Conn) -> Answer {
+  begun = Orders.post(:begin_release(id))
+  refusal = ledger.in_turn(() => {
+    @wait_for_verdict(begun) else ledger.save_release(@folder, @plan.entries[id].name, () => {
+      if Net.peek(client) is not :quiet { return "the command has ended" }
+      @wait_for_verdict(Orders.post(:finish_release(id, begun)))
+    })
+  })
+
+  if refusal is some(reason) { :failed(reason) } else { :done }
+}
+
+// Returns none if the event loop allows this half of a release, and otherwise says why not.
+fn Desk.wait_for_verdict(self, ticket: Ticket) -> Text? {
+  match orders.wait_for_reply(ticket) {
+    some(:release_allowed) => none
+    some(:release_refused(refusal)) => @describe(refusal)
+    none => @describe(:shutting_down)
+    some(:seen(_) | :held_down(_)) => panic("that's the reply to another kind of order")
+  }
+}
+
+fn Desk.describe(self, refusal: Refusal) -> Text {
+  match refusal {
+    :not_held => "it's neither held nor given up on"
+    :shutting_down => "the supervisor is shutting down"
+    :yet_to_go(other) => "{@plan.entries[other].name} has yet to go"
+    :overtaken => "it was held again, or released by another command, while this was being saved"
+    :needs_not_running(needs) =>
+      "it can't start at once, since it's waiting for {@plan.names(needs)}"
+    :need_held(needed) => "it can't start at once, since {@plan.entries[needed].name} is held"
+    :delayed(left) => "it can't start at once, since its restart delay has {left.float_seconds().to_fixed(3)}s to run"
+  }
 }

@@ -36,15 +36,26 @@ pub fn save(folder: Path, names: Set<Text>) {
 pub fn save_without(folder: Path, names: Set<Text>, name: Str) {
   write_draft("{folder}/holds.old", names)
   save(folder, Set.of(names.keys().filter(other => other != name))) catch e {
-    put_back(folder) catch _ {}
+    put_back(folder)
     fail e
+  }
+}
+
+pub data NotPutBack {}
+
+pub NotPutBack is Shown {
+  fn text(self) -> LogLine {
+    "the disk is failing, and the hold may be lost at the next start"
   }
 }
 
 // Undoes the last `save_without`.
 pub fn put_back(folder: Path) {
-  io.rename("{folder}/holds.old", "{folder}/holds.json", durable: false)
-  io.sync(folder)
+  io.rename("{folder}/holds.old", "{folder}/holds.json", durable: false) catch _ {
+    fail NotPutBack {}
+  }
+
+  io.sync(folder) catch _ {}
 }
 
 // Ends the chance to undo it.

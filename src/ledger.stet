@@ -3,7 +3,7 @@ import cores
 import semaphore { Semaphore }
 import ./holds
 
-pub locked port Ledger = HeldNames { add, all, handle_turn }
+pub locked port Ledger = HeldNames { add, remove, all, handle_turn }
 
 // These are the names that should be in the file.
 pub type HeldNames { names: Set<Text>, turns: Semaphore }
@@ -13,6 +13,8 @@ pub fn HeldNames.new(take names: Set<Text>) -> HeldNames {
 }
 
 pub fn HeldNames.add(edit self, name: Str) { @names.add(name) }
+
+pub fn HeldNames.remove(edit self, name: Str) { @names.swap_remove(name) }
 
 pub fn HeldNames.all(self) -> Set<Text> { @names }
 
@@ -33,5 +35,23 @@ pub fn save_hold(folder: Path, name: Str) -> Text? {
   Ledger.add(name)
   names = Ledger.all()
   cores.without_blocking(() => holds.save(folder, names)) catch e { return "{e}" }
+  none
+}
+
+// Saves a release, and then has `finish` make it take effect. Each returns why it didn't, if it
+// didn't, and the hold is then still saved.
+pub fn save_release(folder: Path, name: Str, finish: fn() -> Text?) -> Text? {
+  names = Ledger.all()
+  cores.without_blocking(() => holds.save_without(folder, names, name)) catch e {
+    return "it couldn't be saved: {e}"
+  }
+
+  if finish() is some(refusal) {
+    cores.without_blocking(() => holds.put_back(folder)) catch e { return "{refusal}, and {e}" }
+    return refusal
+  }
+
+  Ledger.remove(name)
+  cores.without_blocking(() => holds.tidy(folder)) catch _ {}
   none
 }

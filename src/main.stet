@@ -59,12 +59,13 @@ fn print_answer(folder: Path, command: Command) -> u8 {
       io.Error(cause) => cause.unquoted()
       plan.Invalid(cause) => "processes.json: {cause}"
       error.Error(cause) => "{cause}"
+      holds.NotPutBack(cause) => "{cause}"
     }
 
     return report(match command {
       :status => reason
       :hold(name) => "the hold of {name} failed: {reason}"
-      :release(name) => "{name} wasn't released: {reason}"
+      :release(name) => "the release of {name} failed: {reason}"
     })
   }
 

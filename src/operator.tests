@@ -137,6 +137,11 @@ test "a hold stops the saw and then the pump, and returns once both have gone" {
     ] {
       expect supervisor.stdout().count(" {line}\n") == 1
     }
+
+    expect run_command("shop --release coolant") == prints("coolant: released")
+    wait(1s)
+    expect history()[3..] == ["coolant at 12.8s", "saw at 13s"]
+    expect supervisor.stdout().count(" coolant: released\n") == 1
   })
 }
 
@@ -209,17 +214,21 @@ fn ask_directly(request: Request) -> Answer? {
   })
 }
 
-test "another user has to write to the folder to hold a process" {
+test "another user has to write to the folder to hold or release" {
+  refusal = Answer.failed("only a user who may write to the folder can do that")
   in_shop([coolant], _ => {
     wait(1s)
     be_another_user()
-    expect ask_directly(Request { verb: :hold, id: 0 })
-      == :failed("only a user who may write to the folder can do that")
-
+    expect ask_directly(Request { verb: :hold, id: 0 }) == refusal
     be_another_user()
     expect status() == "coolant: running"
     be_another_user()
     expect run_command("shop --hold coolant") == prints("coolant: held")
+    be_another_user()
+    expect ask_directly(Request { verb: :release, id: 0 }) == refusal
+    expect status() == "coolant: down, held"
+    be_another_user()
+    expect run_command("shop --release coolant") == prints("coolant: released")
     expect main_host().run_function(() => io.list_names("shop"))
       == ["holds.json", "lock", "processes.json", "socket"]
   })
@@ -233,5 +242,125 @@ test "only the running supervisor's names are known" {
       == says("the hold of dust failed: no process has that name")
     expect ask_directly(Request { verb: :hold, id: 1 }) == :failed("there's no such process")
     expect run_command("shop --hold coolant") == prints("coolant: held")
+  })
+}
+
+test "a stubborn saw's hold succeeds once it's killed, and outlasts the supervisor" {
+  Floor.add_life("saw", Life { ..steady, stops_after: none })
+  in_shop([Entry { ..saw, grace_period: 8s }, coolant, dust], first => {
+    wait(1s)
+    hold = start_command("shop --hold saw")
+    wait(1s)
+    expect status() == "coolant: running; dust: running; saw: stopping, held"
+    expect run_command("shop --release saw") == says("the release of saw failed: saw has yet to go")
+    wait(6900ms)
+    expect hold.exit_code() is none and hold.wait_for_exit(200ms) == 0
+    expect history()[2] == "saw at 200ms, told at 1s, killed at 9s"
+
+    first.signal(:kill)
+    wait(1s)
+    second = start_command("shop")
+    wait(1m)
+    expect second.stdout().contains(" saw: held\n")
+    expect status() == "coolant: running; dust: running; saw: down, held"
+    expect run_command("shop --release saw") == prints("saw: released")
+    expect status() == "coolant: running; dust: running; saw: starting"
+    second.signal(:kill)
+    wait(1s)
+    expect not status().contains("held")
+  })
+}
+
+test "a release ends a give-up, and the exit code forgets it" {
+  for _ in 0..3 {
+    Floor.add_life("coolant", Life { beats: [200ms], crashes_after: 1s })
+  }
+
+  in_shop([saw, Entry { ..coolant, max_restarts: 1 }, dust], supervisor => {
+    wait(10s)
+    expect status() == "coolant: given up; dust: running; saw: down, waiting for coolant"
+    expect run_command("shop --release saw")
+      == says("the release of saw failed: it's neither held nor given up on")
+    expect run_command("shop --release coolant") == prints("coolant: released")
+    for time in [800ms, 5s] {
+      wait(time)
+      expect status() == "coolant: running; dust: running; saw: running"
+    }
+
+    expect Floor.runs().count(run => run.name == "coolant") == 4
+    supervisor.signal(:term)
+    expect supervisor.wait_for_exit(1s) == 0
+  })
+}
+
+test "a manual saw starts on its release, and not when the pump comes back" {
+  slow_start = Life { beats: [2s] + steady.beats }
+  Floor.add_life("coolant", Life { beats: [2s, 1s], crashes_after: 1s })
+  Floor.add_life("coolant", slow_start)
+  in_shop([Entry { ..saw, manual_start: true }, coolant, dust], supervisor => {
+    wait(1s)
+    expect run_command("shop --release saw")
+      == says("the release of saw failed: it can't start at once, since it's waiting for coolant")
+    wait(2s)
+    expect status() == "coolant: running; dust: running; saw: down, held"
+    expect run_command("shop --release saw") == prints("saw: released")
+    wait(1m)
+    expect status() == "coolant: running; dust: running; saw: down, held"
+    expect history()[2..] == ["saw at 3s, told at 4s, stopped at 4s", "coolant at 5s"]
+    expect supervisor.stdout().count(" saw: held\n") == 2
+  })
+}
+
+// Checks that the saw is held now, and would be for the next supervisor.
+fn expect_saw_still_held(supervisor: HostProcess) {
+  wait(1m)
+  expect not supervisor.stdout().contains("released")
+  expect Floor.runs().count(run => run.name == "saw") <= 1
+  supervisor.signal(:kill)
+  wait(1s)
+  expect status().ends_with("saw: down, held")
+}
+
+test "a release that a suspended supervisor didn't take never takes effect" {
+  in_shop([saw, coolant, dust], supervisor => {
+    wait(1s)
+    _ = run_command("shop --hold saw")
+    supervisor.signal(:stop)
+    expect run_command("shop --release saw")
+      == says("the release of saw failed: the supervisor didn't take the request within 5s")
+    supervisor.signal(:cont)
+    expect_saw_still_held(supervisor)
+  })
+}
+
+test "a release that can't be saved changes nothing, wherever the disk fails" {
+  fault: scenarios.DiskFault = each(:full, :error_after(each(0..4)))
+  in_shop([saw, coolant, dust], supervisor => {
+    wait(1s)
+    _ = run_command("shop --hold saw")
+    set_disk_fault(fault)
+    refusal = run_command("shop --release saw")
+    expect refusal.exit_code == 2 and refusal.stderr.contains("saw failed: it couldn't be saved")
+    set_disk_fault(:ok)
+    expect_saw_still_held(supervisor)
+  })
+}
+
+test "a release that's being saved is undone by a shutdown, a hold or its command's end" {
+  event = each("shutdown", "hold", "interrupt")
+  in_shop([saw, coolant, dust], supervisor => {
+    wait(1s)
+    _ = run_command("shop --hold saw")
+    set_disk_fault(:slow(500ms))
+    release = start_command("shop --release saw")
+    wait(200ms)
+    match event {
+      "shutdown" => supervisor.signal(:term)
+      "hold" => expect run_command("shop --hold saw") == prints("saw: held")
+      else => release.signal(:int)
+    }
+
+    expect release.wait_for_exit(1m) == if event == "interrupt" { 130 } else { 2 }
+    expect_saw_still_held(supervisor)
   })
 }

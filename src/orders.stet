@@ -3,12 +3,15 @@
 import tasks
 import ./plan { Id }
 import ./status { Snapshot }
+import ./supervisor { Refusal }
 
-pub type Order = look | hold(Id)
+pub type Order = look | hold(Id) | begin_release(Id) | finish_release(Id, begun: Ticket)
 
 pub type Reply =
   | seen(Snapshot)
   | held_down(has_warned: Bool)  // This comes once the process and its dependents have gone.
+  | release_allowed
+  | release_refused(Refusal)
 
 // Each order has a number of its own, which its reply is kept under.
 pub type Ticket = Int

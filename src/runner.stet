@@ -13,7 +13,7 @@ import ./orders { Order, Orders, Ticket }
 import ./plan { Id, Plan }
 import ./status { Snapshot }
 import ./strays { Strays }
-import ./supervisor { Action, Step, StopReason, Supervisor }
+import ./supervisor { Action, Refusal, Step, StopReason, Supervisor }
 
 const heartbeat_line = "heartbeat"
 
@@ -278,7 +278,24 @@ fn Runner.obey(edit self, ticket: Ticket, order: Order) {
       @log_new_hold(id)
       @awaited_holds.push((ticket, id))
     }
+    :begin_release(id) => reply_to_release(ticket, @supervisor.begin_release(id, ticket, now))
+    :finish_release(id, begun) => {
+      refusal = @supervisor.finish_release(id, begun, now)
+      if refusal is none {
+        @logged_holds[id] = false
+        @log(id, "released")
+      }
+
+      reply_to_release(ticket, refusal)
+    }
   }
+}
+
+fn reply_to_release(ticket: Ticket, refusal: Refusal?) {
+  Orders.reply(
+    ticket,
+    if refusal is some(reason) { :release_refused(reason) } else { :release_allowed },
+  )
 }
 
 fn Runner.reply_to_holds(edit self) {
