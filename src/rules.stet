@@ -112,10 +112,11 @@ spec fn needs_giving_up(s: Supervisor, id: Int, now: MonotonicTime) -> Bool {
   s.states[id].phase is :down(_) and restarts_too_often(s, id, now) and not s.is_shutting_down
 }
 
-// Its delay is over, and all that it needs are beating and aren't held.
+// There's no shutdown, its delay is over, and all that it needs are beating and aren't held.
 spec fn has_chance(s: Supervisor, id: Int, now: MonotonicTime) -> Bool {
   s.states[id].phase is :down(not_before) | :given_up(not_before)
     and not_before <= now
+    and not s.is_shutting_down
     and are_needs_beating(s, id, now)
     and every needed in s.plan.needs[id] { not s.states[needed].is_held }
 }

@@ -224,6 +224,7 @@ fn Supervisor.obstacle(self, id: Id, now: MonotonicTime) -> Refusal? {
   require not @phase(id).is_running()
   claim (result is none) == has_chance(self, id, now)
 
+  if @is_shutting_down { return :shutting_down }
   needs = @plan.needs[id]
   if needs.any(needed => not @states[needed].is_healthy_at(now)) {
     return :needs_not_running(needs.filter(needed => not @states[needed].is_healthy_at(now)))

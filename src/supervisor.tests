@@ -368,3 +368,10 @@ test "a manual saw whose chance passes is held again, even if the chance comes b
   bench.beat("coolant")
   expect bench.finish_release("saw") == :overtaken and bench.steps() == ""
 }
+
+test "a manual saw is held again if a shutdown comes between its release and its start" {
+  var bench = manual_shop()
+  expect bench.release("saw") is none
+  bench.supervisor.shut_down()
+  expect bench.steps() == "hold_again saw, stop dust, stop coolant"
+}
