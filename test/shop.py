@@ -46,9 +46,10 @@ class Shop:
         launcher=(),
         grace_period=GRACE_PERIOD,
         script='exec "$@"',
+        prefix="the shop's $1 ",
         **traits,
     ):
-        self.folder = Path(tempfile.mkdtemp(prefix="the shop's $1 ", dir="."))
+        self.folder = Path(tempfile.mkdtemp(prefix=prefix, dir="."))
         names = [name for name in DEPENDS_ON if name != "feeder" or name == stuck]
         processes = [
             {
@@ -72,12 +73,28 @@ class Shop:
             signal.signal(signal.SIGIO, lambda *_: None)
             self.lease = open(self.folder / stuck)
             fcntl.fcntl(self.lease, fcntl.F_SETLEASE, fcntl.F_WRLCK)
-        with open(self.folder / "log", "w") as log:
-            self.command = [*launcher, os.environ["PROGRAM"], self.folder]
+        self.command = [*launcher, os.environ["PROGRAM"], self.folder]
+        self.start(output)
+
+    def start(self, output=None):
+        with open(self.folder / "log", "a") as log:
             # It leads a group, as a shell's job does. Signals can't suspend an orphaned group.
             self.supervisor = subprocess.Popen(
                 self.command, stdout=output or log, stderr=output or log, preexec_fn=os.setpgrp
             )
+
+    def start_again(self):
+        self.supervisor.wait(20)
+        wait_for(lambda: not self.survivors())
+        self.start()
+
+    def ask(self, *words):
+        """Runs a command, and returns its exit code, its output and its standard error."""
+        ended = subprocess.run([*self.command, *words], capture_output=True, text=True, timeout=30)
+        return ended.returncode, ended.stdout, ended.stderr
+
+    def wait_for_status(self, expected):
+        wait_for(lambda: self.ask("--status") == (0, expected, ""))
 
     def __enter__(self):
         return self
@@ -126,6 +143,22 @@ class Shop:
         self.supervisor.terminate()
         assert self.supervisor.wait(20) == exit_code, self.supervisor.returncode
         assert not self.survivors()
+
+
+@contextlib.contextmanager
+def stalled(shop, *names, calls="all"):
+    """Holds up each system call that the supervisor makes on these files, as a stuck disk would."""
+    command = ["strace", "-o", "/dev/null", "-e", f"inject={calls}:delay_enter=60s"]
+    command += [f"-P{(shop.folder / name).resolve()}" for name in names]
+    threads = os.listdir(f"/proc/{shop.supervisor.pid}/task")
+    command += [f"-p{thread}" for thread in threads]
+    with subprocess.Popen(command, stderr=subprocess.PIPE, text=True) as tracer:
+        try:
+            for _ in threads:
+                assert "attached" in (line := tracer.stderr.readline()), line
+            yield
+        finally:
+            tracer.kill()
 
 
 def check_still_watching(shop):

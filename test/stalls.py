@@ -1,13 +1,11 @@
 #!/usr/bin/env -S python3 -B
 # Tests the built program when the system keeps it waiting.
-import contextlib
 import os
 import signal
-import subprocess
 import time
 
 from shop import DEPENDS_ON, HEARTBEAT_TIMEOUT, PROMPTLY
-from shop import Shop, check_still_watching, run_tests, wait_for
+from shop import Shop, check_still_watching, run_tests, stalled, wait_for
 
 STOPPING_TIME = 0.2  # A stand-in takes this long to exit once it has been told to.
 
@@ -45,22 +43,6 @@ def test_a_shutdown_does_not_wait_for_any_slow_start():
             asked = time.monotonic()
             shop.shut_down()
             assert time.monotonic() - asked < PROMPTLY + 2 * STOPPING_TIME
-
-
-@contextlib.contextmanager
-def stalled(shop, *names):
-    """Holds up each system call that the supervisor makes on these files, as a stuck disk would."""
-    command = ["strace", "-o", "/dev/null", "-e", "inject=all:delay_enter=60s"]
-    command += [f"-P{(shop.folder / name).resolve()}" for name in names]
-    threads = os.listdir(f"/proc/{shop.supervisor.pid}/task")
-    command += [f"-p{thread}" for thread in threads]
-    with subprocess.Popen(command, stderr=subprocess.PIPE, text=True) as tracer:
-        try:
-            for _ in threads:
-                assert "attached" in (line := tracer.stderr.readline()), line
-            yield
-        finally:
-            tracer.kill()
 
 
 def test_log_to_a_stuck_disk():
