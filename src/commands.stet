@@ -25,8 +25,8 @@ pub fn run(folder: Path, command: Command) -> List<Text> {
     if locks.for_command(folder) is not none {
       if run_alone(folder, command) is some(lines) { return lines }
       deadline = Clock.monotonic() + patience
-    } else if reach(folder, deadline - Clock.monotonic()) is some((peer, greeting)) {
-      return run_through(peer, greeting, folder, command)
+    } else if run_through_supervisor(folder, command, deadline - Clock.monotonic()) is some(lines) {
+      return lines
     } else if Clock.monotonic() >= deadline {
       fail Failure { reason: "the supervisor didn't take the request within {patience}" }
     }
@@ -44,32 +44,27 @@ fn reach(folder: Path, time: Duration) -> (net.Conn, Greeting)? {
   })
 }
 
-fn run_through(peer: net.Conn, greeting: Greeting, folder: Path, command: Command) -> List<Text> {
-  match command {
-    :status => greeting.status
-    :hold(name) => {
-      ask(peer, greeting, folder, :hold, name)
-      ["{name}: held"]
-    }
-    :release(name) => {
-      ask(peer, greeting, folder, :release, name)
-      ["{name}: released"]
-    }
+// Returns none if the supervisor didn't take the request.
+fn run_through_supervisor(folder: Path, command: Command, time: Duration) -> List<Text>? {
+  (peer, greeting) = try reach(folder, time)
+  (request, done) = match command {
+    :status => return greeting.status
+    :hold(name) => (Request { verb: :hold, id: find(greeting.names, name) }, "{name}: held")
+    :release(name) =>
+      (Request { verb: :release, id: find(greeting.names, name) }, "{name}: released")
   }
-}
 
-fn ask(peer: net.Conn, greeting: Greeting, folder: Path, verb: Verb, name: Str) {
-  request = Request { verb, id: find(greeting.names, name) }
-  answer = passes.show(folder, greeting.pass, () => {
-    protocol.send(peer, request)
+  answer: Answer? = passes.show(folder, greeting.pass, () => {
+    if not protocol.send(peer, request) { return Answer.not_taken }
     protocol.receive<Answer>(peer, system.no_limit)
   }) catch e {
     fail Failure { reason: "it needs to write to {folder.display()}: {e.reason}" }
   }
 
   match answer {
-    some(:done) => {}
+    some(:done) => [done]
     some(:failed(reason)) => fail Failure { reason }
+    some(:not_taken) => none
     none => fail Failure { reason: "the supervisor hung up, so see what the status says" }
   }
 }

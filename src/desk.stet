@@ -50,36 +50,40 @@ fn Desk.attend(self, client: net.Conn) {
   }
 
   request = tasks.limit_waits(patience, () => {
-    protocol.send(client, greeting)
+    if not protocol.send(client, greeting) { return none }
     protocol.receive<Request>(client, max_request_bytes)
-  }) else return
+  })
 
-  is_allowed = if greeting.pass is some(pass) { passes.was_shown(@folder, pass) } else { true }
-
-  // Not even the end of a shutdown may leave a change half made.
+  // Not even the end of a shutdown may leave a change half made, or a command with no answer.
   tasks.uncanceled(forever, () => {
-    answer: Answer = if not is_allowed {
-      :failed("only a user who may write to the folder can do that")
-    } else if request.id >= @plan.entries.size {
-      :failed("there's no such process")
+    answer = if request is some(asked) {
+      @answer(asked, greeting.pass, client)
     } else {
-      match request.verb {
-        :hold => @hold(request.id)
-        :release => @release(request.id, client)
-      }
+      Answer.not_taken
     }
 
-    tasks.limit_waits(patience, () => protocol.send(client, answer))
+    _ = tasks.limit_waits(patience, () => protocol.send(client, answer))
     Net.close(client)
   })
+}
+
+fn Desk.answer(self, request: Request, demanded: Pass?, client: net.Conn) -> Answer {
+  if demanded is some(pass) and not passes.was_shown(@folder, pass) {
+    return :failed("only a user who may write to the folder can do that")
+  }
+
+  if request.id >= @plan.entries.size { return :failed("there's no such process") }
+  match request.verb {
+    :hold => @hold(request.id)
+    :release => @release(request.id, client)
+  }
 }
 
 // It takes effect at once, and doesn't wait for the save.
 fn Desk.hold(self, id: Id) -> Answer {
   ticket = Orders.post(:hold(id))
   trouble = ledger.in_turn(() => ledger.save_hold(@folder, @plan.entries[id].name))
-  some(:held_down(has_warned)) =
-    orders.wait_for_reply(ticket) else return :failed("the supervisor has just shut down")
+  some(:held_down(has_warned)) = orders.wait_for_reply(ticket) else return :not_taken
 
   var troubles = List<Text>()
   if has_warned { troubles.push("something may still be running") }

@@ -209,7 +209,7 @@ fn ask_directly(request: Request) -> Answer? {
   main_host().run_function(() => {
     peer = net.connect_at("shop/socket")
     expect protocol.receive<Greeting>(peer, 1000) is not none
-    protocol.send(peer, request)
+    expect protocol.send(peer, request)
     protocol.receive<Answer>(peer, 1000)
   })
 }
@@ -362,5 +362,30 @@ test "a release that's being saved is undone by a shutdown, a hold or its comman
 
     expect release.wait_for_exit(1m) == if event == "interrupt" { 130 } else { 2 }
     expect_saw_still_held(supervisor)
+  })
+}
+
+test "a hold succeeds at whatever moment of a shutdown it comes" {
+  delay = 1ms * each(0..25)
+  in_shop([saw, coolant, dust], supervisor => {
+    wait(1s)
+    supervisor.signal(:term)
+    wait(delay)
+    expect run_command("shop --hold dust") == prints("dust: held")
+    expect supervisor.wait_for_exit(1s) == 0 and status().contains("dust: down, held")
+  })
+}
+
+test "a request that a supervisor's exit overtakes is told to try again" {
+  in_shop([coolant], supervisor => {
+    wait(1s)
+    answer = main_host().run_function(() => {
+      peer = net.connect_at("shop/socket")
+      expect protocol.receive<Greeting>(peer, 1000) is not none
+      supervisor.signal(:term)
+      protocol.receive<Answer>(peer, 1000)
+    })
+
+    expect answer == :not_taken and supervisor.wait_for_exit(100ms) == 0
   })
 }

@@ -17,15 +17,20 @@ pub data Greeting { names: List<Text>, status: List<Text>, pass: Pass? }
 // The id is a position in the greeting's names.
 pub data Request { verb: Verb, id: Id }
 pub type Verb = hold | release
-pub type Answer = done | failed(Text)
+
+pub type Answer =
+  | done
+  | failed(Text)
+  | not_taken  // The supervisor is exiting, or the request was too slow to come.
 
 pub Greeting is Json
 pub Request is Json
 pub Answer is Json
 
-// If this fails, the peer has gone or isn't reading, and the next `receive` will show that.
-pub fn send<T: Json>(peer: net.Conn, message: T) {
-  peer.add(json.encode(message) + "\n") catch _ {}
+// Returns false if the peer can't have got the whole line.
+pub fn send<T: Json>(peer: net.Conn, message: T) -> Bool {
+  peer.add(json.encode(message) + "\n") catch _ { return false }
+  true
 }
 
 // Returns none if the peer hung up, ran out of time or said anything else.

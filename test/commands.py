@@ -132,8 +132,7 @@ def test_a_stuck_save_delays_no_supervision():
 
 def test_supervisors_come_and_go_among_busy_commands():
     def hold_and_release():
-        code, _, reason = shop.ask("--hold", "dust")
-        assert code == 0 or "hung up" in reason or "just shut down" in reason, reason
+        assert (answer := shop.ask("--hold", "dust"))[0] == 0, answer
         shop.ask("--release", "dust")  # Another thread's hold or release may get this refused.
         assert shop.ask("--status")[0] == 0
 
