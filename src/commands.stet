@@ -20,6 +20,17 @@ const retry_delay = 20ms
 
 // A supervisor may be starting or exiting, so this looks again until it has been served.
 pub fn run(folder: Path, command: Command) -> List<Text> {
+  claim never uses files except [
+    io.read,
+    locks.for_command,
+    locks.for_change,
+    holds.load,
+    holds.save,
+    holds.save_without,
+    holds.tidy,
+    passes.show,
+  ]
+
   var deadline = Clock.monotonic() + patience
   loop {
     if locks.for_command(folder) is not none {
@@ -71,6 +82,11 @@ fn run_through_supervisor(folder: Path, command: Command, time: Duration) -> Lis
 
 // Works on the saved holds. Returns none if a supervisor or another command has got there first.
 fn run_alone(folder: Path, command: Command) -> List<Text>? {
+  claim before holds.save(_, _) { command is not :status and locks.for_change returned some(_) }
+  claim if succeeds and result is not none and command is :hold(name) {
+    any holds.save(_, saved) returned _ { saved.has(name) }
+  }
+
   processes = plan.parse(io.read("{folder}/processes.json"))
   names = processes.entries.map(entry => Text(entry.name))
   match command {

@@ -4,6 +4,7 @@ import error
 import net
 import sockets { Sockets }
 import tasks
+import ./holds
 import ./ledger
 import ./orders { Orders, Ticket }
 import ./passes { Pass }
@@ -22,6 +23,14 @@ data Desk { folder: Path, plan: Plan }
 
 // Returns once the event loop has ended, and each request that was taken has been answered.
 pub fn serve(folder: Path, plan: Plan) {
+  claim never uses files except [
+    holds.save,
+    holds.save_without,
+    holds.put_back,
+    holds.tidy,
+    passes.was_shown,
+  ]
+
   listener = open(folder) catch e {
     Log.line("supervisor: commands won't work, since there's no socket in {folder.display()}: {e}")
     return
@@ -68,6 +77,8 @@ fn Desk.attend(self, client: net.Conn) {
 }
 
 fn Desk.answer(self, request: Request, demanded: Pass?, client: net.Conn) -> Answer {
+  claim before Orders.post(_) { demanded is none or passes.was_shown returned true }
+
   if demanded is some(pass) and not passes.was_shown(@folder, pass) {
     return :failed("only a user who may write to the folder can do that")
   }
@@ -81,6 +92,17 @@ fn Desk.answer(self, request: Request, demanded: Pass?, client: net.Conn) -> Ans
 
 // It takes effect at once, and doesn't wait for the save.
 fn Desk.hold(self, id: Id) -> Answer {
+  claim before ledger.save_hold(_, name) {
+    Orders.post(order: :hold(id)) called and name == @plan.entries[id].name
+  }
+
+  // It succeeds only once it's saved, they've all gone, and there has been no warning of a stray.
+  claim if result is :done {
+    ledger.save_hold returned none
+      and last Orders.post returned posted
+      and orders.wait_for_reply(ticket: posted) returned some(:held_down(false))
+  }
+
   ticket = Orders.post(:hold(id))
   trouble = ledger.in_turn(() => ledger.save_hold(@folder, @plan.entries[id].name))
   some(:held_down(has_warned)) = orders.wait_for_reply(ticket) else return :not_taken
@@ -93,6 +115,8 @@ fn Desk.hold(self, id: Id) -> Answer {
 
 // It takes effect only once it has been saved, and if the command is still there to hear of it.
 fn Desk.release(self, id: Id, client: net.Conn) -> Answer {
+  claim before Orders.post(order) { order is :begin_release(_) or holds.save_without returned _ }
+
   begun = Orders.post(:begin_release(id))
   refusal = ledger.in_turn(() => {
     @wait_for_verdict(begun) else ledger.save_release(@folder, @plan.entries[id].name, () => {

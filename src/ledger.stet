@@ -32,6 +32,8 @@ pub fn in_turn<R: Owned>(change: fn() -> R) -> R {
 
 // Returns what went wrong, if anything. The name is then saved along with the next change.
 pub fn save_hold(folder: Path, name: Str) -> Text? {
+  claim if result is none { holds.save returned _ }
+
   Ledger.add(name)
   names = Ledger.all()
   cores.without_blocking(() => holds.save(folder, names)) catch e { return "{e}" }

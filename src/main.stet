@@ -82,9 +82,11 @@ fn main() -> u8 {
   }
 
   // Its holds were read once the locks were taken, so no command can have saved one since.
-  claim before holds.load(_) { locks.for_supervisor returned some(_) }
   claim before runner.run(_, held, _, _, _) {
-    last holds.load returned saved and identical(saved, held)
+    locks.for_supervisor returned some(_)
+      and (after locks.for_supervisor(_) returned _ { holds.load returned _ })
+      and last holds.load returned saved
+      and identical(saved, held)
   }
 
   // A signal that can be caught never kills the processes, or suspends the supervisor. Those that

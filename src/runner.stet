@@ -155,14 +155,29 @@ pub fn run(
   claim never uses Supervisor.note_exit except [Runner.handle_exit]
   claim never uses Supervisor.shut_down except [Runner.listen]
 
+  // Nothing is held or released but by an order, and each order is obeyed in a round of its own.
+  claim never uses Supervisor.hold except [Runner.obey]
+  claim never uses Supervisor.begin_release except [Runner.obey]
+  claim never uses Supervisor.finish_release except [Runner.obey]
+  claim before Runner.obey(_, ticket, order) {
+    last Orders.next returned next and next == (ticket, order)
+  }
+
+  claim before Runner.obey(_, _, _) { has_chosen_since_obeying() }
+
   // There's one Supervisor, and it has this plan and these holds.
   claim before Supervisor.new(supervised, held, _) {
     supervised == plan and identical(held, saved_holds) and Supervisor.new never called
   }
 
-  // It returns only once the shutdown has finished, and says whether it gave up on anything.
+  // It returns only once the shutdown has finished, and says whether a process is still given up
+  // on.
   claim if succeeds { last Supervisor.is_finished returned true }
-  claim if succeeds { (result is :gave_up) == was_any_given_up() }
+  claim if succeeds {
+    last Supervisor.has_given_up returned still and (result is :gave_up) == still
+  }
+
+  claim if succeeds { is_give_up_known(result is :gave_up) }
 
   // Someone may reach into the saw on the last line's word, so it never takes back a warning.
   claim if succeeds {
@@ -188,7 +203,7 @@ pub fn run(
   for id in 0..plan.entries.size { runner.log_new_hold(id) }
 
   while not runner.supervisor.is_finished() {
-    invariant runner.supervisor.has_given_up() == was_any_given_up()
+    invariant is_give_up_known(runner.supervisor.has_given_up())
     invariant runner.has_warned == may_have_left_strays()
     invariant has_listened_since_choosing()
 
@@ -267,6 +282,26 @@ fn Runner.listen(edit self, signals: sockets.SignalQueue, time: Duration) {
 }
 
 fn Runner.obey(edit self, ticket: Ticket, order: Order) {
+  claim before Supervisor.hold(_, id) { order == :hold(id) }
+  claim before Supervisor.begin_release(_, id, number, _) {
+    order == :begin_release(id) and number == ticket
+  }
+
+  claim before Supervisor.finish_release(_, id, begun, _) { order == :finish_release(id, begun) }
+  claim if order is :hold(id) { Supervisor.hold(id: id) called }
+
+  // It never says here that a hold has done its work, or that a release was refused if it wasn't.
+  claim before Orders.reply(replied_to, reply) {
+    replied_to == ticket
+      and reply is not :held_down(_)
+      and (reply is :release_allowed)
+        == (Supervisor.begin_release returned none or Supervisor.finish_release returned none)
+  }
+
+  claim @has_warned == old @has_warned
+  claim @supervisor.has_given_up() == (old @supervisor).has_given_up()
+    or (Supervisor.finish_release returned none and not @supervisor.has_given_up())
+
   now = Clock.monotonic()
   match order {
     :look => {
@@ -299,6 +334,13 @@ fn reply_to_release(ticket: Ticket, refusal: Refusal?) {
 }
 
 fn Runner.reply_to_holds(edit self) {
+  // Someone will reach into the saw on this reply.
+  claim before Orders.reply(ticket, reply) {
+    reply == :held_down(old @has_warned) and any awaited in old @awaited_holds {
+      awaited.0 == ticket and (old @supervisor).is_held_down(awaited.1)
+    }
+  }
+
   for (ticket, id) in replace(edit @awaited_holds, []) {
     if @supervisor.is_held_down(id) {
       Orders.reply(ticket, :held_down(@has_warned))
@@ -381,6 +423,8 @@ fn Runner.handle_exit(edit self, id: Id, status: exec.ExitStatus) {
 }
 
 fn describe_exit(status: exec.ExitStatus) -> LogLine {
+  claim result != "may have left something running that can't be killed"
+
   match status {
     :exited(126) => "exited with code 126, which usually means that its program can't be run"
     :exited(127) => "exited with code 127, which usually means that its program is missing"

@@ -41,4 +41,17 @@ spec fn was_any_given_up() -> Bool {
   any Supervisor.next_step(_, _) returned step { step?.action == :give_up }
 }
 
+// Only a give-up makes this true, and only a release makes it false again.
+spec fn is_give_up_known(is_given_up: Bool) -> Bool {
+  if is_given_up {
+    was_any_given_up()
+  } else {
+    not was_any_given_up() or Supervisor.finish_release returned none
+  }
+}
+
+spec fn has_chosen_since_obeying() -> Bool {
+  after Runner.obey(_, _, _) returned _ { Supervisor.next_step returned _ }
+}
+
 spec fn may_have_left_strays() -> Bool { Strays.kill_all returned false }
