@@ -6,6 +6,9 @@
 - Can a held process be given up on? Rule 5 has no exception, so it can, if it fails with its window
   full. Its status is then `given up, held`. For a `manual_start` process that takes a
   `max_restarts` of 0, since each release forgets its restarts.
+- If the folder is made read-only under a running supervisor, may the supervisor's own user still
+  hold? The ticket says both that only a writer can, and that a hold that can't be saved takes
+  effect. Stopping the saw is the safer reading, so that user's hold takes effect, and fails.
 
 ## Rules that must always hold
 1. The saw is never started unless coolant and dust monitoring are both sending heartbeats.
@@ -32,6 +35,7 @@
 14. A release that's refused, or that the supervisor didn't take within 5 seconds, changes nothing,
     then or later.
 15. Only a user who may write to the folder can hold or release, and nothing listens on the network.
+    The last open question gives the one exception.
 
 ## Other rules
 - Any exit that wasn't asked for is a failure, even with code 0. So is a program that won't start.
@@ -71,8 +75,18 @@
 - A release is also refused if, while it's being saved, a shutdown begins, another hold or release
   of that process comes, or a `manual_start` process loses its chance. It's called off if its
   command ends meanwhile. Interrupting a hold doesn't call it off.
+- Every release is saved, even if there was no saved hold to lift, so a full disk refuses them all.
+  If one is refused after its save and the disk won't take the hold back, the refusal says so. The
+  process stays held, but may not be after a restart.
+- A supervisor's exit waits for any save that has begun. While a save is stuck in its last step, a
+  rename, no other command is taken.
+- A supervisor serves 256 commands at once, and any more wait their turn within their 5 seconds.
 - With no supervisor, a `manual_start` process's release is refused, since it can't start at once.
-- Anyone who can read the folder can ask for the status.
+- Anyone who can read the folder can ask for the status, so `lock` and the saved holds are readable
+  by all, whatever the umask.
+- To hold or release through a supervisor, a user other than root or its own makes an empty file
+  named `pass-…` in the folder for a moment. If the disk won't take that, the command changes nothing.
 - A supervisor that can't make its socket says so on standard error, and supervises without it.
-- To see whether there's a supervisor, a command shares its locks for an instant. If the command is
-  suspended just then, a supervisor that's starting waits for it.
+- To see whether there's a supervisor, a command shares its locks for an instant, and with none, for
+  as long as it's saving. A supervisor that's starting waits for it, even if it's suspended, and says
+  so after 5 seconds. Commands that save wait for each other in the same way, but silently.

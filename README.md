@@ -7,19 +7,21 @@ up on a process that restarts too often, and kills one that ignores a request to
     stet build                  # writes tmp/main. To ship it, `stet release` writes out/
     tmp/main example --check    # checks example/processes.json, and prints the starting order
     tmp/main example            # runs until Ctrl-C, SIGTERM or another signal below
+    tmp/main example --status   # from another terminal, as are --hold NAME and --release NAME
 
 The example's coolant pump hangs after two seconds. You'll see the saw stopped, both restarted, and
 the pump given up on when it hangs again.
 
 It needs /proc and /bin/sh. The shell and the supervisor's own file should be on a local disk.
 
-The log goes to standard output. The exit code is 0 after a shutdown, 1 if a process had been given
+The log goes to standard output. The exit code is 0 after a shutdown, 1 if a process is still given
 up on, 2 if the supervisor couldn't start, and otherwise 3 if some of the log couldn't be written.
 
 ## The file
 The argument is a folder that has a `processes.json`, like [this one](example/processes.json). The
-processes run in that folder, and the supervisor keeps a file named `lock` there. Each process has
-these fields, whose times are in seconds and may have fractions.
+processes run in that folder. The supervisor and its commands keep `lock`, `socket`, `holds.json` and
+a few other `holds.*` files there. Each process has these fields, whose times are in seconds and may
+have fractions.
 
 | Field | Default | Meaning |
 |-|-|-|
@@ -32,6 +34,7 @@ these fields, whose times are in seconds and may have fractions.
 | `restart_delay` | 1 | The least time between its exit and its next start |
 | `max_restarts` | 3 | If it fails with this many restarts in its window, it's given up on |
 | `restart_window` | 300 | How far back restarts are counted |
+| `manual_start` | false | If true, it starts only on a `--release`, once for each |
 
 **The saw's `depends_on` has to list coolant and dust monitoring.** That's all that ties it to them.
 
@@ -41,6 +44,56 @@ that from its working loop, and only while it's really doing its job. Other line
 and its standard error is passed through. On SIGTERM it should make its machine safe, and exit.
 
 Killing a program doesn't cut its motor's power, so this is no substitute for a hardware interlock.
+
+## Changing a blade
+**A hold doesn't replace locking out the power.** It keeps a program from running, and can't keep a
+motor from turning.
+
+1. Hold the saw, and wait for the answer. If the command fails, read its reason, and don't go on.
+
+       $ tmp/main shop --hold saw
+       saw: held
+
+2. Look at the shop. A last line of `something may still be running` means just that.
+
+       $ tmp/main shop --status
+       coolant: running
+       dust: running
+       saw: down, held
+
+3. Lock out the power, and change the blade. The hold lasts even if the supervisor is restarted.
+4. Stand clear, restore the power, and release the saw. **It may start at once.**
+
+       $ tmp/main shop --release saw
+       saw: released
+
+To keep the saw from ever starting unasked, as after the pump has failed and come back, give it
+`"manual_start": true`. It's then held when the supervisor starts, and again whenever it exits, goes
+quiet or is told to stop.
+
+## The commands
+| Option | What it does |
+|-|-|
+| `--status` | Prints each process as `starting`, `running`, `stopping`, `down` or `given up`, and whether it's held or what it's waiting for |
+| `--hold NAME` | Stops its dependents and then it, as a shutdown would, and returns once they've gone. This uses no restarts. If it can't be saved, or after a warning of a stray, it takes effect but the command fails |
+| `--release NAME` | Lifts its hold and any give-up, and forgets its failures and restarts. It and its dependents then start by the usual rules |
+
+A release is refused if the process is neither held nor given up on, if it or a dependent has yet to
+go, during a shutdown, or if it can't be saved. A `manual_start` process's is also refused unless it
+can start at once. A command exits with 0, or else prints its reason on standard error and exits
+with 2.
+
+With no supervisor, the commands work on `processes.json` and the saved holds. A supervisor that
+can't read `holds.json` starts nothing. Mend that file, which is like `{"held": ["saw"]}`, or delete
+it to lift every hold.
+
+A running supervisor is reached through the Unix socket `socket`, so only from the same machine. If
+it doesn't take a request within 5 seconds, the command fails and changes nothing. That's also what
+happens if `socket` has been deleted, or if the folder was given as a relative path of more than
+about 90 bytes. An absolute path may be longer.
+
+Holding and releasing need leave to write to the folder. Anyone who can get into it can ask for the
+status, and could keep the commands from being served, so close it to users you don't trust.
 
 ## Stopping it
 | Signal | What it does |
@@ -70,17 +123,22 @@ file, and no two share a name. What a process "depends on" below is exactly the 
 
 **The decisions** (src/supervisor.stet), for any dependencies and timing:
 - A process is started only when all that it depends on have sent a heartbeat within their timeouts,
-  its last copy and its dependents have gone, and its delay is over.
+  its last copy and its dependents have gone, its delay is over, and neither it nor anything that it
+  depends on is held.
 - A heartbeat counts for no longer than its timeout plus 0.25 s, from the time that the event loop
   says it was sent after. That this time is true, even after a stall, is only tested.
 - While a process that has lost a dependency is yet to be told to stop, or one has outlasted its
   grace period and is yet to be killed, the supervisor neither rests nor starts anything. It never
   asks to sleep past a time at which something falls due.
-- A process whose own dependencies are healthy is stopped only for going quiet or for a shutdown,
+- A process whose own dependencies are healthy is stopped only for going quiet, a hold or a shutdown,
   and only after its dependents have gone. None is killed before its grace period is over.
 - The reason that's chosen for a stop is true. A dependency is blamed only if it failed itself.
 - A failed process whose window is full of restarts is never started. Outside a shutdown it's given
-  up on, which is for good, and no other is. One that's free to start is started.
+  up on, and no other is. One that's free to start is started.
+- Only a process's own release ends its hold or its give-up. A release is allowed in just the cases
+  above, leaving aside its save, unless a later hold or release has overtaken it.
+- A `manual_start` process is held from the start, and whenever it exits, goes quiet or is told to
+  stop. Once it's released, the supervisor doesn't rest until it has started it or held it again.
 - Nothing starts during a shutdown, which finishes only once every process is known to have gone.
 
 **The event loop** (src/runner.stet), up to its calls of Stet's library:
@@ -91,11 +149,24 @@ file, and no two share a name. What a process "depends on" below is exactly the 
   this also ends its wait for the children is only tested. It never prints or uses a file itself.
 - A heartbeat or an exit counts only for the process that it came from. Each exit that's reported
   is noted, and so is each heartbeat that's recognized, unless its sender has died.
+- It holds or releases only the process that an order names, and takes at most one order between two
+  choices of a step. It reports a hold done only if that process and its dependents have gone.
 - It asks to catch every signal that Stet can, but for SIGWINCH, SIGCHLD and SIGCONT.
 - Any caught signal but Ctrl-Z begins a shutdown, and nothing else does. The loop doesn't return
-  until that has finished. The exit code is then 1 if a process was given up on, and only then.
+  until that has finished. The exit code is then 1 if a process is still given up on, and only then.
 - If killing strays is reported to have failed, it logs a warning, and its last line then says that
   something may still be running. Only otherwise does that line say that nothing is.
+
+**The commands** (src/desk.stet and src/commands.stet):
+- A running supervisor answers that a hold has succeeded only if a save has succeeded and the loop
+  has reported it done, with no warning of a stray. It finishes a release only after a save too.
+  What those saves contain, their order, and the undoing of a refused release's are only tested.
+- With no supervisor, a hold succeeds only once that name has been saved, after taking the locks.
+  A supervisor starts with the holds that it read after taking its own.
+- If a caller was asked to show that it may write to the folder, nothing is held or released unless
+  that check passed. Whom to ask, and the check itself, are only tested, with a simulated user.
+- The word that's chosen for a state is `down` or `given up` only if the process has gone, and
+  `running` only if its heartbeat is recent. The rest of the status is only tested.
 
 The proofs are about what the loop asks for, and not how long the system takes. In particular, it
 watches nothing while the system is starting /bin/sh, though it doesn't wait for the program itself.
@@ -110,8 +181,8 @@ After an exit it also kills any strays (src/strays.stet), and gives them about 0
 
 ## What's only tested
 That a good file is accepted and how its JSON is read, recognizing heartbeats, what the shell does
-with a command, finding and killing strays, the locks, the log's other lines and the writing of all
-of them are only tested. So is what Stet's library and the system do: reporting exits, delivering
+with a command, finding and killing strays, the locks, the socket and its 5 seconds, the log's other
+lines and the writing of all of them are only tested. So is what Stet's library and the system do: reporting exits, delivering
 signals, leaving a process's helpers alone for its grace period, ending them, and waking on time.
 - src/main.tests runs the three-process shop in simulated time, and checks its log and its locks. It
   also tries a stray that can't be killed.
@@ -119,6 +190,12 @@ signals, leaving a process's helpers alone for its grace period, ending them, an
   crashes, hangs and slow stops. Stand-ins record what they're sent, and src/shift.tests checks that
   each start, SIGTERM and SIGKILL came when it was due, and that the log's reasons are true.
   It also holds the supervisor up, and checks that no start rests on an old heartbeat.
+- src/commands.tests gives commands with no supervisor, two at once, and on a disk that fails or
+  loses power. src/operator.tests gives them to a running one. src/crowd.tests generates several
+  operators at once, with failures and restarts of the supervisor, and checks that nothing runs under
+  a hold, that each manual start had its own release, and that the saw goes first.
+- test/commands.py tries the commands on real processes, with callers that are silent or flood it,
+  a save that's stuck, and supervisors that start and exit among busy commands. It needs strace.
 - test/run.py uses real stand-ins that hang, crash, ignore SIGTERM, flood their output and leave
   helpers behind. It also tries a log that nobody reads, the signals that suspend a program, and
   running in the background of a terminal.
