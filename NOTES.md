@@ -61,7 +61,8 @@
   at once, with no grace period. The control programs have to run as the supervisor's user, or it
   may not be able to kill them.
 - Each process has a `stet-exec` above it. Killing that counts as the process's exit, and the
-  supervisor kills what it leaves. If that won't die within 0.2 s, the log says so and it carries on.
+  supervisor kills what it leaves. If that won't die within 0.2 s, the log says so and it carries
+  on.
 - Supervision never waits for the log. Unread lines are kept in memory, and get 5 seconds after a
   shutdown. Lines that can't be written, as on a full disk, are lost. If the log's disk is stuck, a
   shutdown stops every process on time, but the supervisor's own exit waits for the disk.
@@ -85,8 +86,9 @@
 - Anyone who can read the folder can ask for the status, so `lock` and the saved holds are readable
   by all, whatever the umask.
 - To hold or release through a supervisor, a user other than root or its own makes an empty file
-  named `pass-…` in the folder for a moment. If the disk won't take that, the command changes nothing.
+  named `pass-…` in the folder for a moment. If the disk won't take that, the command changes
+  nothing.
 - A supervisor that can't make its socket says so on standard error, and supervises without it.
 - To see whether there's a supervisor, a command shares its locks for an instant, and with none, for
-  as long as it's saving. A supervisor that's starting waits for it, even if it's suspended, and says
-  so after 5 seconds. Commands that save wait for each other in the same way, but silently.
+  as long as it's saving. A supervisor that's starting waits for it, even if it's suspended, and
+  says so after 5 seconds. Commands that save wait for each other in the same way, but silently.

@@ -19,9 +19,9 @@ up on, 2 if the supervisor couldn't start, and otherwise 3 if some of the log co
 
 ## The file
 The argument is a folder that has a `processes.json`, like [this one](example/processes.json). The
-processes run in that folder. The supervisor and its commands keep `lock`, `socket`, `holds.json` and
-a few other `holds.*` files there. Each process has these fields, whose times are in seconds and may
-have fractions.
+processes run in that folder. The supervisor and its commands keep `lock`, `socket`, `holds.json`
+and a few other `holds.*` files there. Each process has these fields, whose times are in seconds and
+may have fractions.
 
 | Field | Default | Meaning |
 |-|-|-|
@@ -130,8 +130,8 @@ file, and no two share a name. What a process "depends on" below is exactly the 
 - While a process that has lost a dependency is yet to be told to stop, or one has outlasted its
   grace period and is yet to be killed, the supervisor neither rests nor starts anything. It never
   asks to sleep past a time at which something falls due.
-- A process whose own dependencies are healthy is stopped only for going quiet, a hold or a shutdown,
-  and only after its dependents have gone. None is killed before its grace period is over.
+- A process whose own dependencies are healthy is stopped only for going quiet, a hold or a
+  shutdown, and only after its dependents have gone. None is killed before its grace period is over.
 - The reason that's chosen for a stop is true. A dependency is blamed only if it failed itself.
 - A failed process whose window is full of restarts is never started. Outside a shutdown it's given
   up on, and no other is. One that's free to start is started.
@@ -181,9 +181,11 @@ After an exit it also kills any strays (src/strays.stet), and gives them about 0
 
 ## What's only tested
 That a good file is accepted and how its JSON is read, recognizing heartbeats, what the shell does
-with a command, finding and killing strays, the locks, the socket and its 5 seconds, the log's other
-lines and the writing of all of them are only tested. So is what Stet's library and the system do: reporting exits, delivering
-signals, leaving a process's helpers alone for its grace period, ending them, and waking on time.
+with a command, finding and killing strays, the locks, the socket and its 5 seconds, carrying
+requests and answers between a command and the event loop, the log's other
+lines and the writing of all of them are only tested. So is what Stet's library and the system do:
+reporting exits, delivering signals, leaving a process's helpers alone for its grace period, ending
+them, and waking on time.
 - src/main.tests runs the three-process shop in simulated time, and checks its log and its locks. It
   also tries a stray that can't be killed.
 - src/shops.tests generates shops of up to five processes, with their own dependencies, times,
@@ -192,8 +194,8 @@ signals, leaving a process's helpers alone for its grace period, ending them, an
   It also holds the supervisor up, and checks that no start rests on an old heartbeat.
 - src/commands.tests gives commands with no supervisor, two at once, and on a disk that fails or
   loses power. src/operator.tests gives them to a running one. src/crowd.tests generates several
-  operators at once, with failures and restarts of the supervisor, and checks that nothing runs under
-  a hold, that each manual start had its own release, and that the saw goes first.
+  operators at once, with failures and restarts of the supervisor, and checks that nothing runs
+  under a hold, that each manual start had its own release, and that the saw goes first.
 - test/commands.py tries the commands on real processes, with callers that are silent or flood it,
   a save that's stuck, and supervisors that start and exit among busy commands. It needs strace.
 - test/run.py uses real stand-ins that hang, crash, ignore SIGTERM, flood their output and leave
