@@ -121,6 +121,7 @@ test "a release that can't be saved changes nothing, wherever the disk fails" {
 }
 
 test "a change that's interrupted is whole or not there" {
+  set_time_limit(120s)
   option = each("--hold dust", "--release saw")
   in_shop(() => {
     _ = run_command("shop --hold saw")
