@@ -1,14 +1,11 @@
 # Notes
 
 ## Open questions about the spec
-- Does a release skip `restart_delay`? The ticket says "by the usual rules", so it doesn't. A
-  `manual_start` process's release is refused until its delay is over, and the refusal says so.
-- Can a held process be given up on? Rule 5 has no exception, so it can, if it fails with its window
-  full. Its status is then `given up, held`. For a `manual_start` process that takes a
-  `max_restarts` of 0, since each release forgets its restarts.
-- If the folder is made read-only under a running supervisor, may the supervisor's own user still
-  hold? The ticket says both that only a writer can, and that a hold that can't be saved takes
-  effect. Stopping the saw is the safer reading, so that user's hold takes effect, and fails.
+- Can a `manual_start` process be restarted? Rule 12 lets only a release start it, so `--restart`
+  is refused, and leaves it running. Restarting something that it depends on leaves it held.
+- If a process has failed and is then given `--restart`, does its next start count as a restart? The
+  ticket says that the command neither uses up restarts nor forgets them. So the failure counts
+  once, as it would have anyway, and the command can't be used to get round rule 5.
 
 ## Rules that must always hold
 1. The saw is never started unless coolant and dust monitoring are both sending heartbeats.
@@ -32,10 +29,14 @@
 12. A `manual_start` process starts only straight after its own release, once for each.
 13. No command, even a stuck one, delays the saw's stop, or stops the coolant or dust before the saw
     has gone. None makes a supervisor's start fail.
-14. A release that's refused, or that the supervisor didn't take within 5 seconds, changes nothing,
-    then or later.
-15. Only a user who may write to the folder can hold or release, and nothing listens on the network.
-    The last open question gives the one exception.
+14. A release or a `--restart` that's refused, or that the supervisor didn't take within 5 seconds,
+    changes nothing, then or later.
+15. Only a user who may write to the folder can hold, release or restart, and nothing listens on the
+    network. The one exception is a hold by the supervisor's own user: if the folder has been made
+    read-only under it, that takes effect, and fails.
+16. `NAME: restarted` is printed only once a copy that was started after the request has sent a
+    heartbeat.
+17. A `--restart` stops only that process and its dependents, each once at most.
 
 ## Other rules
 - Any exit that wasn't asked for is a failure, even with code 0. So is a program that won't start.
@@ -51,7 +52,8 @@
 - The supervisor looks at its children at least ten times a second. After a stall it can't tell when
   a heartbeat was sent, so it dates it no later than 0.25 s after its last look began.
 - A failure signals all dependents at once, direct or not, so that none can hold up the saw's stop.
-  A shutdown or a hold goes in reverse dependency order, so the grace periods along a chain add up.
+  A shutdown, a hold or a `--restart` goes in reverse dependency order, so the grace periods along a
+  chain add up.
 - Ctrl-Z is refused, with a line in the log.
 - SIGTTIN and SIGTTOU are ignored. For that the supervisor runs itself again through /bin/sh as it
   starts, unless /proc/self/status shows that they're ignored already. If it can't, it exits with 2.
@@ -67,7 +69,12 @@
   shutdown. Lines that can't be written, as on a full disk, are lost. If the log's disk is stuck, a
   shutdown stops every process on time, but the supervisor's own exit waits for the disk.
 - The supervisor reads processes.json once, as it starts.
-- A process that fails while it's waiting for its turn to stop for a hold has failed as usual.
+- A process that fails while it's waiting for its turn to stop for a hold or a `--restart` has
+  failed as usual. The `--restart` carries on, unless that process has no restarts left.
+- A release doesn't skip `restart_delay`. A `manual_start` process's is refused until its delay is
+  over, or while something that it depends on is being restarted, and the refusal says so.
+- A held process is given up on if it fails with its window full, and is then `given up, held`. For
+  a `manual_start` process that takes a `max_restarts` of 0, since a release forgets its restarts.
 - Only holds from `--hold` are saved. Those of `manual_start` come from the file at each start. A
   saved hold whose name isn't in the file is kept, and counts again if the name comes back.
 - A hold that couldn't be saved is saved along with the next hold or release that can be.
@@ -79,14 +86,21 @@
 - Every release is saved, even if there was no saved hold to lift, so a full disk refuses them all.
   If one is refused after its save and the disk won't take the hold back, the refusal says so. The
   process stays held, but may not be after a restart.
+- A `--restart` never waits for another process to come up. So it's refused, or fails at once, if
+  anything that the process depends on isn't running or is being restarted. If it fails, what it
+  stopped comes back by the usual rules.
+- A `--restart` of a process that has failed with its window full is refused, even before it has
+  gone and been given up on.
+- A `--restart` stops a copy that's still starting, and doesn't signal one that's already stopping.
+  It's under way until its command is answered. A warning of a stray doesn't make it fail.
 - A supervisor's exit waits for any save that has begun. While a save is stuck in its last step, a
-  rename, no other command is taken.
+  rename, no other command is taken or answered.
 - A supervisor serves 256 commands at once, and any more wait their turn within their 5 seconds.
 - With no supervisor, a `manual_start` process's release is refused, since it can't start at once.
 - Anyone who can read the folder can ask for the status, so `lock` and the saved holds are readable
   by all, whatever the umask.
-- To hold or release through a supervisor, a user other than root or its own makes an empty file
-  named `pass-…` in the folder for a moment. If the disk won't take that, the command changes
+- To hold, release or restart through a supervisor, a user other than root or its own makes an empty
+  file named `pass-…` in the folder for a moment. If the disk won't take that, the command changes
   nothing.
 - A supervisor that can't make its socket says so on standard error, and supervises without it.
 - To see whether there's a supervisor, a command shares its locks for an instant, and with none, for
