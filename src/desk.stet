@@ -147,6 +147,8 @@ fn Desk.describe(self, refusal: Refusal) -> Text {
     :needs_not_running(needs) =>
       "it can't start at once, since it's waiting for {@plan.names(needs)}"
     :need_held(needed) => "it can't start at once, since {@plan.entries[needed].name} is held"
+    :need_restarting(needed) =>
+      "it can't start at once, since {@plan.entries[needed].name} is being restarted"
     :delayed(left) => "it can't start at once, since its restart delay has {left.float_seconds().to_fixed(3)}s to run"
   }
 }

@@ -73,6 +73,22 @@ spec fn is_under_hold(s: Supervisor, id: Int) -> Bool {
   s.states[id].is_held or any needed in s.plan.needs[id] { s.states[needed].is_held }
 }
 
+// An operator has asked for its restart, and the new copy has yet to start.
+spec fn awaits_restart(state: State) -> Bool { state.restart_stage is some(:accepted) }
+
+spec fn has_restarting_need(s: Supervisor, id: Int) -> Bool {
+  any needed in s.plan.needs[id] { awaits_restart(s.states[needed]) }
+}
+
+// It's to be stopped once its dependents have gone.
+spec fn is_unwanted(s: Supervisor, id: Int) -> Bool {
+  s.is_shutting_down
+    or s.states[id].phase is :quiet
+    or is_under_hold(s, id)
+    or awaits_restart(s.states[id])
+    or has_restarting_need(s, id)
+}
+
 // It has failed, and its window is already full of restarts.
 spec fn restarts_too_often(s: Supervisor, id: Int, now: MonotonicTime) -> Bool {
   entry = s.plan.entries[id]
@@ -85,15 +101,15 @@ spec fn is_ready(s: Supervisor, id: Int, now: MonotonicTime) -> Bool {
     and not_before <= now
     and not s.is_shutting_down
     and not is_under_hold(s, id)
+    and not has_restarting_need(s, id)
     and are_needs_beating(s, id, now)
     and are_dependents_gone(s, id)
     and not restarts_too_often(s, id, now)
 }
 
 spec fn needs_stopping(s: Supervisor, id: Int, now: MonotonicTime) -> Bool {
-  is_unwanted = s.is_shutting_down or s.states[id].phase is :quiet or is_under_hold(s, id)
   is_left_to_run(s.states[id])
-    and (not are_needs_beating(s, id, now) or (is_unwanted and are_dependents_gone(s, id)))
+    and (not are_needs_beating(s, id, now) or (is_unwanted(s, id) and are_dependents_gone(s, id)))
 }
 
 // The log gives this reason. It blames a dependency that failed, and not one that was only stopped.
@@ -104,6 +120,9 @@ spec fn is_true_reason(s: Supervisor, id: Int, reason: StopReason) -> Bool {
     :held(held) => (held == id or s.plan.needs[id].has(held))
       and s.states[held].is_held
       and are_dependents_gone(s, id)
+    :restarting(named) => (named == id or s.plan.needs[id].has(named))
+      and awaits_restart(s.states[named])
+      and are_dependents_gone(s, id)
     :shutting_down => s.is_shutting_down and are_dependents_gone(s, id)
   }
 }
@@ -112,12 +131,13 @@ spec fn needs_giving_up(s: Supervisor, id: Int, now: MonotonicTime) -> Bool {
   s.states[id].phase is :down(_) and restarts_too_often(s, id, now) and not s.is_shutting_down
 }
 
-// There's no shutdown, its delay is over, and all that it needs are beating and aren't held.
+// There's no shutdown, its delay is over, and all that it needs are beating and are staying up.
 spec fn has_chance(s: Supervisor, id: Int, now: MonotonicTime) -> Bool {
   s.states[id].phase is :down(not_before) | :given_up(not_before)
     and not_before <= now
     and not s.is_shutting_down
     and are_needs_beating(s, id, now)
+    and not has_restarting_need(s, id)
     and every needed in s.plan.needs[id] { not s.states[needed].is_held }
 }
 
@@ -164,6 +184,7 @@ spec fn is_recorded(before: Supervisor, after: Supervisor, step: Step, now: Mono
         and not state.has_failed
         and state.is_held == was.is_held
         and state.release == was.release
+        and state.restart_stage == (if awaits_restart(was) { :started } else { was.restart_stage })
         and if was.has_failed {
           state.restarts == recent + [now]
         } else {
@@ -198,6 +219,17 @@ spec fn is_released(was: State, state: State) -> Bool {
     }
 }
 
+// Once it and its dependents have gone and its delay is over, it will start by the usual rules.
+spec fn can_be_restarted(s: Supervisor, id: Int, now: MonotonicTime) -> Bool {
+  not s.is_shutting_down
+    and not s.plan.entries[id].manual_start
+    and s.states[id].phase is not :given_up(_)
+    and not restarts_too_often(s, id, now)
+    and not is_under_hold(s, id)
+    and not has_restarting_need(s, id)
+    and are_needs_beating(s, id, now)
+}
+
 spec fn is_kept_down_as_before(was: State, state: State) -> Bool {
   (state.is_held or not was.is_held)
     and (state.phase is :given_up(_) or was.phase is not :given_up(_))
@@ -216,12 +248,11 @@ spec fn are_needs_healthy(s: Supervisor, id: Int) -> Bool {
 }
 
 spec fn has_nothing_urgent(s: Supervisor, id: Int, now: MonotonicTime) -> Bool {
-  is_unwanted = s.is_shutting_down or s.states[id].phase is :quiet or is_under_hold(s, id)
   not is_overdue(s.states[id], now)
     and not has_outlasted_grace(s.states[id], now)
     and not needs_giving_up(s, id, now)
     and not needs_holding_again(s, id, now)
     and if is_left_to_run(s.states[id]) {
-      are_needs_healthy(s, id) and not (is_unwanted and are_dependents_gone(s, id))
+      are_needs_healthy(s, id) and not (is_unwanted(s, id) and are_dependents_gone(s, id))
     }
 }

@@ -468,6 +468,7 @@ fn Runner.describe_reason(self, reason: StopReason) -> LogLine {
     :lost_dependency(lost) => "it depends on {@name(lost)}, which failed"
     :went_quiet => "it went quiet"
     :held(held) => "{@name(held)} is held"
+    :restarting(named) => "{@name(named)} is being restarted"
     :shutting_down => "the supervisor is shutting down"
   }
 }

@@ -21,7 +21,7 @@ pub fn Phase.is_running(self) -> Bool {
 }
 
 pub type Action = start | declare_quiet | stop(StopReason) | kill | give_up | hold_again
-pub type StopReason = lost_dependency(Id) | went_quiet | held(Id) | shutting_down
+pub type StopReason = lost_dependency(Id) | went_quiet | held(Id) | restarting(Id) | shutting_down
 pub data Step { id: Id, action: Action }
 
 // Why a release is refused.
@@ -33,7 +33,23 @@ pub type Refusal =
   // The rest keep a `manual_start` process from starting at once.
   | needs_not_running(List<Id>)
   | need_held(Id)
+  | need_restarting(Id)
   | delayed(Duration)
+
+// How far an operator's restart has got.
+pub type RestartStage =
+  | accepted  // The old copy and the dependents are to stop, and the new copy has yet to start.
+  | started
+
+// Why an operator's restart is refused.
+pub type Hindrance =
+  | under_way
+  | shutting_down
+  | manual_start
+  | out_of_restarts
+  | held(Id)
+  | need_restarting(Id)
+  | needs_not_running(List<Id>)
 
 pub data State {
   phase: Phase,
@@ -46,6 +62,8 @@ pub data State {
   is_held: Bool = false,
   // The number of the release that has begun, and may finish once it's been saved.
   release: Int? = none,
+  // This is none unless an operator's restart of it is under way.
+  restart_stage: RestartStage? = none,
 }
 
 pub fn State.is_healthy_at(self, now: MonotonicTime) -> Bool {
@@ -225,20 +243,50 @@ fn Supervisor.obstacle(self, id: Id, now: MonotonicTime) -> Refusal? {
   claim (result is none) == has_chance(self, id, now)
 
   if @is_shutting_down { return :shutting_down }
-  needs = @plan.needs[id]
-  if needs.any(needed => not @states[needed].is_healthy_at(now)) {
-    return :needs_not_running(needs.filter(needed => not @states[needed].is_healthy_at(now)))
-  }
-
-  for needed in needs {
+  if @needs_not_running(id, now) is some(needs) { return :needs_not_running(needs) }
+  for needed in @plan.needs[id] {
     if @states[needed].is_held { return :need_held(needed) }
   }
 
+  if @restarting_need(id) is some(needed) { return :need_restarting(needed) }
   if now < @not_before(id) { :delayed(@not_before(id) - now) } else { none }
+}
+
+fn Supervisor.needs_not_running(self, id: Id, now: MonotonicTime) -> List<Id>? {
+  claim (result is none) == are_needs_beating(self, id, now)
+
+  needs = @plan.needs[id]
+  if needs.all(needed => @states[needed].is_healthy_at(now)) { return none }
+  needs.filter(needed => not @states[needed].is_healthy_at(now))
 }
 
 fn Supervisor.not_before(self, id: Id) -> MonotonicTime {
   if @phase(id) is :down(time) | :given_up(time) { time } else { panic("it has gone") }
+}
+
+// Accepts an operator's restart, or says why it can't succeed. `next_step` does the rest.
+pub fn Supervisor.begin_restart(edit self, id: Id, now: MonotonicTime) -> Hindrance? {
+  spec was = (old @states)[id]
+  claim (result is none) == (was.restart_stage is none and can_be_restarted(old self, id, now))
+  claim @states[id] == if result is none { State { ..was, restart_stage: :accepted } } else { was }
+  claim changes_only(old self, self, id)
+
+  if @states[id].restart_stage is not none { return :under_way }
+  if @hindrance(id, now) is some(hindrance) { return hindrance }
+  @states[id].restart_stage = :accepted
+  none
+}
+
+// Says what a restart would have to wait for, besides its stops, its delay and its heartbeat.
+fn Supervisor.hindrance(self, id: Id, now: MonotonicTime) -> Hindrance? {
+  claim (result is none) == can_be_restarted(self, id, now)
+
+  if @is_shutting_down { return :shutting_down }
+  if @plan.entries[id].manual_start { return :manual_start }
+  if @phase(id) is :given_up(_) or @is_out_of_restarts(id, now) { return :out_of_restarts }
+  if @hold_on(id) is some(held) { return :held(held) }
+  if @restarting_need(id) is some(needed) { return :need_restarting(needed) }
+  :needs_not_running(try @needs_not_running(id, now))
 }
 
 pub fn Supervisor.is_finished(self) -> Bool {
@@ -361,6 +409,10 @@ fn Supervisor.reason_to_stop(self, id: Id) -> StopReason? {
     :held(held)
   } else if @is_shutting_down {
     :shutting_down
+  } else if @states[id].restart_stage is some(:accepted) {
+    :restarting(id)
+  } else if @restarting_need(id) is some(needed) {
+    :restarting(needed)
   } else {
     return none
   }
@@ -382,6 +434,7 @@ fn Supervisor.may_start(self, id: Id, now: MonotonicTime) -> Bool {
     and not @is_shutting_down
     and @hold_on(id) is none
     and @lost_dependency(id) is none
+    and @restarting_need(id) is none
     and @running_dependent(id) is none
 }
 
@@ -416,6 +469,20 @@ fn Supervisor.hold_on(self, id: Id) -> Id? {
   none
 }
 
+// Returns the first of its needs that an operator's restart has yet to start again.
+fn Supervisor.restarting_need(self, id: Id) -> Id? {
+  claim (result is not none) == has_restarting_need(self, id)
+  claim if result is some(needed) {
+    @plan.needs[id].has(needed) and awaits_restart(@states[needed])
+  }
+
+  for needed in @plan.needs[id] {
+    if @states[needed].restart_stage is some(:accepted) { return needed }
+  }
+
+  none
+}
+
 fn Supervisor.running_dependent(self, id: Id) -> Id? {
   claim (result is none) == are_dependents_gone(self, id)
 
@@ -436,6 +503,7 @@ fn State.apply(edit self, action: Action, entry: Entry, now: MonotonicTime) {
 
       @phase = :starting(now + entry.startup_timeout)
       @has_failed = false
+      if @restart_stage is some(:accepted) { @restart_stage = :started }
     }
     :declare_quiet => {
       @phase = :quiet

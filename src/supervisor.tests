@@ -375,3 +375,95 @@ test "a manual saw is held again if a shutdown comes between its release and its
   bench.supervisor.shut_down()
   expect bench.steps() == "hold_again saw, stop dust, stop coolant"
 }
+
+fn Bench.restart(edit self, name: Str) -> Hindrance? { @supervisor.begin_restart(@id(name), @now) }
+
+test "a restart stops the dependents one after another, and then the process, and starts it again" {
+  var bench = running_shop_with_feed()
+  expect bench.restart("coolant") is none
+  for name in ["feed", "saw", "coolant"] {
+    expect bench.supervisor.next_step(bench.now)
+      == Step { id: bench.id(name), action: :stop(:restarting(bench.id("coolant"))) }
+    expect bench.steps() == ""
+    bench.exit(name)
+  }
+
+  expect bench.steps(after: 999ms) == "" and bench.steps(after: 1ms) == "start coolant"
+  bench.beat("coolant")
+  expect bench.steps() == "start saw"
+  expect bench.supervisor.states.all(state => state.restarts.is_empty())
+}
+
+test "a dependent that has gone doesn't come back while a slower one holds up the restart" {
+  var bench = Bench([("coolant", []), ("saw", ["coolant"]), ("polisher", ["coolant"])])
+  bench.start_all()
+  expect bench.restart("coolant") is none and bench.steps() == "stop polisher, stop saw"
+  bench.exit("saw")
+  expect bench.steps(after: 1s) == ""
+}
+
+test "a restart replaces a copy that's still starting" {
+  var bench = Bench([("coolant", [])])
+  _ = bench.steps()
+  expect bench.restart("coolant") is none and bench.steps() == "stop coolant"
+}
+
+test "a restart only starts a process that has failed, whose failure counts once" {
+  var bench = Bench([("coolant", [])])
+  bench.start_all()
+  bench.exit("coolant")
+  bench.now += 400ms
+  expect bench.restart("coolant") is none
+  expect bench.steps(after: 599ms) == "" and bench.steps(after: 1ms) == "start coolant"
+  expect bench.supervisor.states[0].restarts == [bench.now]
+}
+
+test "a restart that can't succeed is refused, and changes nothing" {
+  var bench = running_shop()
+  (coolant, saw) = (bench.id("coolant"), bench.id("saw"))
+  hindrance: Hindrance = each(
+    :under_way,
+    :shutting_down,
+    :manual_start,
+    :held(each(coolant, saw)),
+    :need_restarting(coolant),
+    :needs_not_running([coolant]),
+  )
+
+  match hindrance {
+    :under_way => expect bench.restart("saw") is none
+    :shutting_down => bench.supervisor.shut_down()
+    :manual_start => {
+      bench = manual_shop()
+      expect bench.release("saw") is none and bench.steps() == "start saw"
+    }
+    :held(id) => bench.supervisor.hold(id)
+    :need_restarting(_) => expect bench.restart("coolant") is none
+    else => bench.exit("coolant")
+  }
+
+  before = copy bench.supervisor
+  expect bench.restart("saw") == hindrance and bench.supervisor == before
+}
+
+test "a restart is no way round a give-up, even once the window has passed" {
+  var bench = Bench([("coolant", [])])
+  for _ in 0..3 {
+    _ = bench.steps(after: 1s)
+    bench.exit("coolant")
+  }
+
+  _ = bench.steps(after: 1s)
+  expect bench.steps(after: 10s) == "declare_quiet coolant, stop coolant"
+  expect bench.restart("coolant") == :out_of_restarts
+  bench.exit("coolant")
+  expect bench.steps() == "give_up coolant" and bench.steps(after: 1h) == ""
+  expect bench.restart("coolant") == :out_of_restarts
+}
+
+test "a manual saw can't be released onto a pump that's being restarted" {
+  var bench = manual_shop()
+  expect bench.begin_release("saw") is none and bench.restart("coolant") is none
+  expect bench.finish_release("saw") == :need_restarting(bench.id("coolant"))
+  expect bench.steps() == "hold_again saw, stop coolant"
+}
