@@ -230,6 +230,18 @@ spec fn can_be_restarted(s: Supervisor, id: Int, now: MonotonicTime) -> Bool {
     and are_needs_beating(s, id, now)
 }
 
+// It hasn't succeeded yet, and nothing has got in its way.
+spec fn is_restart_on_course(s: Supervisor, id: Int, now: MonotonicTime) -> Bool {
+  state = s.states[id]
+  state.restart_stage is not some(:heard)
+    and not (state.restart_stage is some(:started) and state.has_failed)
+    and can_be_restarted(s, id, now)
+}
+
+spec fn stage_after_heartbeat(state: State) -> RestartStage? {
+  if state.restart_stage is some(:started) { :heard } else { state.restart_stage }
+}
+
 spec fn is_kept_down_as_before(was: State, state: State) -> Bool {
   (state.is_held or not was.is_held)
     and (state.phase is :given_up(_) or was.phase is not :given_up(_))

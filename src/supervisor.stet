@@ -40,8 +40,11 @@ pub type Refusal =
 pub type RestartStage =
   | accepted  // The old copy and the dependents are to stop, and the new copy has yet to start.
   | started
+  | heard  // The new copy has sent a heartbeat.
 
-// Why an operator's restart is refused.
+pub type RestartEnding = restarted | failed(Hindrance)
+
+// Why an operator's restart is refused, or fails.
 pub type Hindrance =
   | under_way
   | shutting_down
@@ -50,6 +53,7 @@ pub type Hindrance =
   | held(Id)
   | need_restarting(Id)
   | needs_not_running(List<Id>)
+  | new_copy_failed
 
 pub data State {
   phase: Phase,
@@ -143,7 +147,7 @@ pub fn Supervisor.note_heartbeat(edit self, id: Id, sent_after: MonotonicTime, n
   spec expiry = min(now, sent_after + dating_error) + timeout
   claim @states[id]
     == if is_on_time(was, now) and now < expiry {
-      State { ..was, phase: :healthy(expiry) }
+      State { ..was, phase: :healthy(expiry), restart_stage: stage_after_heartbeat(was) }
     } else {
       was
     }
@@ -160,6 +164,7 @@ pub fn Supervisor.note_heartbeat(edit self, id: Id, sent_after: MonotonicTime, n
   next_deadline = min(now, sent_after + dating_error) + @plan.entries[id].heartbeat_timeout
   if @phase(id) is :starting(deadline) | :healthy(deadline) and now < min(deadline, next_deadline) {
     @states[id].phase = :healthy(next_deadline)
+    if @states[id].restart_stage is some(:started) { @states[id].restart_stage = :heard }
   }
 }
 
@@ -275,6 +280,24 @@ pub fn Supervisor.begin_restart(edit self, id: Id, now: MonotonicTime) -> Hindra
   if @hindrance(id, now) is some(hindrance) { return hindrance }
   @states[id].restart_stage = :accepted
   none
+}
+
+// Ends a restart that has succeeded or no longer can. Returns none if it's still under way.
+pub fn Supervisor.end_restart(edit self, id: Id, now: MonotonicTime) -> RestartEnding? {
+  spec was = (old @states)[id]
+  claim (result is some(:restarted)) == (was.restart_stage is some(:heard))
+  claim (result is none) == is_restart_on_course(old self, id, now)
+  claim @states[id] == if result is none { was } else { State { ..was, restart_stage: none } }
+  claim changes_only(old self, self, id)
+
+  ending: RestartEnding = match @states[id].restart_stage {
+    some(:heard) => :restarted
+    some(:started) if @states[id].has_failed => :failed(:new_copy_failed)
+    else => :failed(try @hindrance(id, now))
+  }
+
+  @states[id].restart_stage = none
+  ending
 }
 
 // Says what a restart would have to wait for, besides its stops, its delay and its heartbeat.

@@ -467,3 +467,64 @@ test "a manual saw can't be released onto a pump that's being restarted" {
   expect bench.finish_release("saw") == :need_restarting(bench.id("coolant"))
   expect bench.steps() == "hold_again saw, stop coolant"
 }
+
+fn Bench.end_restart(edit self, name: Str) -> RestartEnding? {
+  @supervisor.end_restart(@id(name), @now)
+}
+
+test "only the new copy's heartbeat ends a restart, even if the old one fails in its turn" {
+  does_old_copy_fail = each(true, false)
+  var bench = Bench([("coolant", []), ("saw", ["coolant"])])
+  bench.start_all()
+  expect bench.restart("coolant") is none and bench.steps() == "stop saw"
+  bench.beat("coolant")
+  expect bench.end_restart("coolant") is none
+  bench.exit("saw")
+  if not does_old_copy_fail { expect bench.steps() == "stop coolant" }
+  bench.exit("coolant")
+  expect bench.end_restart("coolant") is none and bench.steps(after: 1s) == "start coolant"
+  expect bench.end_restart("coolant") is none and bench.restart("coolant") == :under_way
+  bench.beat("coolant")
+  expect bench.end_restart("coolant") == :restarted and bench.restart("coolant") is none
+  expect bench.supervisor.states[0].restarts.size == Int(does_old_copy_fail)
+}
+
+test "a restart fails if the new copy exits or goes quiet before its first heartbeat" {
+  var bench = Bench([("coolant", [])])
+  expect bench.restart("coolant") is none and bench.steps() == "start coolant"
+  if each(true, false) {
+    bench.exit("coolant")
+  } else {
+    bench.now += 10s
+    bench.beat("coolant")  // It's too late.
+    expect bench.steps() == "declare_quiet coolant, stop coolant"
+  }
+
+  expect bench.end_restart("coolant") == :failed(:new_copy_failed)
+}
+
+test "a restart fails as soon as something gets in its way" {
+  var bench = running_shop()
+  (coolant, saw) = (bench.id("coolant"), bench.id("saw"))
+  hindrance: Hindrance = each(
+    :shutting_down,
+    :held(each(coolant, saw)),
+    :need_restarting(coolant),
+    :needs_not_running([coolant]),
+  )
+
+  expect bench.restart("saw") is none and bench.steps() == "stop saw"
+  if each(true, false) {
+    bench.exit("saw")
+    expect bench.steps(after: 1s) == "start saw"
+  }
+
+  match hindrance {
+    :shutting_down => bench.supervisor.shut_down()
+    :held(id) => bench.supervisor.hold(id)
+    :need_restarting(_) => expect bench.restart("coolant") is none
+    else => bench.exit("coolant")
+  }
+
+  expect bench.end_restart("saw") == :failed(hindrance)
+}
