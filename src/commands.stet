@@ -1,4 +1,4 @@
-// `--status`, `--hold` and `--release`. Each returns the lines to print, or fails with its reason.
+// The operator's commands. Each returns the lines to print, or fails with its reason.
 import io
 import net
 import system
@@ -11,7 +11,7 @@ import ./protocol { Answer, Greeting, Request, Verb, patience }
 import ./status { Snapshot }
 import ./supervisor { Supervisor }
 
-pub type Command = status | hold(Text) | release(Text)
+pub type Command = status | hold(Text) | release(Text) | restart(Text)
 
 // A command that fails or is refused says this, after the name that it's about.
 pub data Failure { reason: Text }
@@ -63,6 +63,8 @@ fn run_through_supervisor(folder: Path, command: Command, time: Duration) -> Lis
     :hold(name) => (Request { verb: :hold, id: find(greeting.names, name) }, "{name}: held")
     :release(name) =>
       (Request { verb: :release, id: find(greeting.names, name) }, "{name}: released")
+    :restart(name) =>
+      (Request { verb: :restart, id: find(greeting.names, name) }, "{name}: restarted")
   }
 
   answer: Answer? = passes.show(folder, greeting.pass, () => {
@@ -114,6 +116,10 @@ fn run_alone(folder: Path, command: Command) -> List<Text>? {
       holds.save_without(folder, held, name)
       holds.tidy(folder)
       ["{name}: released"]
+    }
+    :restart(name) => {
+      _ = find(names, name)
+      fail Failure { reason: "no supervisor is running" }
     }
   }
 }

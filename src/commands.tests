@@ -70,13 +70,37 @@ test "an unknown name is refused" {
       == says("the hold of blade failed: no process has that name")
     expect run_command("shop --release blade")
       == says("the release of blade failed: no process has that name")
+    expect run_command("shop --restart blade")
+      == says("the restart of blade failed: no process has that name")
+  })
+}
+
+test "a restart is refused, and changes nothing" {
+  in_shop(() => {
+    expect run_command("shop --restart coolant")
+      == says("the restart of coolant failed: no supervisor is running")
+    for arguments in ["shop --restart", "shop --restart dust --hold saw"] {
+      refusal = run_command(arguments)
+      expect refusal.exit_code == 2 and refusal.stdout == ""
+    }
+
+    expect run_command("shop --status") == prints([
+      "no supervisor is running",
+      "coolant: down",
+      "dust: down, waiting for coolant",
+      "saw: down, waiting for coolant, dust",
+    ])
   })
 }
 
 test "any two options together are refused" {
-  first = each("--check", "--status", "--hold saw", "--release saw")
-  second =
-    each(if first == "--check" { "--status" } else { "--check" }, "--hold dust", "--release dust")
+  first = each("--check", "--status", "--hold saw", "--release saw", "--restart saw")
+  second = each(
+    if first == "--check" { "--status" } else { "--check" },
+    "--hold dust",
+    "--release dust",
+    "--restart dust",
+  )
   in_shop(() => {
     refusal = run_command("shop {first} {second}")
     expect refusal.exit_code == 2 and refusal.stdout == "" and refusal.stderr != ""

@@ -11,7 +11,7 @@ import ./passes { Pass }
 import ./plan { Id, Plan }
 import ./protocol { Answer, Greeting, Request, patience }
 import ./status
-import ./supervisor { Refusal }
+import ./supervisor { Hindrance, Refusal }
 
 // Any more wait their turn, so that they can't use up the descriptors that a start needs.
 const max_clients = 256
@@ -87,6 +87,7 @@ fn Desk.answer(self, request: Request, demanded: Pass?, client: net.Conn) -> Ans
   match request.verb {
     :hold => @hold(request.id)
     :release => @release(request.id, client)
+    :restart => @restart(request.id)
   }
 }
 
@@ -134,7 +135,7 @@ fn Desk.wait_for_verdict(self, ticket: Ticket) -> Text? {
     some(:release_allowed) => none
     some(:release_refused(refusal)) => @describe(refusal)
     none => @describe(:shutting_down)
-    some(:seen(_) | :held_down(_)) => panic("that's the reply to another kind of order")
+    some(_) => panic("that's the reply to another kind of order")
   }
 }
 
@@ -150,5 +151,28 @@ fn Desk.describe(self, refusal: Refusal) -> Text {
     :need_restarting(needed) =>
       "it can't start at once, since {@plan.entries[needed].name} is being restarted"
     :delayed(left) => "it can't start at once, since its restart delay has {left.float_seconds().to_fixed(3)}s to run"
+  }
+}
+
+// It saves nothing, so it doesn't wait for a turn, and it goes on even if the command has ended.
+fn Desk.restart(self, id: Id) -> Answer {
+  match orders.wait_for_reply(Orders.post(:restart(id))) {
+    some(:restart_ended(:restarted)) => :done
+    some(:restart_ended(:failed(hindrance))) => :failed(@describe_hindrance(hindrance))
+    none => :failed(@describe_hindrance(:shutting_down))
+    some(_) => panic("that's the reply to another kind of order")
+  }
+}
+
+fn Desk.describe_hindrance(self, hindrance: Hindrance) -> Text {
+  match hindrance {
+    :under_way => "it's already being restarted"
+    :shutting_down => "the supervisor is shutting down"
+    :manual_start => "it has manual_start, so only a release can start it"
+    :out_of_restarts => "it has failed, and has no restarts left"
+    :held(held) => "{@plan.entries[held].name} is held"
+    :need_restarting(needed) => "{@plan.entries[needed].name} is being restarted"
+    :needs_not_running(needs) => "it would have to wait for {@plan.names(needs)}"
+    :new_copy_failed => "its new copy exited or went quiet before its first heartbeat"
   }
 }

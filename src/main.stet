@@ -1,4 +1,4 @@
-// supervisor FOLDER [--check | --status | --hold NAME | --release NAME]
+// supervisor FOLDER [--check | --status | --hold NAME | --release NAME | --restart NAME]
 //
 // Reads FOLDER/processes.json, and keeps its processes running.
 import cli
@@ -28,17 +28,26 @@ data Options {
   status: Bool,      // print each process's state
   hold: Text?,       // stop this process and its dependents, and keep them down
   release: Text?,    // lift this process's hold, and any give-up
+  restart: Text?,    // stop this process and its dependents, and start them again
 }
-  where Int(check) + Int(status) + Int(hold is not none) + Int(release is not none) <= 1,
-    "give only one of --check, --status, --hold and --release"
+  where Int(check)
+        + Int(status)
+        + Int(hold is not none)
+        + Int(release is not none)
+        + Int(restart is not none)
+      <= 1, "give only one of --check, --status, --hold, --release and --restart"
 
 Options is cli.Cli {
-  folder as "FOLDER", hold as "--hold NAME", release as "--release NAME"
+  folder as "FOLDER",
+  hold as "--hold NAME",
+  release as "--release NAME",
+  restart as "--restart NAME"
 }
 
 fn Options.command(self) -> Command? {
   if @hold is some(name) { return :hold(name) }
   if @release is some(name) { return :release(name) }
+  if @restart is some(name) { return :restart(name) }
   if @status { :status } else { none }
 }
 
@@ -66,6 +75,7 @@ fn print_answer(folder: Path, command: Command) -> u8 {
       :status => reason
       :hold(name) => "the hold of {name} failed: {reason}"
       :release(name) => "the release of {name} failed: {reason}"
+      :restart(name) => "the restart of {name} failed: {reason}"
     })
   }
 

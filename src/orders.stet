@@ -3,15 +3,21 @@
 import tasks
 import ./plan { Id }
 import ./status { Snapshot }
-import ./supervisor { Refusal }
+import ./supervisor { Refusal, RestartEnding }
 
-pub type Order = look | hold(Id) | begin_release(Id) | finish_release(Id, begun: Ticket)
+pub type Order =
+  | look
+  | hold(Id)
+  | begin_release(Id)
+  | finish_release(Id, begun: Ticket)
+  | restart(Id)
 
 pub type Reply =
   | seen(Snapshot)
   | held_down(has_warned: Bool)  // This comes once the process and its dependents have gone.
   | release_allowed
   | release_refused(Refusal)
+  | restart_ended(RestartEnding)  // A refusal is a failure that comes at once.
 
 // Each order has a number of its own, which its reply is kept under.
 pub type Ticket = Int

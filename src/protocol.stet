@@ -16,7 +16,7 @@ pub data Greeting { names: List<Text>, status: List<Text>, pass: Pass? }
 
 // The id is a position in the greeting's names.
 pub data Request { verb: Verb, id: Id }
-pub type Verb = hold | release
+pub type Verb = hold | release | restart
 
 pub type Answer =
   | done

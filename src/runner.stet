@@ -34,8 +34,9 @@ type Runner {
   read_until: MonotonicTime,
   // For each process, whether the log has said that it's held, and not since that it's released.
   logged_holds: List<Bool>,
-  // The holds that have yet to be replied to.
+  // The holds and restarts that have yet to be replied to.
   awaited_holds: List<(Ticket, Id)> = [],
+  awaited_restarts: List<(Ticket, Id)> = [],
   // Whether the log has ever warned that something may have been left running.
   has_warned: Bool = false,
 }
@@ -221,6 +222,7 @@ pub fn run(
     // There's at most one order too, so that no crowd of commands can hold up a stop.
     if Orders.next() is some((ticket, order)) { runner.obey(ticket, order) }
     runner.reply_to_holds()
+    runner.reply_to_restarts()
   }
 
   Orders.close()
@@ -323,6 +325,12 @@ fn Runner.obey(edit self, ticket: Ticket, order: Order) {
 
       reply_to_release(ticket, refusal)
     }
+    :restart(id) => if @supervisor.begin_restart(id, now) is some(hindrance) {
+      Orders.reply(ticket, :restart_ended(:failed(hindrance)))
+    } else {
+      @log(id, "restarting")
+      @awaited_restarts.push((ticket, id))
+    }
   }
 }
 
@@ -346,6 +354,16 @@ fn Runner.reply_to_holds(edit self) {
       Orders.reply(ticket, :held_down(@has_warned))
     } else {
       @awaited_holds.push((ticket, id))
+    }
+  }
+}
+
+fn Runner.reply_to_restarts(edit self) {
+  for (ticket, id) in replace(edit @awaited_restarts, []) {
+    if @supervisor.end_restart(id, Clock.monotonic()) is some(ending) {
+      Orders.reply(ticket, :restart_ended(ending))
+    } else {
+      @awaited_restarts.push((ticket, id))
     }
   }
 }
