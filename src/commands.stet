@@ -28,6 +28,7 @@ pub fn run(folder: Path, command: Command) -> List<Text> {
     holds.save,
     holds.save_without,
     holds.tidy,
+    passes.demand_of_self,
     passes.show,
   ]
 
@@ -67,7 +68,9 @@ fn run_through_supervisor(folder: Path, command: Command, time: Duration) -> Lis
       (Request { verb: :restart, id: find(greeting.names, name) }, "{name}: restarted")
   }
 
-  answer: Answer? = passes.show(folder, greeting.pass, () => {
+  pass = greeting.pass
+    else if command is :restart(_) { passes.demand_of_self(folder) } else { none }
+  answer: Answer? = passes.show(folder, pass, () => {
     if not protocol.send(peer, request) { return Answer.not_taken }
     protocol.receive<Answer>(peer, system.no_limit)
   }) catch e {

@@ -1,5 +1,6 @@
 // These tests give commands to the real main while it's running a shop, and judge it by what its
 // children saw.
+import file_details
 import io
 import json
 import net
@@ -505,5 +506,53 @@ test "a restart is answered even if a shutdown finds nothing to stop" {
     supervisor.signal(:term)
     expect restart.wait_for_exit(100ms) == 2 and restart.stderr().contains("shutting down")
     expect supervisor.wait_for_exit(100ms) == 0 and Floor.runs().size == 1
+  })
+}
+
+fn expect_nothing_restarted(supervisor: HostProcess) {
+  wait(10s)
+  expect not supervisor.stdout().contains("restart")
+  expect Floor.runs().all(run => run.told_to_stop is none)
+}
+
+test "another user has to write to the folder to restart" {
+  in_shop([coolant], supervisor => {
+    wait(1s)
+    be_another_user()
+    expect ask_directly(Request { verb: :restart, id: 0 })
+      == :failed("only a user who may write to the folder can do that")
+    expect_nothing_restarted(supervisor)
+    be_another_user()
+    expect run_command("shop --restart coolant") == prints("coolant: restarted")
+  })
+}
+
+test "even the supervisor's own user can't restart in a read-only folder, but can still hold" {
+  in_shop([coolant], supervisor => {
+    wait(1s)
+    main_host().run_function(() => file_details.chmod("shop", 0o555))
+    expect run_command("shop --restart coolant")
+      == says("the restart of coolant failed: it needs to write to shop: access is denied")
+    expect_nothing_restarted(supervisor)
+    expect run_command("shop --hold coolant").exit_code == 2 and status() == "coolant: down, held"
+  })
+}
+
+test "a restart needs no room on the disk" {
+  in_shop([coolant], _ => {
+    wait(1s)
+    set_disk_fault(:full, optional: true)
+    expect run_command("shop --restart coolant") == prints("coolant: restarted")
+  })
+}
+
+test "a restart that a suspended supervisor didn't take never takes effect" {
+  in_shop([Entry { ..coolant, heartbeat_timeout: 1m }], supervisor => {
+    wait(1s)
+    supervisor.signal(:stop)
+    expect run_command("shop --restart coolant")
+      == says("the restart of coolant failed: the supervisor didn't take the request within 5s")
+    supervisor.signal(:cont)
+    expect_nothing_restarted(supervisor)
   })
 }

@@ -6,7 +6,7 @@ import cores
 import io
 import net
 import sockets { Sockets }
-import unix { Process }
+import unix { FileInfo, Process }
 
 pub type Pass = Text
 
@@ -19,7 +19,15 @@ pub fn demand(client: net.Conn) -> Pass? {
     if peer.user == 0 or peer.user == Process.user() { return none }
   }
 
-  codec.hex(Random.bytes(16))
+  new_pass()
+}
+
+fn new_pass() -> Pass { codec.hex(Random.bytes(16)) }
+
+// A release's save shows that even root or the supervisor's own user may write to the folder. A
+// restart saves nothing, so its command asks the system, and short of a yes, has to make a pass.
+pub fn demand_of_self(folder: Path) -> Pass? {
+  if FileInfo.check_access(folder, :write) is :done { none } else { new_pass() }
 }
 
 // The command's side. It has the file there while `ask` runs.
