@@ -1,5 +1,5 @@
 // Several operators give commands at once, while processes fail and the supervisor is killed and
-// started again. The ticket's three rules are judged by what the commands and the children saw.
+// started again. The commands' rules are judged by what the commands and the children saw.
 import json
 import sim
 import server/scenarios { HostProcess, start_command, wait, write_file }
@@ -66,6 +66,41 @@ fn check_saw_goes_first(runs: [Run]) {
   }
 }
 
+// Each restart that succeeded had a new copy of its own, which had sent a heartbeat by then.
+fn check_new_copies(name: Str, calls: [Call], runs: [Run]) {
+  var copies = runs.filter(run => run.name == name)
+  restarts = calls.filter(call => call.option == "--restart" and call.name == name)
+  for restart in restarts.sorted_by(call => call.end()) {
+    if restart.process.exit_code() != 0 {
+      expect restart.process.exit_code() == 2 and restart.process.stdout() == ""
+      continue
+    }
+
+    at = copies.find_where(run => {
+      run.started > restart.began and run.beats.first() is some(beat) and beat <= restart.end()
+    })
+
+    _ = copies.remove(at else panic("{name} was said to be restarted, with no new copy"))
+  }
+}
+
+// A restart that was accepted stops only its process and the dependents, each once at most.
+fn check_restart_stops(log: Str) {
+  var stoppable = Map<Text, Set<Text>>()
+  for line in log.lines() {
+    match line.replace(":", "").words().list()[1..] {
+      [name, "restarting"] =>
+        stoppable[name] = Set.of(names.filter(other => other == name or needs(other).has(name)))
+      [stopped, "stopping,", "because", name, "is", "being", "restarted"] => {
+        edit left = stoppable.get(name) else panic("no restart of {name} was accepted")
+        expect left.has(stopped)
+        left.swap_remove(stopped)
+      }
+      else => {}
+    }
+  }
+}
+
 fn any_life() -> Life {
   Life {
     beats: List.filled(if Sim.below(3) == 0 { Sim.below(20) } else { 999 }, 100ms),
@@ -74,7 +109,16 @@ fn any_life() -> Life {
   }
 }
 
-test "the rules hold for any commands at any times" (_seed: u32) {
+test "the rules hold for any holds and releases at any times" (_seed: u32) {
+  try_crowd(["--hold", "--release", "--release", "--release"])
+}
+
+test "the rules hold with restarts among them" (_seed: u32) {
+  try_crowd(["--hold"] + List.filled(5, "--release") + List.filled(10, "--restart"))
+}
+
+// Each command is drawn from `options`.
+fn try_crowd(options: [Text]) {
   entries = names.map(name => Entry {
     name,
     command: [name],
@@ -100,17 +144,25 @@ test "the rules hold for any commands at any times" (_seed: u32) {
         expect supervisor.exit_code() is none
         supervisor.signal(if Sim.below(2) == 0 { :kill } else { :term })
         while supervisor.exit_code() is none { pass_time(edit calls, 1) }
+        check_restart_stops(supervisor.stdout())
         supervisor = start_command("shop")
         pass_time(edit calls, Sim.below(2))
       }
 
-      option = if Sim.below(4) == 0 { "--hold" } else { "--release" }
+      option = options[Sim.below(options.size)]
       name = names[Sim.below(names.size)]
       began = Clock.now()
       calls.push(Call { option, name, began, process: start_command("shop {option} {name}") })
     }
 
     pass_time(edit calls, 100)
+    expect calls.all(call => call.ended is not none or call.option == "--restart")
+
+    // A new copy that hangs has its whole startup timeout.
+    for _ in 0..110 {
+      if calls.any(call => call.ended is none) { pass_time(edit calls, 10) }
+    }
+
     expect supervisor.exit_code() is none and calls.all(call => call.ended is not none)
     runs = Floor.runs()
     for hold in calls.filter(call => call.option == "--hold") {
@@ -122,6 +174,8 @@ test "the rules hold for any commands at any times" (_seed: u32) {
       check_manual_starts(entry.name, calls, runs)
     }
 
+    for name in names { check_new_copies(name, calls, runs) }
+    check_restart_stops(supervisor.stdout())
     check_saw_goes_first(runs)
   })
 }
