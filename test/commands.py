@@ -1,5 +1,5 @@
 #!/usr/bin/env -S python3 -B
-# Tests --status, --hold and --release on the built program, with real processes.
+# Tests --status, --hold, --release and --restart on the built program, with real processes.
 import contextlib
 import os
 import signal
@@ -26,6 +26,41 @@ def test_a_blade_change_across_a_restart():
         shop.wait_for_status("coolant: down, held\ndust: running\nsaw: down, waiting for coolant\n")
         assert shop.ask("--release", "coolant") == (0, "coolant: released\n", "")
         assert shop.when("coolant beating", 2) < shop.when("saw started", 2)
+        shop.shut_down()
+
+
+def test_a_new_pump_program():
+    with Shop(saw="stubborn has_helper") as shop:
+        shop.when("saw helped")
+        (shop.folder / "coolant").write_text('#!/bin/sh\nexec "$@" slow\n')
+        asked = time.monotonic()
+        assert shop.ask("--restart", "coolant") == (0, "coolant: restarted\n", "")
+        answered = time.monotonic()
+        assert shop.when("coolant started", 2) + 1 <= shop.when("coolant beating", 2) < answered
+        assert shop.when("saw told") - asked < PROMPTLY
+        assert shop.when("coolant told") - asked >= GRACE_PERIOD
+        assert shop.when("coolant beating", 2) < shop.when("saw started", 2)
+        assert not shop.times("dust told")
+
+        (shop.folder / "coolant").unlink()
+        code, printed, reason = shop.ask("--restart", "coolant")
+        assert (code, printed) == (2, "") and "coolant" in reason
+        shop.wait_for_status("coolant: given up\ndust: running\nsaw: down, waiting for coolant\n")
+        shop.shut_down(exit_code=1)
+
+
+def test_a_restart_waits_for_no_save():
+    with Shop() as shop, ThreadPoolExecutor() as pool:
+        shop.when("saw beating")
+        # The first save starts a thread, which has to be there to be stalled.
+        assert shop.ask("--hold", "saw")[0] == shop.ask("--release", "saw")[0] == 0
+        shop.when("saw beating", 2)
+        with stalled(shop, ".", "holds.new", "holds.json"):
+            hold = pool.submit(shop.ask, "--hold", "saw")
+            shop.when("saw stopped", 2)
+            assert shop.ask("--restart", "dust") == (0, "dust: restarted\n", "")
+            assert not hold.done()
+        assert hold.result()[0] == 0
         shop.shut_down()
 
 
