@@ -88,6 +88,7 @@ fn run_through_supervisor(folder: Path, command: Command, time: Duration) -> Lis
 // Works on the saved holds. Returns none if a supervisor or another command has got there first.
 fn run_alone(folder: Path, command: Command) -> List<Text>? {
   claim before holds.save(_, _) { command is not :status and locks.for_change returned some(_) }
+  claim if command is :restart(_) { fails and locks.for_change never called }
   claim if succeeds and result is not none and command is :hold(name) {
     any holds.save(_, saved) returned _ { saved.has(name) }
   }

@@ -156,6 +156,12 @@ fn Desk.describe(self, refusal: Refusal) -> Text {
 
 // It saves nothing, so it doesn't wait for a turn, and it goes on even if the command has ended.
 fn Desk.restart(self, id: Id) -> Answer {
+  claim never uses files
+  claim before Orders.post(order) { order == :restart(id) and Orders.post never called }
+  claim (result is :done)
+    == (last Orders.post returned posted
+      and orders.wait_for_reply(ticket: posted) returned some(:restart_ended(:restarted)))
+
   match orders.wait_for_reply(Orders.post(:restart(id))) {
     some(:restart_ended(:restarted)) => :done
     some(:restart_ended(:failed(hindrance))) => :failed(@describe_hindrance(hindrance))

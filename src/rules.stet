@@ -242,6 +242,15 @@ spec fn stage_after_heartbeat(state: State) -> RestartStage? {
   if state.restart_stage is some(:started) { :heard } else { state.restart_stage }
 }
 
+spec fn is_stage_earned(was: State, state: State) -> Bool {
+  state.restart_stage == was.restart_stage or match state.restart_stage {
+    some(:accepted) => was.restart_stage is none
+    some(:started) => awaits_restart(was) and is_gone(was) and state.phase is :starting(_)
+    some(:heard) => was.restart_stage is some(:started) and state.phase is :healthy(_)
+    none => true
+  }
+}
+
 spec fn is_kept_down_as_before(was: State, state: State) -> Bool {
   (state.is_held or not was.is_held)
     and (state.phase is :given_up(_) or was.phase is not :given_up(_))

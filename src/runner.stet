@@ -156,10 +156,12 @@ pub fn run(
   claim never uses Supervisor.note_exit except [Runner.handle_exit]
   claim never uses Supervisor.shut_down except [Runner.listen]
 
-  // Nothing is held or released but by an order, and each order is obeyed in a round of its own.
+  // Nothing is held, released or restarted but by an order, and each has a round of its own.
   claim never uses Supervisor.hold except [Runner.obey]
   claim never uses Supervisor.begin_release except [Runner.obey]
   claim never uses Supervisor.finish_release except [Runner.obey]
+  claim never uses Supervisor.begin_restart except [Runner.obey]
+  claim never uses Supervisor.end_restart except [Runner.reply_to_restarts]
   claim before Runner.obey(_, ticket, order) {
     last Orders.next returned next and next == (ticket, order)
   }
@@ -290,12 +292,21 @@ fn Runner.obey(edit self, ticket: Ticket, order: Order) {
   }
 
   claim before Supervisor.finish_release(_, id, begun, _) { order == :finish_release(id, begun) }
+  claim before Supervisor.begin_restart(_, id, _) { order == :restart(id) }
   claim if order is :hold(id) { Supervisor.hold(id: id) called }
 
-  // It never says here that a hold has done its work, or that a release was refused if it wasn't.
+  // A restart is waited for, under its own ticket, only if it was accepted.
+  claim if order is :restart(id) and Supervisor.begin_restart returned none {
+    @awaited_restarts == old @awaited_restarts + [(ticket, id)] and Orders.reply never called
+  } else {
+    @awaited_restarts == old @awaited_restarts
+  }
+
+  // It never says here that a hold or a restart has done its work, or that a release was refused if
+  // it wasn't.
   claim before Orders.reply(replied_to, reply) {
     replied_to == ticket
-      and reply is not :held_down(_)
+      and reply is not :held_down(_) | :restart_ended(:restarted)
       and (reply is :release_allowed)
         == (Supervisor.begin_release returned none or Supervisor.finish_release returned none)
   }
@@ -359,6 +370,14 @@ fn Runner.reply_to_holds(edit self) {
 }
 
 fn Runner.reply_to_restarts(edit self) {
+  // Each reply is the ending of the restart that its ticket asked for.
+  claim before Orders.reply(ticket, reply) {
+    last Supervisor.end_restart(_, id, _) returned ended
+      and ended is some(ending)
+      and reply == :restart_ended(ending)
+      and (old @awaited_restarts).has((ticket, id))
+  }
+
   for (ticket, id) in replace(edit @awaited_restarts, []) {
     if @supervisor.end_restart(id, Clock.monotonic()) is some(ending) {
       Orders.reply(ticket, :restart_ended(ending))

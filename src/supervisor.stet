@@ -119,6 +119,11 @@ pub type Supervisor {
     }
   }
 
+  // A restart gets to `heard` only through a start after it was accepted, and then a heartbeat.
+  claim every method {
+    every id in 0..@states.size { is_stage_earned((old @states)[id], @states[id]) }
+  }
+
 pub fn Supervisor.new(plan: Plan, saved_holds: Set<Text>, now: MonotonicTime) -> Supervisor {
   claim result.plan == plan and not result.is_shutting_down
   claim every id, entry in plan.entries {
@@ -366,6 +371,18 @@ pub fn Supervisor.next_step(edit self, now: MonotonicTime) -> Step? {
   claim if result is some(chosen) and chosen.action is :start {
     not @states[chosen.id].is_held
       and every needed in @plan.needs[chosen.id] { not @states[needed].is_held }
+  }
+
+  // A restart stops nothing twice. Until its process starts again, none of the dependents can, and
+  // what has been told to stop isn't told again.
+  claim if result is some(chosen) {
+    match chosen.action {
+      :start => not awaits_restart(@states[chosen.id])
+        and every needed in @plan.needs[chosen.id] { not awaits_restart(@states[needed]) }
+      :stop(_) =>
+        is_left_to_run((old @states)[chosen.id]) and not is_left_to_run(@states[chosen.id])
+      else => true
+    }
   }
 
   step = try @choose_step(now)
