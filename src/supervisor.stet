@@ -445,14 +445,10 @@ fn Supervisor.reason_to_stop(self, id: Id) -> StopReason? {
   // The pump is left alone until the saw has gone. Even a quiet one may still be pumping.
   reason: StopReason = if @phase(id) is :quiet {
     :went_quiet
-  } else if @hold_on(id) is some(held) {
-    :held(held)
+  } else if @ordered_down(id) is some(named) {
+    if @states[named].is_held { :held(named) } else { :restarting(named) }
   } else if @is_shutting_down {
     :shutting_down
-  } else if @states[id].restart_stage is some(:accepted) {
-    :restarting(id)
-  } else if @restarting_need(id) is some(needed) {
-    :restarting(needed)
   } else {
     return none
   }
@@ -508,6 +504,26 @@ fn Supervisor.hold_on(self, id: Id) -> Id? {
 
   none
 }
+
+// Like `hold_on`, but a restart counts too. Each round asks this of every running process, so it
+// looks for both in one pass.
+fn Supervisor.ordered_down(self, id: Id) -> Id? {
+  claim (result is not none)
+    == (is_under_hold(self, id) or awaits_restart(@states[id]) or has_restarting_need(self, id))
+  claim if result is some(named) {
+    (named == id or @plan.needs[id].has(named))
+      and (@states[named].is_held or awaits_restart(@states[named]))
+  }
+
+  if @states[id].is_ordered_down() { return id }
+  for needed in @plan.needs[id] {
+    if @states[needed].is_ordered_down() { return needed }
+  }
+
+  none
+}
+
+fn State.is_ordered_down(self) -> Bool { @is_held or @restart_stage is some(:accepted) }
 
 // Returns the first of its needs that an operator's restart has yet to start again.
 fn Supervisor.restarting_need(self, id: Id) -> Id? {
