@@ -102,6 +102,8 @@
 - To hold, release or restart through a supervisor, a user other than root or its own makes an empty
   file named `pass-…` in the folder for a moment. If the disk won't take that, the command changes
   nothing.
+- A `--restart` by root or the supervisor's own user is refused if the folder is read-only to them.
+  It works on a full disk.
 - A supervisor that can't make its socket says so on standard error, and supervises without it.
 - To see whether there's a supervisor, a command shares its locks for an instant, and with none, for
   as long as it's saving. A supervisor that's starting waits for it, even if it's suspended, and

@@ -7,7 +7,7 @@ up on a process that restarts too often, and kills one that ignores a request to
     stet build                  # writes tmp/main. To ship it, `stet release` writes out/
     tmp/main example --check    # checks example/processes.json, and prints the starting order
     tmp/main example            # runs until Ctrl-C, SIGTERM or another signal below
-    tmp/main example --status   # from another terminal, as are --hold NAME and --release NAME
+    tmp/main example --status   # from another terminal, as are --hold, --release and --restart NAME
 
 The example's coolant pump hangs after two seconds. You'll see the saw stopped, both restarted, and
 the pump given up on when it hangs again.
@@ -71,29 +71,50 @@ To keep the saw from ever starting unasked, as after the pump has failed and com
 `"manual_start": true`. It's then held when the supervisor starts, and again whenever it exits, goes
 quiet or is told to stop.
 
+## Restarting one process
+After installing a new pump program, or when the dust monitor's readings stick:
+
+    $ tmp/main shop --restart coolant
+    coolant: restarted
+
+The saw is stopped, and then the pump. The pump is started once its `restart_delay` is over, and the
+command returns at its first heartbeat. **The saw then starts by itself,** unless it's held or has
+`manual_start`. Interrupting the command doesn't call the restart off. `processes.json` isn't read
+again, so put the new program where the old one was.
+
 ## The commands
 | Option | What it does |
 |-|-|
 | `--status` | Prints each process as `starting`, `running`, `stopping`, `down` or `given up`, and whether it's held or what it's waiting for |
 | `--hold NAME` | Stops its dependents and then it, as a shutdown would, and returns once they've gone. This uses no restarts. If it can't be saved, or after a warning of a stray, it takes effect but the command fails |
 | `--release NAME` | Lifts its hold and any give-up, and forgets its failures and restarts. It and its dependents then start by the usual rules |
+| `--restart NAME` | Stops its dependents and then it, as a shutdown would, starts it again, and returns at the new copy's first heartbeat. One that's already down is only started. This neither uses restarts nor forgets them, and nothing is saved |
 
 A release is refused if the process is neither held nor given up on, if it or a dependent has yet to
 go, during a shutdown, or if it can't be saved. A `manual_start` process's is also refused unless it
-can start at once. A command exits with 0, or else prints its reason on standard error and exits
-with 2.
+can start at once.
 
-With no supervisor, the commands work on `processes.json` and the saved holds. A supervisor that
-can't read `holds.json` starts nothing. Mend that file, which is like `{"held": ["saw"]}`, or delete
-it to lift every hold.
+A restart is refused with no supervisor, during a shutdown, or while another restart of that process
+is under way. It's also refused if the process is held, has `manual_start`, or has failed with no
+restarts left, or if anything that it depends on is held, being restarted or not running. If a
+shutdown, a hold, a failure or another restart brings one of those about later, the command fails
+then. So it does if the new copy exits or goes quiet before its first heartbeat, which is a failure
+like any other.
+
+A command exits with 0, or else prints its reason on standard error and exits with 2.
+
+With no supervisor, the other commands work on `processes.json` and the saved holds. A supervisor
+that can't read `holds.json` starts nothing. Mend that file, which is like `{"held": ["saw"]}`, or
+delete it to lift every hold.
 
 A running supervisor is reached through the Unix socket `socket`, so only from the same machine. If
 it doesn't take a request within 5 seconds, the command fails and changes nothing. That's also what
 happens if `socket` has been deleted, or if the folder was given as a relative path of more than
 about 90 bytes. An absolute path may be longer.
 
-Holding and releasing need leave to write to the folder. Anyone who can get into it can ask for the
-status, and could keep the commands from being served, so close it to users you don't trust.
+Holding, releasing and restarting need leave to write to the folder. Anyone who can get into it can
+ask for the status, and could keep the commands from being served, so close it to users you don't
+trust.
 
 ## Stopping it
 | Signal | What it does |
@@ -130,8 +151,9 @@ file, and no two share a name. What a process "depends on" below is exactly the 
 - While a process that has lost a dependency is yet to be told to stop, or one has outlasted its
   grace period and is yet to be killed, the supervisor neither rests nor starts anything. It never
   asks to sleep past a time at which something falls due.
-- A process whose own dependencies are healthy is stopped only for going quiet, a hold or a
-  shutdown, and only after its dependents have gone. None is killed before its grace period is over.
+- A process whose own dependencies are healthy is stopped only for going quiet, a hold, a
+  `--restart` or a shutdown, and only after its dependents have gone. None is killed before its
+  grace period is over.
 - The reason that's chosen for a stop is true. A dependency is blamed only if it failed itself.
 - A failed process whose window is full of restarts is never started. Outside a shutdown it's given
   up on, and no other is. One that's free to start is started.
@@ -139,6 +161,11 @@ file, and no two share a name. What a process "depends on" below is exactly the 
   above, leaving aside its save, unless a later hold or release has overtaken it.
 - A `manual_start` process is held from the start, and whenever it exits, goes quiet or is told to
   stop. Once it's released, the supervisor doesn't rest until it has started it or held it again.
+- A `--restart` is accepted, and fails later, in just the cases above. One that's refused changes
+  nothing. It succeeds only once the process has been started since, and has then sent a heartbeat.
+- A `--restart` stops only that process and its dependents, and only until the new copy starts. No
+  dependent starts in that time, and no copy is told to stop twice. Accepting or ending it leaves
+  the process's failures and restarts as they were, and its stops don't count as failures.
 - Nothing starts during a shutdown, which finishes only once every process is known to have gone.
 
 **The event loop** (src/runner.stet), up to its calls of Stet's library:
@@ -149,8 +176,10 @@ file, and no two share a name. What a process "depends on" below is exactly the 
   this also ends its wait for the children is only tested. It never prints or uses a file itself.
 - A heartbeat or an exit counts only for the process that it came from. Each exit that's reported
   is noted, and so is each heartbeat that's recognized, unless its sender has died.
-- It holds or releases only the process that an order names, and takes at most one order between two
-  choices of a step. It reports a hold done only if that process and its dependents have gone.
+- It holds, releases or restarts only the process that an order names, and takes at most one order
+  between two choices of a step. It reports a hold done only if that process and its dependents have
+  gone, and a restart only if the decisions say that it has succeeded. That it reports each restart
+  as soon as it has ended is only tested.
 - It asks to catch every signal that Stet can, but for SIGWINCH, SIGCHLD and SIGCONT.
 - Any caught signal but Ctrl-Z begins a shutdown, and nothing else does. The loop doesn't return
   until that has finished. The exit code is then 1 if a process is still given up on, and only then.
@@ -161,10 +190,13 @@ file, and no two share a name. What a process "depends on" below is exactly the 
 - A running supervisor answers that a hold has succeeded only if a save has succeeded and the loop
   has reported it done, with no warning of a stray. It finishes a release only after a save too.
   What those saves contain, their order, and the undoing of a refused release's are only tested.
+- A running supervisor answers that a restart has succeeded only if the loop has reported that, and
+  saves nothing for it. With no supervisor, a restart fails, and saves nothing.
 - With no supervisor, a hold succeeds only once that name has been saved, after taking the locks.
   A supervisor starts with the holds that it read after taking its own.
-- If a caller was asked to show that it may write to the folder, nothing is held or released unless
-  that check passed. Whom to ask, and the check itself, are only tested, with a simulated user.
+- If a caller was asked to show that it may write to the folder, nothing is held, released or
+  restarted unless that check passed. Whom to ask, and the check itself, are only tested, with a
+  simulated user.
 - The word that's chosen for a state is `down` or `given up` only if the process has gone, and
   `running` only if its heartbeat is recent. The rest of the status is only tested.
 
@@ -195,7 +227,8 @@ them, and waking on time.
 - src/commands.tests gives commands with no supervisor, two at once, and on a disk that fails or
   loses power. src/operator.tests gives them to a running one. src/crowd.tests generates several
   operators at once, with failures and restarts of the supervisor, and checks that nothing runs
-  under a hold, that each manual start had its own release, and that the saw goes first.
+  under a hold, that each manual start had its own release, that each `--restart` that succeeded had
+  its own new copy and stopped nothing twice, and that the saw goes first.
 - test/commands.py tries the commands on real processes, with callers that are silent or flood it,
   a save that's stuck, and supervisors that start and exit among busy commands. It needs strace.
 - test/run.py uses real stand-ins that hang, crash, ignore SIGTERM, flood their output and leave
