@@ -138,6 +138,18 @@ started runs on. That includes a saw whose script didn't `exec` it. Only somethi
 prevent this, such as a service manager that kills the whole control group.
 
 ## What's proved
+The proofs cover the supervisor's parts, one at a time. **That a command's answer is true from end
+to end is only tested,** since these jobs lie between the parts:
+- Finding the supervisor. A command that finds none takes every process to be down, and doesn't look
+  for any that are still running.
+- Carrying a request to the supervisor, remembering which process the command is waiting for, and
+  carrying the answer back.
+- Dropping a request that wasn't taken within 5 seconds.
+- Saving the right holds, so that they outlast the supervisor.
+
+Below, a process has "gone" once the system has reported its exit. A "stray" is something that it
+started and left behind.
+
 **The file** (src/plan.stet). The plan that's run has exactly the entries that were decoded from the
 file, and no two share a name. What a process "depends on" below is exactly the processes that its
 `depends_on` names, and all that those depend on. Nothing can know whether the file itself is right.
@@ -146,8 +158,8 @@ file, and no two share a name. What a process "depends on" below is exactly the 
 - A process is started only when all that it depends on have sent a heartbeat within their timeouts,
   its last copy and its dependents have gone, its delay is over, and neither it nor anything that it
   depends on is held.
-- A heartbeat counts for no longer than its timeout plus 0.25 s, from the time that the event loop
-  says it was sent after. That this time is true, even after a stall, is only tested.
+- A heartbeat counts for no longer than its timeout plus 0.25 s, from the earliest that it may have
+  been sent. Working out that time, even after a stall, is only tested.
 - While a process that has lost a dependency is yet to be told to stop, or one has outlasted its
   grace period and is yet to be killed, the supervisor neither rests nor starts anything. It never
   asks to sleep past a time at which something falls due.
@@ -157,12 +169,13 @@ file, and no two share a name. What a process "depends on" below is exactly the 
 - The reason that's chosen for a stop is true. A dependency is blamed only if it failed itself.
 - A failed process whose window is full of restarts is never started. Outside a shutdown it's given
   up on, and no other is. One that's free to start is started.
-- Only a process's own release ends its hold or its give-up. A release is allowed in just the cases
-  above, leaving aside its save, unless a later hold or release has overtaken it.
+- Only a process's own release ends its hold or its give-up. Leaving aside its save, a release is
+  refused exactly when "The commands" says, or when a later hold or release has overtaken it.
 - A `manual_start` process is held from the start, and whenever it exits, goes quiet or is told to
   stop. Once it's released, the supervisor doesn't rest until it has started it or held it again.
-- A `--restart` is accepted, and fails later, in just the cases above. One that's refused changes
-  nothing. It succeeds only once the process has been started since, and has then sent a heartbeat.
+- A `--restart` that the supervisor has taken is refused, or fails later, exactly when "The
+  commands" says. Such a refusal changes nothing. A restart succeeds only once that process has been
+  started again, and has then sent a heartbeat.
 - A `--restart` stops only that process and its dependents, and only until the new copy starts. No
   dependent starts in that time, and no copy is told to stop twice. Accepting or ending it leaves
   the process's failures and restarts as they were, and its stops don't count as failures.
@@ -176,29 +189,31 @@ file, and no two share a name. What a process "depends on" below is exactly the 
   this also ends its wait for the children is only tested. It never prints or uses a file itself.
 - A heartbeat or an exit counts only for the process that it came from. Each exit that's reported
   is noted, and so is each heartbeat that's recognized, unless its sender has died.
-- It holds, releases or restarts only the process that an order names, and takes at most one order
-  between two choices of a step. It reports a hold done only if that process and its dependents have
-  gone, and a restart only if the decisions say that it has succeeded. That it reports each restart
-  as soon as it has ended is only tested.
+- It holds, releases or restarts only the process that it's asked to. Between any two requests, it
+  looks for a stop or a start that's due.
+- It reports a hold done only if the process that it's waiting for has gone, and so have that one's
+  dependents. It reports a restart done only if the decisions say that it has succeeded. That it
+  reports each restart as soon as it has ended is only tested.
 - It asks to catch every signal that Stet can, but for SIGWINCH, SIGCHLD and SIGCONT.
 - Any caught signal but Ctrl-Z begins a shutdown, and nothing else does. The loop doesn't return
   until that has finished. The exit code is then 1 if a process is still given up on, and only then.
 - If killing strays is reported to have failed, it logs a warning, and its last line then says that
   something may still be running. Only otherwise does that line say that nothing is.
 
-**The commands** (src/desk.stet and src/commands.stet):
-- A running supervisor answers that a hold has succeeded only if a save has succeeded and the loop
-  has reported it done, with no warning of a stray. It finishes a release only after a save too.
-  What those saves contain, their order, and the undoing of a refused release's are only tested.
-- A running supervisor answers that a restart has succeeded only if the loop has reported that, and
-  saves nothing for it. With no supervisor, a restart fails, and saves nothing.
-- With no supervisor, a hold succeeds only once that name has been saved, after taking the locks.
-  A supervisor starts with the holds that it read after taking its own.
+**Handling a command** (src/desk.stet and src/commands.stet):
+- A running supervisor counts a hold as a success only if a save has succeeded and the loop has
+  reported it done, with no warning of a stray.
+- It lets a release take effect only after a save has succeeded. Putting the saved hold back, if the
+  release is then refused, is only tested.
+- It counts a restart as a success only if the loop has reported it done, and saves nothing for it.
+- If no supervisor is found, a restart fails and saves nothing, and a hold succeeds only once the
+  folder has been locked and that name saved.
+- A supervisor starts with the holds that it read after locking the folder.
 - If a caller was asked to show that it may write to the folder, nothing is held, released or
   restarted unless that check passed. Whom to ask, and the check itself, are only tested, with a
   simulated user.
-- The word that's chosen for a state is `down` or `given up` only if the process has gone, and
-  `running` only if its heartbeat is recent. The rest of the status is only tested.
+- A running supervisor calls its process `down` or `given up` only if it has gone, and `running`
+  only if its heartbeat is recent. The rest of the status is only tested.
 
 The proofs are about what the loop asks for, and not how long the system takes. In particular, it
 watches nothing while the system is starting /bin/sh, though it doesn't wait for the program itself.
@@ -213,11 +228,10 @@ After an exit it also kills any strays (src/strays.stet), and gives them about 0
 
 ## What's only tested
 That a good file is accepted and how its JSON is read, recognizing heartbeats, what the shell does
-with a command, finding and killing strays, the locks, the socket and its 5 seconds, carrying
-requests and answers between a command and the event loop, the log's other
-lines and the writing of all of them are only tested. So is what Stet's library and the system do:
-reporting exits, delivering signals, leaving a process's helpers alone for its grace period, ending
-them, and waking on time.
+with a command, finding and killing strays, the locks, the socket, the log's other lines and the
+writing of all of them are only tested. So are the four jobs at the top of "What's proved", and what
+Stet's library and the system do: reporting exits, delivering signals, leaving a process's helpers
+alone for its grace period, ending them, and waking on time.
 - src/main.tests runs the three-process shop in simulated time, and checks its log and its locks. It
   also tries a stray that can't be killed.
 - src/shops.tests generates shops of up to five processes, with their own dependencies, times,
