@@ -4,6 +4,7 @@ import contextlib
 import fcntl
 import os
 import pty
+import shutil
 import signal
 import subprocess
 import termios
@@ -124,6 +125,16 @@ def test_signals_that_would_suspend_it():
     with Shop() as shop:
         shop.when("saw beating")
         for number in [signal.SIGTSTP, signal.SIGTTIN, signal.SIGTTOU]:
+            os.killpg(shop.supervisor.pid, number)
+        check_still_watching(shop)
+        shop.shut_down()
+
+
+def test_a_copy_of_the_program_under_another_name():
+    # The system cuts a process's name at 15 bytes, which here is in the middle of a letter.
+    with Shop(program=shutil.copy(os.environ["PROGRAM"], "./супервизор")) as shop:
+        shop.when("saw beating")
+        for number in [signal.SIGTTIN, signal.SIGTTOU]:
             os.killpg(shop.supervisor.pid, number)
         check_still_watching(shop)
         shop.shut_down()

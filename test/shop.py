@@ -44,6 +44,7 @@ class Shop:
         output=None,
         stuck=None,
         launcher=(),
+        program=os.environ["PROGRAM"],
         grace_period=GRACE_PERIOD,
         script='exec "$@"',
         prefix="the shop's $1 ",
@@ -73,7 +74,7 @@ class Shop:
             signal.signal(signal.SIGIO, lambda *_: None)
             self.lease = open(self.folder / stuck)
             fcntl.fcntl(self.lease, fcntl.F_SETLEASE, fcntl.F_WRLCK)
-        self.command = [*launcher, os.environ["PROGRAM"], self.folder]
+        self.command = [*launcher, program, self.folder]
         self.start(output)
 
     def start(self, output=None):
