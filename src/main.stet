@@ -110,7 +110,6 @@ fn main() -> u8 {
   // Only the locks and the operator's commands change anything in the folder.
   claim never uses files except [
     io.read,
-    io.read_text,
     locks.for_supervisor,
     holds.load,
     commands.run,

@@ -12,7 +12,8 @@ const script = `trap "" TTIN TTOU; exec "$@"`
 
 // Returns only if both signals are ignored. Call it before the program holds or starts anything.
 pub fn ignore_terminal_signals() {
-  if are_ignored(io.read_text("/proc/self/status")) { return }
+  // The status has the program's name, which may be cut off in the middle of a character.
+  if are_ignored(io.read("/proc/self/status").utf8_lossy()) { return }
 
   :ok(program) = Process.program_path() else fail error.other("its own file can't be found")
   words: List<Text> = ["-c", script, "sh", program] + Env.args().map(word => "{word}")
