@@ -83,15 +83,16 @@ test "a missing or wrong file is reported" {
   })
 }
 
-// Writes a chain of three, in which the process of this name has some more fields.
+const chain = `
+  {"processes": [
+    {"name": "coolant", "command": ["./pump"], "depends_on": []},
+    {"name": "dust", "command": ["./monitor"], "depends_on": ["coolant"]},
+    {"name": "saw", "command": ["./saw"], "depends_on": ["coolant", "dust"]}
+  ]}
+  `
+
+// Writes the chain, in which the process of this name has some more fields.
 fn write_chain(name: Str, fields: Str) {
-  chain = `
-    {"processes": [
-      {"name": "coolant", "command": ["./pump"], "depends_on": []},
-      {"name": "dust", "command": ["./monitor"], "depends_on": ["coolant"]},
-      {"name": "saw", "command": ["./saw"], "depends_on": ["coolant", "dust"]}
-    ]}
-    `
   name_field = "\"name\": \"{name}\""
   write_file("shop/processes.json", chain.replace(name_field, "{name_field}, {fields}"))
 }
@@ -527,5 +528,46 @@ test "a hold fails after a warning of a stray, but takes effect and is saved" {
     supervisor.signal(:term)
     expect supervisor.wait_for_exit(1s) == 0
     expect run_command("shop --status").stdout.ends_with("saw: down, held\n")
+  })
+}
+
+test "a held saw that's renamed doesn't start, until its old name is released" {
+  in_shop(() => {
+    write_file("shop/holds.json", `{"held": ["saw"]}`)
+    write_file("shop/processes.json", chain.replace(`"saw"`, `"bridge"`))
+    for arguments in ["shop", "shop --check"] {
+      refusal = start_command(arguments)
+      expect refusal.wait_for_exit(1s) == 2 and refusal.stdout() == "" and Exec.calls.is_empty()
+      expect refusal.stderr()
+        == "supervisor: held, but not in processes.json: saw. If it was renamed, --hold the new name. Then --release the old one\n"
+    }
+
+    expect run_command("shop --hold bridge") == CommandResult { stdout: "bridge: held\n" }
+    expect run_command("shop --status").stdout.lines() == [
+      "no supervisor is running",
+      "coolant: down",
+      "dust: down, waiting for coolant",
+      "bridge: down, held",
+      "saw: held, but not in processes.json",
+    ]
+
+    expect run_command("shop --release saw") == CommandResult { stdout: "saw: released\n" }
+    expect run_command("shop --release saw") == CommandResult {
+      exit_code: 2,
+      stderr: "supervisor: the release of saw failed: no process has that name\n",
+    }
+
+    expect run_command("shop --check")
+      == CommandResult { stdout: "coolant\ndust, after coolant\nbridge, after coolant, dust\n" }
+
+    write_file("shop/holds.json", `{"held": ["saw", "dust", "Wire"]}`)
+    expect run_command("shop --status").stdout.lines() == [
+      "no supervisor is running",
+      "coolant: down",
+      "dust: down, held",
+      "bridge: down, waiting for coolant, dust",
+      "Wire: held, but not in processes.json",
+      "saw: held, but not in processes.json",
+    ]
   })
 }
