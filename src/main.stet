@@ -99,6 +99,13 @@ fn main() -> u8 {
       and identical(saved, held)
   }
 
+  // No saved hold is dropped: each one holds a process of the plan that's run.
+  claim before runner.run(running, held, _, _, _) {
+    every name in held {
+      any entry in running.entries { entry.name == name }
+    }
+  }
+
   // A signal that can be caught never kills the processes, or suspends the supervisor. Those that
   // would do neither are left alone, since catching one would begin a shutdown.
   claim before sockets.receive_signals(caught, _) {
