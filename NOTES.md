@@ -37,6 +37,8 @@
 16. `NAME: restarted` is printed only once a copy that was started after the request has sent a
     heartbeat.
 17. A `--restart` stops only that process and its dependents, each once at most.
+18. Renaming a process doesn't lift its hold: while a saved hold names no process, a supervisor
+    starts nothing.
 
 ## Other rules
 - Any exit that wasn't asked for is a failure, even with code 0. So is a program that won't start.
@@ -76,7 +78,7 @@
 - A held process is given up on if it fails with its window full, and is then `given up, held`. For
   a `manual_start` process that takes a `max_restarts` of 0, since a release forgets its restarts.
 - Only holds from `--hold` are saved. Those of `manual_start` come from the file at each start. A
-  saved hold whose name isn't in the file is kept, and counts again if the name comes back.
+  saved hold whose name isn't in the file is kept until it's released, or the name comes back.
 - A hold that couldn't be saved is saved along with the next hold or release that can be.
 - Once the supervisor has taken a request, the command waits as long as the stops and the disk take.
   If the supervisor is killed meanwhile, the command fails, and its change may have been saved.

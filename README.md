@@ -5,7 +5,7 @@ quiet, it stops whatever depends on that one, waits, and restarts them in depend
 up on a process that restarts too often, and kills one that ignores a request to stop.
 
     stet build                  # writes tmp/main. To ship it, `stet release` writes out/
-    tmp/main example --check    # checks example/processes.json, and prints the starting order
+    tmp/main example --check    # checks the file and the saved holds, and prints the starting order
     tmp/main example            # runs until Ctrl-C, SIGTERM or another signal below
     tmp/main example --status   # from another terminal, as are --hold, --release and --restart NAME
 
@@ -103,9 +103,13 @@ like any other.
 
 A command exits with 0, or else prints its reason on standard error and exits with 2.
 
-With no supervisor, the other commands work on `processes.json` and the saved holds. A supervisor
-that can't read `holds.json` starts nothing. Mend that file, which is like `{"held": ["saw"]}`, or
-delete it to lift every hold.
+With no supervisor, the other commands work on `processes.json` and the saved holds. If `holds.json`
+can't be read, a supervisor starts nothing and `--check` fails. Mend that file, which is like
+`{"held": ["saw"]}`, or delete it to lift every hold.
+
+The same goes while a saved hold names no process, as after a held saw is renamed. The status then
+ends with a line such as `saw: held, but not in processes.json`. Hold the new name, and then release
+the old one. A hold goes by name alone, so if you give that name to another process, it holds that.
 
 A running supervisor is reached through the Unix socket `socket`, so only from the same machine. If
 it doesn't take a request within 5 seconds, the command fails and changes nothing. That's also what
@@ -208,7 +212,8 @@ file, and no two share a name. What a process "depends on" below is exactly the 
 - It counts a restart as a success only if the loop has reported it done, and saves nothing for it.
 - If no supervisor is found, a restart fails and saves nothing, and a hold succeeds only once the
   folder has been locked and that name saved.
-- A supervisor starts with the holds that it read after locking the folder.
+- A supervisor starts with the holds that it read after locking the folder, and only if each of them
+  names one of its processes.
 - If a caller was asked to show that it may write to the folder, nothing is held, released or
   restarted unless that check passed. Whom to ask, and the check itself, are only tested, with a
   simulated user.

@@ -98,8 +98,11 @@ fn run_alone(folder: Path, command: Command) -> List<Text>? {
   match command {
     :status => {
       time = Clock.monotonic()
-      states = Supervisor.new(processes, holds.load(folder), time).states
-      ["no supervisor is running"] + status.lines(processes, Snapshot { states, time })
+      held = holds.load(folder)
+      states = Supervisor.new(processes, held, time).states
+      ["no supervisor is running"]
+        + status.lines(processes, Snapshot { states, time })
+        + holds.unlisted(held, processes).map(name => "{name}: held, but not in processes.json")
     }
     :hold(name) => {
       _ = find(names, name)
@@ -110,13 +113,17 @@ fn run_alone(folder: Path, command: Command) -> List<Text>? {
       ["{name}: held"]
     }
     :release(name) => {
-      if processes.entries[find(names, name)].manual_start {
+      if processes.entries.any(entry => entry.name == name and entry.manual_start) {
         fail Failure { reason: "it can't start at once, because no supervisor is running" }
       }
 
       _locks = try locks.for_change(folder)
       held = holds.load(folder)
-      if not held.has(name) { fail Failure { reason: "it isn't held" } }
+      if not held.has(name) {
+        _ = find(names, name)
+        fail Failure { reason: "it isn't held" }
+      }
+
       holds.save_without(folder, held, name)
       holds.tidy(folder)
       ["{name}: released"]

@@ -4,6 +4,7 @@ import file_details
 import io
 import json { Json }
 import system
+import ./plan { Plan }
 
 data File { held: List<Text> }
 
@@ -23,6 +24,30 @@ pub fn load(folder: Path) -> Set<Text> {
   }
 
   Set.of(file.held)
+}
+
+// Returns the held names that no process has, in byte order.
+pub fn unlisted(held: Set<Text>, plan: Plan) -> List<Text> {
+  claim every name: Text {
+    result.has(name) == (held.has(name) and every entry in plan.entries { entry.name != name })
+  }
+
+  held.keys().filter(name => not plan.entries.any(entry => entry.name == name)).sorted()
+}
+
+// Loads the holds for a plan that's to be run. It fails if one names no process, since that may be
+// a held saw that has been renamed.
+pub fn load_for(folder: Path, plan: Plan) -> Set<Text> {
+  held = load(folder)
+  names = unlisted(held, plan)
+  if not names.is_empty() {
+    advice: LogLine = "If it was renamed, --hold the new name. Then --release the old one"
+    fail error.other(
+      "held, but not in processes.json: {system.unquoted_line(names.join(", "))}. {advice}"
+    )
+  }
+
+  held
 }
 
 // Callers have to take turns. After a failure, the file may have either the old names or the new.

@@ -146,6 +146,7 @@ fn main() -> u8 {
   source = io.read("{folder}/processes.json") catch e { return report(e.unquoted()) }
   processes = plan.parse(source) catch e { return report("processes.json: {e}") }
   if options.check {
+    _ = holds.load_for(folder, processes) catch e { return report("{e}") }
     print_order(processes)
     return 0
   }
@@ -155,7 +156,7 @@ fn main() -> u8 {
     return report("another supervisor is using {folder.display()}")
   }
 
-  saved_holds = holds.load(folder) catch e { return report("{e}") }
+  saved_holds = holds.load_for(folder, processes) catch e { return report("{e}") }
   adopted = Strays.adopt() catch e { return report("can't adopt stray processes: {e}") }
   sockets.receive_signals(runner.caught_signals, signals => {
     (outcome, is_log_whole) = with journal.Unwritten = journal.new_queue(),

@@ -1,6 +1,7 @@
 // These tests run the real main on a simulated machine, with scripts in place of its children.
 import exec { Orphan, Script, ScriptStep }
 import io
+import json
 import time
 import unix
 import server/scenarios {
@@ -490,9 +491,9 @@ test "a manual saw is held from the start, and --check doesn't show it" {
   })
 }
 
-test "a saved hold keeps a process and its dependents down, and one for another name is ignored" {
+test "a saved hold keeps a process and its dependents down" {
   in_shop(() => {
-    write_file("shop/holds.json", `{"held": ["lathe", "dust"]}`)
+    write_file("shop/holds.json", `{"held": ["dust"]}`)
     supervisor = start_command("shop")
     wait(1m)
     expect log_of(supervisor)
@@ -507,7 +508,7 @@ test "a supervisor that can't read its saved holds starts nothing" {
     refusal = run_command("shop")
     expect refusal.exit_code == 2 and refusal.stdout == "" and Exec.calls.is_empty()
     expect refusal.stderr.starts_with("supervisor: can't read the saved holds: holds.json: ")
-    expect run_command("shop --check").exit_code == 0
+    expect run_command("shop --check") == refusal
   })
 }
 
@@ -569,5 +570,15 @@ test "a held saw that's renamed doesn't start, until its old name is released" {
       "Wire: held, but not in processes.json",
       "saw: held, but not in processes.json",
     ]
+  })
+}
+
+test "the refusal has every held name that's missing, however many there are" {
+  names = List.filled_by(500, number => "wire saw {number.zero_pad(3)}")
+  in_shop(() => {
+    write_file("shop/holds.json", `{"held": ` + json.encode(names.reversed() + ["saw"]) + "}")
+    refusal = run_command("shop")
+    expect refusal.exit_code == 2 and refusal.stderr.contains(": {names.join(", ")}. If it")
+    expect run_command("shop --check") == refusal and Exec.calls.is_empty()
   })
 }
