@@ -4,6 +4,7 @@ import contextlib
 import os
 import signal
 import socket
+import subprocess
 import threading
 import time
 from concurrent.futures import ThreadPoolExecutor
@@ -78,6 +79,40 @@ def test_a_release_that_a_suspended_supervisor_missed():
         shop.wait_for_status("coolant: running\ndust: running\nsaw: down, held\n")
         shop.shut_down()
         assert "released" not in shop.log()
+
+
+def ask_slowly(shop, *words):
+    """Starts a command that takes 1.5 s to send its request, and returns once it has begun to."""
+    tracer = ["strace", "-fD", "-e", "sendto", "-e", "inject=sendto:delay_enter=1500ms:when=1"]
+    command = subprocess.Popen([*tracer, *shop.command, *words], stderr=subprocess.PIPE)
+    traced = b""
+    while b"sendto(" not in traced:
+        assert (chunk := command.stderr.read1()), traced
+        traced += chunk
+    return command
+
+
+def test_requests_that_are_sent_just_after_the_supervisor_stalls():
+    with Shop(heartbeat_timeout=60) as shop:
+        shop.when("saw beating")
+        assert shop.ask("--hold", "saw")[0] == 0
+        wait_for(lambda: "saw: exited" in shop.log())
+        log = shop.log()
+        asked = time.monotonic()
+        requests = ["--restart dust", "--restart coolant", "--release saw", "--hold dust"]
+        interrupted, *commands = [ask_slowly(shop, *words.split()) for words in requests]
+        shop.supervisor.send_signal(signal.SIGSTOP)
+        time.sleep(3)
+        interrupted.terminate()
+        assert [command.wait(5) for command in commands] == [2, 2, 2]
+        assert 5 <= time.monotonic() - asked < 5 + PROMPTLY
+
+        shop.supervisor.send_signal(signal.SIGCONT)
+        time.sleep(PROMPTLY)
+        assert shop.log() == log
+        shop.shut_down()
+        shop.start_again()
+        shop.wait_for_status("coolant: running\ndust: running\nsaw: down, held\n")
 
 
 def test_a_folder_whose_path_is_longer_than_a_socket_address():

@@ -48,6 +48,7 @@ class Shop:
         grace_period=GRACE_PERIOD,
         script='exec "$@"',
         prefix="the shop's $1 ",
+        heartbeat_timeout=HEARTBEAT_TIMEOUT,
         **traits,
     ):
         self.folder = Path(tempfile.mkdtemp(prefix=prefix, dir="."))
@@ -58,7 +59,7 @@ class Shop:
                 "command": [f"./{name}", sys.executable, STAND_IN, name]
                 + traits.get(name, "").split(),
                 "depends_on": DEPENDS_ON[name],
-                "heartbeat_timeout": HEARTBEAT_TIMEOUT,
+                "heartbeat_timeout": heartbeat_timeout,
                 "grace_period": grace_period,
                 "restart_delay": 0.2,
             }
