@@ -556,3 +556,53 @@ test "a restart that a suspended supervisor didn't take never takes effect" {
     expect_nothing_restarted(supervisor)
   })
 }
+
+// Lets each of the two run by itself for a while, in turn, so that each turn is one more message.
+fn take_turns(command: HostProcess, supervisor: HostProcess, turns: Int) {
+  for _ in 0..turns {
+    for process in [command, supervisor] {
+      process.signal(:cont)
+      wait(50ms)
+      process.signal(:stop)
+    }
+  }
+
+  command.signal(:cont)
+}
+
+test "wherever a stall begins, a request that's untouched at 5 seconds fails then, and for good" {
+  (request, effect) = each(
+    ("--hold dust", "dust: held"),
+    ("--release saw", "saw: released"),
+    ("--restart dust", "dust: restarting"),
+  )
+
+  turns = each(0..4)
+  stall = each(4500ms, 5100ms, 12s)
+  in_shop(
+    [saw, coolant, dust].map(entry => Entry { ..entry, heartbeat_timeout: 1m }),
+    supervisor => {
+      wait(1s)
+      _ = run_command("shop --hold saw")
+      wait(1s)
+      before = (supervisor.stdout(), scenarios.read_file("shop/holds.json"))
+      asked = Clock.now()
+      supervisor.signal(:stop)
+      command = start_command("shop {request}")
+      take_turns(command, supervisor, turns)
+      is_late = stall > 5s and not supervisor.stdout().contains(effect)
+      if is_late {
+        expect command.wait_for_exit(6s) == 2 and 5s <= Clock.now() - asked < 5100ms
+      }
+
+      wait(asked + stall - Clock.now())
+      supervisor.signal(:cont)
+      wait(10s)
+      if is_late {
+        expect (supervisor.stdout(), scenarios.read_file("shop/holds.json")) == before
+      } else {
+        expect command.exit_code() == 0 and supervisor.stdout().count(effect) == 1
+      }
+    },
+  )
+}
