@@ -29,8 +29,8 @@
 12. A `manual_start` process starts only straight after its own release, once for each.
 13. No command, even a stuck one, delays the saw's stop, or stops the coolant or dust before the saw
     has gone. None makes a supervisor's start fail.
-14. A release or a `--restart` that's refused, or that the supervisor didn't take within 5 seconds,
-    changes nothing, then or later.
+14. A request that the supervisor didn't take within 5 seconds fails then, and changes nothing, then
+    or later. Nor does a release or a `--restart` that's refused.
 15. Only a user who may write to the folder can hold, release or restart, and nothing listens on the
     network. The one exception is a hold by the supervisor's own user: if the folder has been made
     read-only under it, that takes effect, and fails.
@@ -80,7 +80,8 @@
 - Only holds from `--hold` are saved. Those of `manual_start` come from the file at each start. A
   saved hold whose name isn't in the file is kept until it's released, or the name comes back.
 - A hold that couldn't be saved is saved along with the next hold or release that can be.
-- Once the supervisor has taken a request, the command waits as long as the stops and the disk take.
+- A request is taken when the supervisor has read it, checked its user, seen that its event loop is
+  running and told the command. The command then waits for the stops, the disk and any later stall.
   If the supervisor is killed meanwhile, the command fails, and its change may have been saved.
 - A release is also refused if, while it's being saved, a shutdown begins, another hold or release
   of that process comes, or a `manual_start` process loses its chance. It's called off if its

@@ -148,7 +148,7 @@ to end is only tested,** since these jobs lie between the parts:
   for any that are still running.
 - Carrying a request to the supervisor, remembering which process the command is waiting for, and
   carrying the answer back.
-- Dropping a request that wasn't taken within 5 seconds.
+- Failing a command after 5 seconds, and agreeing with the supervisor on whether it was taken.
 - Saving the right holds, so that they outlast the supervisor.
 
 Below, a process has "gone" once the system has reported its exit. A "stray" is something that it
@@ -205,6 +205,8 @@ file, and no two share a name. What a process "depends on" below is exactly the 
   something may still be running. Only otherwise does that line say that nothing is.
 
 **Handling a command** (src/desk.stet and src/commands.stet):
+- Nothing is held, released or restarted unless the event loop has answered within the time that the
+  request says it has left.
 - A running supervisor counts a hold as a success only if a save has succeeded and the loop has
   reported it done, with no warning of a stray.
 - It lets a release take effect only after a save has succeeded. Putting the saved hold back, if the

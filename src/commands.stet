@@ -7,7 +7,7 @@ import ./holds
 import ./locks
 import ./passes
 import ./plan { Id }
-import ./protocol { Answer, Greeting, Request, Verb, patience }
+import ./protocol { Greeting, Peer, Verb, patience }
 import ./status { Snapshot }
 import ./supervisor { Supervisor }
 
@@ -37,7 +37,7 @@ pub fn run(folder: Path, command: Command) -> List<Text> {
     if locks.for_command(folder) is not none {
       if run_alone(folder, command) is some(lines) { return lines }
       deadline = Clock.monotonic() + patience
-    } else if run_through_supervisor(folder, command, deadline - Clock.monotonic()) is some(lines) {
+    } else if run_through_supervisor(folder, command, deadline) is some(lines) {
       return lines
     } else if Clock.monotonic() >= deadline {
       fail Failure { reason: "the supervisor didn't take the request within {patience}" }
@@ -48,40 +48,37 @@ pub fn run(folder: Path, command: Command) -> List<Text> {
 }
 
 // Returns none unless the supervisor greets this command in time.
-fn reach(folder: Path, time: Duration) -> (net.Conn, Greeting)? {
+fn reach(folder: Path, time: Duration) -> (Peer, Greeting)? {
   tasks.limit_waits(time, () => {
-    peer = net.connect_at("{folder}/socket") catch _ { return none }
-    greeting = try protocol.receive<Greeting>(peer, system.no_limit)
+    conn = net.connect_at("{folder}/socket") catch _ { return none }
+    var peer = Peer.new(conn, system.no_limit)
+    greeting = try peer.receive<Greeting>()
     (peer, greeting)
   })
 }
 
 // Returns none if the supervisor didn't take the request.
-fn run_through_supervisor(folder: Path, command: Command, time: Duration) -> List<Text>? {
-  (peer, greeting) = try reach(folder, time)
-  (request, done) = match command {
+fn run_through_supervisor(folder: Path, command: Command, deadline: MonotonicTime) -> List<Text>? {
+  var (peer, greeting) = try reach(folder, deadline - Clock.monotonic())
+  (verb, name, outcome): (Verb, Str, Str) = match command {
     :status => return greeting.status
-    :hold(name) => (Request { verb: :hold, id: find(greeting.names, name) }, "{name}: held")
-    :release(name) =>
-      (Request { verb: :release, id: find(greeting.names, name) }, "{name}: released")
-    :restart(name) =>
-      (Request { verb: :restart, id: find(greeting.names, name) }, "{name}: restarted")
+    :hold(held) => (:hold, held, "held")
+    :release(released) => (:release, released, "released")
+    :restart(restarted) => (:restart, restarted, "restarted")
   }
 
+  id = find(greeting.names, name)
   pass = greeting.pass
     else if command is :restart(_) { passes.demand_of_self(folder) } else { none }
-  answer: Answer? = passes.show(folder, pass, () => {
-    if not protocol.send(peer, request) { return Answer.not_taken }
-    protocol.receive<Answer>(peer, system.no_limit)
-  }) catch e {
+  answer = passes.show(folder, pass, () => peer.ask(verb, id, deadline)) catch e {
     fail Failure { reason: "it needs to write to {folder.display()}: {e.reason}" }
   }
 
   match answer {
-    some(:done) => [done]
+    some(:done) => ["{name}: {outcome}"]
     some(:failed(reason)) => fail Failure { reason }
     some(:not_taken) => none
-    none => fail Failure { reason: "the supervisor hung up, so see what the status says" }
+    else => fail Failure { reason: "the supervisor hung up, so see what the status says" }
   }
 }
 

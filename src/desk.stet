@@ -9,14 +9,14 @@ import ./ledger
 import ./orders { Orders, Ticket }
 import ./passes { Pass }
 import ./plan { Id, Plan }
-import ./protocol { Answer, Greeting, Request, patience }
-import ./status
+import ./protocol { Answer, Greeting, Peer, Request, patience }
+import ./status { Snapshot }
 import ./supervisor { Hindrance, Refusal }
 
 // Any more wait their turn, so that they can't use up the descriptors that a start needs.
 const max_clients = 256
 
-// A request has only a verb and a number.
+// A request has only a verb and two numbers.
 const max_request_bytes = 64
 
 data Desk { folder: Path, plan: Plan }
@@ -50,45 +50,74 @@ fn open(folder: Path) -> net.Conn {
   listener
 }
 
-fn Desk.attend(self, client: net.Conn) {
-  some(:seen(snapshot)) = orders.wait_for_reply(Orders.post(:look)) else return
+// Waits for the event loop to come round. Returns none if it has ended.
+fn look() -> Snapshot? {
+  if orders.wait_for_reply(Orders.post(:look)) is some(:seen(snapshot)) { snapshot } else { none }
+}
+
+fn Desk.attend(self, take conn: net.Conn) {
+  snapshot = look() else return
+  var client = Peer.new(conn, max_request_bytes)
   greeting = Greeting {
     names: @plan.entries.map(entry => Text(entry.name)),
     status: status.lines(@plan, snapshot),
-    pass: passes.demand(client),
+    pass: passes.demand(client.conn),
   }
 
+  greeted = Clock.monotonic()
   request = tasks.limit_waits(patience, () => {
-    if not protocol.send(client, greeting) { return none }
-    protocol.receive<Request>(client, max_request_bytes)
+    if client.send(greeting) { client.receive<Request>() } else { none }
   })
 
   // Not even the end of a shutdown may leave a change half made, or a command with no answer.
   tasks.uncanceled(forever, () => {
     answer = if request is some(asked) {
-      @answer(asked, greeting.pass, client)
+      @answer(asked, greeted, greeting.pass, edit client)
     } else {
       Answer.not_taken
     }
 
-    _ = tasks.limit_waits(patience, () => protocol.send(client, answer))
-    Net.close(client)
+    _ = tasks.limit_waits(patience, () => client.send(answer))
+    Net.close(client.conn)
   })
 }
 
-fn Desk.answer(self, request: Request, demanded: Pass?, client: net.Conn) -> Answer {
+fn Desk.answer(
+  self,
+  request: Request,
+  greeted: MonotonicTime,
+  demanded: Pass?,
+  edit client: Peer,
+) -> Answer {
   claim before Orders.post(_) { demanded is none or passes.was_shown returned true }
+
+  // Nothing is changed for a request that wasn't taken in its time.
+  claim before Orders.post(order) {
+    order is :look or take_request(deadline: greeted + request.time_left) returned true
+  }
 
   if demanded is some(pass) and not passes.was_shown(@folder, pass) {
     return :failed("only a user who may write to the folder can do that")
   }
 
   if request.id >= @plan.entries.size { return :failed("there's no such process") }
+  if not take_request(edit client, greeted + request.time_left) { return :not_taken }
   match request.verb {
     :hold => @hold(request.id)
-    :release => @release(request.id, client)
+    :release => @release(request.id, client.conn)
     :restart => @restart(request.id)
   }
+}
+
+// The event loop may have stalled since the greeting, so it has to show again that it's running.
+fn take_request(edit client: Peer, deadline: MonotonicTime) -> Bool {
+  claim before Peer.say_taken(_, _) {
+    look returned some(_) and last Clock.monotonic returned now and now < deadline
+  }
+
+  claim result == Peer.say_taken returned true
+
+  look() is not none and Clock.monotonic() < deadline and client.say_taken(deadline)
 }
 
 // It takes effect at once, and doesn't wait for the save.

@@ -11,7 +11,7 @@ import server/scenarios {
 }
 import ./main as program
 import ./plan { Entry }
-import ./protocol { Answer, Greeting, Request }
+import ./protocol { Answer, Greeting, Peer, Verb }
 import ./stand_ins { FakeFloor, Floor, Life }
 
 with scenarios, Floor = FakeFloor.new()
@@ -206,12 +206,11 @@ fn be_another_user() {
 }
 
 // Sends a request as no real command would, with no pass.
-fn ask_directly(request: Request) -> Answer? {
+fn ask_directly(verb: Verb, id: Size) -> Answer? {
   main_host().run_function(() => {
-    peer = net.connect_at("shop/socket")
-    expect protocol.receive<Greeting>(peer, 1000) is not none
-    expect protocol.send(peer, request)
-    protocol.receive<Answer>(peer, 1000)
+    var peer = Peer.new(net.connect_at("shop/socket"), 1000)
+    expect peer.receive<Greeting>() is not none
+    peer.ask(verb, id, Clock.monotonic() + 5s)
   })
 }
 
@@ -220,13 +219,13 @@ test "another user has to write to the folder to hold or release" {
   in_shop([coolant], _ => {
     wait(1s)
     be_another_user()
-    expect ask_directly(Request { verb: :hold, id: 0 }) == refusal
+    expect ask_directly(:hold, id: 0) == refusal
     be_another_user()
     expect status() == "coolant: running"
     be_another_user()
     expect run_command("shop --hold coolant") == prints("coolant: held")
     be_another_user()
-    expect ask_directly(Request { verb: :release, id: 0 }) == refusal
+    expect ask_directly(:release, id: 0) == refusal
     expect status() == "coolant: down, held"
     be_another_user()
     expect run_command("shop --release coolant") == prints("coolant: released")
@@ -241,7 +240,7 @@ test "only the running supervisor's names are known" {
     write_file("shop/processes.json", `{"processes": ` + json.encode([dust]) + "}")
     expect run_command("shop --hold dust")
       == says("the hold of dust failed: no process has that name")
-    expect ask_directly(Request { verb: :hold, id: 1 }) == :failed("there's no such process")
+    expect ask_directly(:hold, id: 1) == :failed("there's no such process")
     expect run_command("shop --hold coolant") == prints("coolant: held")
   })
 }
@@ -381,10 +380,10 @@ test "a request that a supervisor's exit overtakes is told to try again" {
   in_shop([coolant], supervisor => {
     wait(1s)
     answer = main_host().run_function(() => {
-      peer = net.connect_at("shop/socket")
-      expect protocol.receive<Greeting>(peer, 1000) is not none
+      var peer = Peer.new(net.connect_at("shop/socket"), 1000)
+      expect peer.receive<Greeting>() is not none
       supervisor.signal(:term)
-      protocol.receive<Answer>(peer, 1000)
+      peer.receive<Answer>()
     })
 
     expect answer == :not_taken and supervisor.wait_for_exit(100ms) == 0
@@ -519,7 +518,7 @@ test "another user has to write to the folder to restart" {
   in_shop([coolant], supervisor => {
     wait(1s)
     be_another_user()
-    expect ask_directly(Request { verb: :restart, id: 0 })
+    expect ask_directly(:restart, id: 0)
       == :failed("only a user who may write to the folder can do that")
     expect_nothing_restarted(supervisor)
     be_another_user()

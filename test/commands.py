@@ -10,7 +10,7 @@ import time
 from concurrent.futures import ThreadPoolExecutor
 
 from shop import GRACE_PERIOD, HEARTBEAT_TIMEOUT, PROMPTLY
-from shop import Shop, check_still_watching, run_tests, stalled, wait_for
+from shop import Shop, check_still_watching, run_tests, stalled, threads_of, wait_for
 
 
 def test_a_blade_change_across_a_restart():
@@ -115,6 +115,29 @@ def test_requests_that_are_sent_just_after_the_supervisor_stalls():
         shop.wait_for_status("coolant: running\ndust: running\nsaw: down, held\n")
 
 
+def test_a_request_that_is_sent_just_after_the_event_loop_alone_stalls():
+    with Shop(heartbeat_timeout=60) as shop:
+        shop.when("saw beating")
+        command = ask_slowly(shop, "--restart", "saw")
+        with stalled(shop, threads=[shop.supervisor.pid]):
+            assert command.wait(5 + PROMPTLY) == 2
+        time.sleep(PROMPTLY)
+        assert "restarting" not in shop.log()
+
+
+def test_both_sides_agree_after_a_stall_just_as_a_request_is_taken():
+    # The supervisor's second line says that it's taken. It stalls just before that, or just after.
+    for delay, is_heard in [("delay_enter", False), ("delay_exit", True)]:
+        with Shop() as shop:
+            shop.when("saw beating")
+            # The event loop's thread is left out, since it signals its children by the same call.
+            others = set(threads_of(shop)) - {shop.supervisor.pid}
+            with stalled(shop, calls="sendto", how=f"{delay}=6s:when=2", threads=others):
+                assert shop.ask("--restart", "saw")[0] == (0 if is_heard else 2)
+            time.sleep(PROMPTLY)
+            assert ("restarting" in shop.log()) == is_heard
+
+
 def test_a_folder_whose_path_is_longer_than_a_socket_address():
     with Shop(prefix=os.path.abspath("x" * 200)) as shop:
         shop.when("saw beating")
@@ -151,7 +174,8 @@ def repeating(*jobs):
 def test_silent_and_babbling_commands_delay_nothing():
     with Shop() as shop, contextlib.ExitStack() as stuck:
         shop.when("saw beating")
-        for words in [b"", b"{", b"\xff\n", b'{"verb":"hold","id":-1}\n', b"x" * 50_000] * 80:
+        wrong_id = b'{"verb":"hold","id":-1,"time_left":5}\n'
+        for words in [b"", b"{", b"\xff\n", wrong_id, b"x" * 50_000] * 80:
             with contextlib.suppress(ConnectionError):
                 stuck.enter_context(connect(shop)).sendall(words)
         check_still_watching(shop)

@@ -147,12 +147,16 @@ class Shop:
         assert not self.survivors()
 
 
+def threads_of(shop):
+    return [int(thread) for thread in os.listdir(f"/proc/{shop.supervisor.pid}/task")]
+
+
 @contextlib.contextmanager
-def stalled(shop, *names, calls="all"):
+def stalled(shop, *names, calls="all", how="delay_enter=60s", threads=None):
     """Holds up each system call that the supervisor makes on these files, as a stuck disk would."""
-    command = ["strace", "-o", "/dev/null", "-e", f"inject={calls}:delay_enter=60s"]
+    command = ["strace", "-o", "/dev/null", "-e", f"inject={calls}:{how}"]
     command += [f"-P{(shop.folder / name).resolve()}" for name in names]
-    threads = os.listdir(f"/proc/{shop.supervisor.pid}/task")
+    threads = threads or threads_of(shop)
     command += [f"-p{thread}" for thread in threads]
     with subprocess.Popen(command, stderr=subprocess.PIPE, text=True) as tracer:
         try:
