@@ -1,10 +1,23 @@
 #!/usr/bin/env -S python3 -B
 # Tests the built program when part of a process outlives it.
+import contextlib
 import os
 import signal
+import subprocess
+import sys
+import time
 from pathlib import Path
 
-from shop import Shop, check_still_watching, run_tests, wait_for
+from shop import GRACE_PERIOD, Shop, check_still_watching, run_tests, wait_for
+
+WARNING = "may have left something running that can't be killed"
+
+# It attaches by PTRACE_SEIZE with PTRACE_O_TRACEEXIT, and never lets the process past its exit.
+DETAIN = """
+import ctypes, sys
+print(ctypes.CDLL(None).ptrace(0x4206, int(sys.argv[1]), None, ctypes.c_long(0x40)), flush=True)
+sys.stdin.read()
+"""
 
 
 def hold_output(shop, name):
@@ -20,12 +33,17 @@ def test_a_crash_is_noticed_while_its_output_is_held_open():
             shop.shut_down()
 
 
-def kill_tracker(shop, name):
-    """Kills the stet-exec that would clear up after a process, as a lack of memory might."""
+def tracker_of(shop, name):
+    """Finds the stet-exec that would clear up after a process."""
     status = Path(f"/proc/{shop.pid(name)}/stat").read_text()
     tracker = int(status.rpartition(")")[2].split()[1])
     assert Path(f"/proc/{tracker}/cmdline").read_text().startswith("stet-exec")
-    os.kill(tracker, signal.SIGKILL)
+    return tracker
+
+
+def kill_tracker(shop, name):
+    """A lack of memory might do this."""
+    os.kill(tracker_of(shop, name), signal.SIGKILL)
 
 
 def test_shutdown_leaves_nothing_after_a_tracker_is_killed():
@@ -49,6 +67,62 @@ def test_no_part_of_a_process_is_left_when_it_restarts():
                 shop.when(f"{name} started", starts + 1)
                 assert not any(Path(f"/proc/{pid}").exists() for pid in parts)
                 shop.when("saw beating", saw_starts + 1)
+        shop.shut_down()
+
+
+@contextlib.contextmanager
+def undying_helper(shop, name):
+    """Keeps a process's helper from dying, as a stuck device would."""
+    shop.when(f"{name} helped")
+    [pid] = [row[2] for row in shop.events() if row[:2] == [name, "helped"]]
+    pipes = dict(stdin=subprocess.PIPE, stdout=subprocess.PIPE)
+    with subprocess.Popen([sys.executable, "-c", DETAIN, pid], **pipes) as tracer:
+        assert tracer.stdout.readline() == b"0\n"
+        yield
+
+
+def test_the_saw_is_stopped_at_once_though_the_pump_leaves_an_undying_helper():
+    with Shop(coolant="has_helper") as shop:
+        shop.when("saw beating")
+        with undying_helper(shop, "coolant"):
+            crashed = shop.signal("coolant", signal.SIGUSR2)
+            assert shop.when("saw told") - crashed < 0.25
+            shop.when("saw beating", 2)
+            assert shop.log().count(f"coolant: {WARNING}") == 1
+
+        # That was one failure, so it has two of its three restarts left.
+        for count in [2, 3, 4]:
+            shop.when("coolant beating", count)
+            shop.signal("coolant", signal.SIGUSR2)
+        wait_for(lambda: "coolant: given up on" in shop.log())
+        shop.shut_down(exit_code=1)
+
+
+def test_the_saw_is_not_released_while_the_pump_leaves_an_undying_helper():
+    with Shop(coolant="has_helper", manual_start="saw") as shop:
+        shop.wait_for_status("coolant: running\ndust: running\nsaw: down, held\n")
+        with undying_helper(shop, "coolant"):
+            shop.signal("coolant", signal.SIGUSR2)
+            time.sleep(0.5)
+            assert shop.ask("--status")[1].startswith("coolant: stopping\n")
+            assert shop.ask("--release", "saw")[0] == 2
+            shop.when("coolant beating", 2)
+            assert f"coolant: {WARNING}" in shop.log() and not shop.times("saw started")
+
+
+def test_the_helpers_of_a_script_that_is_told_to_stop_keep_its_grace_period():
+    with Shop(script='"$@" & wait', saw="stubborn") as shop:
+        shop.when("saw beating")
+        asked = time.monotonic()
+        assert shop.ask("--hold", "saw")[0] == 0
+        assert time.monotonic() - asked >= GRACE_PERIOD and "saw: killing" in shop.log()
+
+
+def test_an_exit_is_cleared_up_though_its_tracker_is_suspended():
+    with Shop() as shop:
+        shop.when("saw beating")
+        os.kill(tracker_of(shop, "coolant"), signal.SIGSTOP)
+        check_still_watching(shop)
         shop.shut_down()
 
 

@@ -49,6 +49,7 @@ class Shop:
         script='exec "$@"',
         prefix="the shop's $1 ",
         heartbeat_timeout=HEARTBEAT_TIMEOUT,
+        manual_start=None,
         **traits,
     ):
         self.folder = Path(tempfile.mkdtemp(prefix=prefix, dir="."))
@@ -62,6 +63,7 @@ class Shop:
                 "heartbeat_timeout": heartbeat_timeout,
                 "grace_period": grace_period,
                 "restart_delay": 0.2,
+                "manual_start": name == manual_start,
             }
             for name in names
         ]
