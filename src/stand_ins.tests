@@ -3,6 +3,7 @@
 import io
 import sockets
 import tasks
+import unix { Process }
 
 // What a process does on one of its starts.
 pub data Life {
@@ -12,11 +13,14 @@ pub data Life {
   crashes_after: Duration? = none,
   // It exits this long after SIGTERM, and carries on until then. With none, it ignores SIGTERM.
   stops_after: Duration? = 0s,
+  // After a crash, its helpers take this long to die. Only then is its exit reported.
+  helpers_die_after: Duration = 0s,
 }
 
 // What became of one start.
 pub data Run {
   name: Text,
+  pid: Int,
   started: Moment,
   beats: List<Moment> = [],
   told_to_stop: Moment? = none,
@@ -35,7 +39,7 @@ pub port Floor {
   add_life(name: Str, life: Life)
 
   // Records a start. Returns its position in `runs`, and what it's to do.
-  begin(name: Str) -> (Int, Life)
+  begin(name: Str, pid: Int) -> (Int, Life)
   record(number: Int, deed: Deed)
   runs() -> List<Run>
 }
@@ -47,8 +51,8 @@ pub fn FakeFloor.new() -> FakeFloor { FakeFloor {} }
 pub FakeFloor is Floor {
   fn add_life(edit self, name: Str, life: Life) { @lives.push((name, life)) }
 
-  fn begin(edit self, name: Str) -> (Int, Life) {
-    @history.push(Run { name, started: Clock.now(), last_seen: Clock.now() })
+  fn begin(edit self, name: Str, pid: Int) -> (Int, Life) {
+    @history.push(Run { name, pid, started: Clock.now(), last_seen: Clock.now() })
     life = match @lives.find_where(added => added.0 == name) {
       some(at) => @lives.remove(at).1
       none => Life { beats: List.filled(999, 200ms) }
@@ -74,13 +78,14 @@ pub FakeFloor is Floor {
 // The main of every stand-in. It takes the place of the shell that would start it.
 pub fn play(_shell: Str) -> u8 {
   name = "{Env.args().last() else panic("the shell is given a program")}"
-  (number, life) = Floor.begin(name)
-  (has_crashed, _) = sockets.receive_signals([:term], signals => {
-    tasks.race(() => work(number, life), () => await_stop(number, life, signals))
+  (number, life) = Floor.begin(name, Process.pid())
+  sockets.receive_signals([:term], signals => {
+    (has_crashed, _) = tasks.race(() => work(number, life), () => await_stop(number, life, signals))
+    Floor.record(number, :end(if has_crashed { :crashed } else { :stopped }))
+    if not has_crashed { return 0 }
+    if life.helpers_die_after > 0s { _ = tasks.sleep(life.helpers_die_after) }
+    3
   })
-
-  Floor.record(number, :end(if has_crashed { :crashed } else { :stopped }))
-  if has_crashed { 3 } else { 0 }
 }
 
 // Returns true if it crashes, and false if it's canceled first.
