@@ -9,7 +9,8 @@
 
 ## Rules that must always hold
 1. The saw is never started unless coolant and dust monitoring are both sending heartbeats.
-2. When either of them exits or goes quiet, the saw is told to stop at once.
+2. When either of them exits or goes quiet, the saw is told to stop at once, and isn't started,
+   whatever was left behind.
 3. The coolant pump and the dust monitor are neither stopped nor restarted until the saw has gone,
    unless something that they depend on themselves has failed.
 4. There are never two copies of a process.
@@ -42,6 +43,10 @@
 
 ## Other rules
 - Any exit that wasn't asked for is a failure, even with code 0. So is a program that won't start.
+- A process that exits unasked is `stopping` until its helpers have gone or been warned of, and only
+  then does the log say how it ended. If they're slow to die, the exit is seen at the next look.
+  Between two looks there's 0.1 ms for each process in the file, at least. If /proc hides a program,
+  as `hidepid` does one that's set-id, its exit is seen only once its helpers have gone.
 - Each program is started through /bin/sh. The time that it takes to load is part of its
   `startup_timeout`, and one that's missing or can't be run shows as an exit with code 127 or 126.
   The shell may drop environment variables whose names it can't use, such as `saw.speed`.

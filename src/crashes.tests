@@ -29,8 +29,8 @@ FloorMachine is Machine {
   fn stay_awake(self, _on: Bool) -> Machine.stay_awake { :failed(:unsupported) }
 }
 
-// README.md gives this.
-const time_to_notice = 150ms
+// NOTES.md gives this.
+const time_to_notice = 100ms
 
 data Crash { name: Text, moment: Moment, helpers_gone: Moment }
 

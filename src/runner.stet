@@ -7,7 +7,7 @@ import sockets
 import streams
 import system
 import tasks
-import unix
+import unix { Machine, ProcessControl }
 import ./journal
 import ./orders { Order, Orders, Ticket }
 import ./plan { Id, Plan }
@@ -21,6 +21,9 @@ const heartbeat_line = "heartbeat"
 // `dating_error` means that it counts from when it's read, unless the supervisor was held up.
 const longest_wait = 100ms
 
+// Looking for exits takes a while, so between two looks there's this long for each process.
+const look_interval = 100us
+
 pub type Outcome = clean | gave_up
 
 type Runner {
@@ -32,6 +35,7 @@ type Runner {
   outputs: List<streams.LineReader>,
   // All that was sent before this has been read.
   read_until: MonotonicTime,
+  next_look: MonotonicTime,
   // For each process, whether the log has said that it's held, and not since that it's released.
   logged_holds: List<Bool>,
   // The holds and restarts that have yet to be replied to.
@@ -153,6 +157,11 @@ pub fn run(
       and gone == id
   }
 
+  // No step is chosen, and no order obeyed, on news that leaves out an exit with helpers.
+  claim before Supervisor.next_step(_, _) { has_looked_since_listening() }
+  claim before Runner.obey(_, _, _) { has_looked_since_listening() }
+  claim never uses Supervisor.note_quit except [Runner.look_for_quits]
+
   claim never uses Supervisor.note_exit except [Runner.handle_exit]
   claim never uses Supervisor.shut_down except [Runner.listen]
 
@@ -200,6 +209,7 @@ pub fn run(
     strays,
     outputs: List.filled_by(plan.entries.size, _ => new_line_reader()),
     read_until: Clock.monotonic(),
+    next_look: Clock.monotonic(),
     logged_holds: List.filled(plan.entries.size, false),
   }
 
@@ -209,6 +219,7 @@ pub fn run(
     invariant is_give_up_known(runner.supervisor.has_given_up())
     invariant runner.has_warned == may_have_left_strays()
     invariant has_listened_since_choosing()
+    invariant has_looked_since_listening()
 
     // There's one step in each round, so that every step is chosen on the latest news.
     now = Clock.monotonic()
@@ -220,6 +231,7 @@ pub fn run(
     }
 
     runner.read_until = now
+    runner.look_for_quits()
 
     // There's at most one order too, so that no crowd of commands can hold up a stop.
     if Orders.next() is some((ticket, order)) { runner.obey(ticket, order) }
@@ -283,6 +295,38 @@ fn Runner.listen(edit self, signals: sockets.SignalQueue, time: Duration) {
       :error(_, _) | :writable(_) => panic("only a child's output is a pipe")
     }
   }
+}
+
+// An exit is only reported once the process's helpers have gone too, which can take a second.
+fn Runner.look_for_quits(edit self) {
+  claim before Supervisor.note_quit(_, id, _) {
+    last children.Children<Id>.child(_, key) returned some(_)
+      and key == id
+      and last has_quit returned true
+  }
+
+  claim after has_quit(_) returned true { Supervisor.note_quit called }
+  claim @supervisor.has_given_up() == (old @supervisor).has_given_up()
+  claim @has_warned == old @has_warned
+
+  now = Clock.monotonic()
+  if now < @next_look { return }
+  @next_look = now + look_interval * @outputs.size
+  for id in 0..@outputs.size {
+    child = @children.child(id) else continue
+    if has_quit(Exec.pid(child)) {
+      @supervisor.note_quit(id, now)
+      @log_new_hold(id)
+    }
+  }
+}
+
+// A process is also missing if /proc hides it, and the second call then fails. That never waits,
+// since no process has a start time of 0.
+fn has_quit(pid: Int) -> Bool {
+  pid > 0
+    and Machine.process(pid) is :failed(:missing)
+    and ProcessControl.wait_for_exit(pid, start_time: 0) is :exited
 }
 
 fn Runner.obey(edit self, ticket: Ticket, order: Order) {

@@ -23,6 +23,10 @@ spec fn has_listened_since_choosing() -> Bool {
   after Supervisor.next_step(_, _) returned _ { Runner.listen returned _ }
 }
 
+spec fn has_looked_since_listening() -> Bool {
+  after Runner.listen(_, _, _) returned _ { Runner.look_for_quits returned _ }
+}
+
 spec fn was_each_event_handled() -> Bool {
   after children.Children<Id>.next(_) returned some(event) {
     match event {

@@ -8,8 +8,8 @@ pub type Phase =
   | down(not_before: MonotonicTime)
   | starting(deadline: MonotonicTime)  // It has yet to send its first heartbeat.
   | healthy(deadline: MonotonicTime)
-  | quiet  // It missed its deadline, and hasn't been told to stop yet.
-  | stopping(deadline: MonotonicTime)
+  | quiet                              // It missed its deadline, and hasn't been told to stop yet.
+  | stopping(deadline: MonotonicTime)  // It has been told to stop, or only its helpers are left.
   | killed
   | given_up(not_before: MonotonicTime)  // The time only matters once it's released.
 
@@ -171,6 +171,33 @@ pub fn Supervisor.note_heartbeat(edit self, id: Id, sent_after: MonotonicTime, n
     @states[id].phase = :healthy(next_deadline)
     if @states[id].restart_stage is some(:started) { @states[id].restart_stage = :heard }
   }
+}
+
+// Notes that a process's own program has exited, though what it started has yet to go. If it had
+// been told to stop, that changes nothing, so its helpers keep its grace period.
+pub fn Supervisor.note_quit(edit self, id: Id, now: MonotonicTime) {
+  spec was = (old @states)[id]
+  claim @states[id]
+    == if is_left_to_run(was) {
+      State {
+        ..was,
+        phase: :stopping(now + @plan.entries[id].grace_period),
+        has_failed: true,
+        is_held: was.is_held or @plan.entries[id].manual_start,
+      }
+    } else {
+      was
+    }
+
+  claim changes_only(old self, self, id)
+
+  // The harm to rule out is a saw that relies on it.
+  claim every later: MonotonicTime { not is_beating(@states[id], later) }
+
+  if @phase(id) is not :starting(_) | :healthy(_) | :quiet { return }
+  @states[id].has_failed = true
+  if @plan.entries[id].manual_start { @states[id].is_held = true }
+  @states[id].phase = :stopping(now + @plan.entries[id].grace_period)
 }
 
 // Notes that a process has gone, or couldn't be started.

@@ -95,6 +95,18 @@ test "an exit stops the saw, and both come back in order" {
   expect bench.steps() == "start saw"
 }
 
+test "a program's exit stops the saw, and it isn't started again until its helpers have gone" {
+  var bench = running_shop()
+  bench.supervisor.note_quit(bench.id("coolant"), bench.now)
+  bench.beat("coolant")  // This one is a helper's.
+  expect bench.steps() == "stop saw"
+  bench.exit("saw")
+  expect bench.steps(after: 1s) == ""
+  bench.exit("coolant")
+  bench.beat("dust")
+  expect bench.steps(after: 1s) == "start coolant"
+}
+
 test "a quiet process is stopped only after the saw has gone" {
   var bench = running_shop()
   bench.now += 1s

@@ -8,7 +8,7 @@ import sys
 import time
 from pathlib import Path
 
-from shop import GRACE_PERIOD, Shop, check_still_watching, run_tests, wait_for
+from shop import GRACE_PERIOD, Shop, check_still_watching, run_tests, stalled, wait_for
 
 WARNING = "may have left something running that can't be killed"
 
@@ -124,6 +124,15 @@ def test_an_exit_is_cleared_up_though_its_tracker_is_suspended():
         os.kill(tracker_of(shop, "coolant"), signal.SIGSTOP)
         check_still_watching(shop)
         shop.shut_down()
+
+
+def test_a_program_that_proc_hides_has_not_exited():
+    with Shop() as shop:
+        shop.when("saw beating")
+        files = [f"/proc/{shop.pid('coolant')}/{name}" for name in ["", "stat", "status"]]
+        with stalled(shop, *files, how="error=ENOENT"):
+            time.sleep(0.5)
+        assert not shop.times("saw told")
 
 
 def test_a_logger_that_it_inherits_is_spared():
