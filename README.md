@@ -252,6 +252,8 @@ alone for its grace period, ending them, and waking on time.
   its own new copy and stopped nothing twice, and that the saw goes first.
 - test/commands.py tries the commands on real processes, with callers that are silent or flood it,
   a save that's stuck, and supervisors that start and exit among busy commands. It needs strace.
+- test/late.py stalls the supervisor before a request, just after its command has connected, and
+  just as it's taken. It needs strace.
 - test/run.py uses real stand-ins that hang, crash, ignore SIGTERM, flood their output and leave
   helpers behind. It also tries a log that nobody reads, the signals that suspend a program, and
   running in the background of a terminal.
