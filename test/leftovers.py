@@ -8,7 +8,7 @@ import sys
 import time
 from pathlib import Path
 
-from shop import GRACE_PERIOD, Shop, check_still_watching, run_tests, stalled, wait_for
+from shop import GRACE_PERIOD, Shop, check_still_watching, is_alive, run_tests, stalled, wait_for
 
 WARNING = "may have left something running that can't be killed"
 
@@ -35,10 +35,15 @@ def test_a_crash_is_noticed_while_its_output_is_held_open():
 
 def tracker_of(shop, name):
     """Finds the stet-exec that would clear up after a process."""
-    status = Path(f"/proc/{shop.pid(name)}/stat").read_text()
-    tracker = int(status.rpartition(")")[2].split()[1])
-    assert Path(f"/proc/{tracker}/cmdline").read_text().startswith("stet-exec")
-    return tracker
+    pid = shop.pid(name)
+    while not Path(f"/proc/{pid}/cmdline").read_text().startswith("stet-exec"):
+        pid = int(Path(f"/proc/{pid}/stat").read_text().rpartition(")")[2].split()[1])
+    return pid
+
+
+def helper_of(shop, name):
+    shop.when(f"{name} helped")
+    return [row[2] for row in shop.events() if row[:2] == [name, "helped"]][-1]
 
 
 def kill_tracker(shop, name):
@@ -73,10 +78,8 @@ def test_no_part_of_a_process_is_left_when_it_restarts():
 @contextlib.contextmanager
 def undying_helper(shop, name):
     """Keeps a process's helper from dying, as a stuck device would."""
-    shop.when(f"{name} helped")
-    [pid] = [row[2] for row in shop.events() if row[:2] == [name, "helped"]]
-    pipes = dict(stdin=subprocess.PIPE, stdout=subprocess.PIPE)
-    with subprocess.Popen([sys.executable, "-c", DETAIN, pid], **pipes) as tracer:
+    command = [sys.executable, "-c", DETAIN, helper_of(shop, name)]
+    with subprocess.Popen(command, stdin=subprocess.PIPE, stdout=subprocess.PIPE) as tracer:
         assert tracer.stdout.readline() == b"0\n"
         yield
 
@@ -133,6 +136,41 @@ def test_a_program_that_proc_hides_has_not_exited():
         with stalled(shop, *files, how="error=ENOENT"):
             time.sleep(0.5)
         assert not shop.times("saw told")
+
+
+def beside_a_panel(script):
+    """A launcher that starts this script, and then becomes the supervisor."""
+    return ["sh", "-c", 'setsid sh -c "$0" & exec "$@"', script]
+
+
+def test_a_panel_that_goes_into_the_background_outlives_every_stop():
+    launcher = beside_a_panel("sleep 1; sleep 60 & echo $! > panel")
+    with Shop(launcher=launcher, saw="has_helper") as shop:
+        time.sleep(2)
+        panel = int(Path("panel").read_text())
+        shop.when("saw helped")
+        assert shop.ask("--restart", "saw")[0] == 0
+        shop.when("saw helped", 2)
+        assert shop.ask("--hold", "saw")[0] == 0
+        assert {row[0] for row in shop.survivors()} == {"coolant", "dust"}
+        shop.signal("dust", signal.SIGUSR2)
+        shop.when("dust beating", 2)
+        shop.shut_down()
+        assert is_alive(panel) and shop.log().endswith(" shut down: nothing is running\n")
+        os.kill(panel, signal.SIGKILL)
+
+
+def test_the_log_tells_of_what_is_killed_after_a_tracker_is():
+    # In the second, the saw's script has gone by then, and its helpers are in their grace period.
+    for script in ['exec "$@"', '"$@" & wait']:
+        with Shop(script=script, saw="stubborn has_helper", grace_period=20) as shop:
+            shop.when("saw helped")
+            tracker = tracker_of(shop, "saw")
+            shop.supervisor.terminate()
+            shop.when("saw told")
+            os.kill(tracker, signal.SIGKILL)
+            shop.shut_down()
+            assert f"saw: killing process {helper_of(shop, 'saw')}, which may not" in shop.log()
 
 
 def test_a_logger_that_it_inherits_is_spared():

@@ -77,14 +77,18 @@ class Shop:
             signal.signal(signal.SIGIO, lambda *_: None)
             self.lease = open(self.folder / stuck)
             fcntl.fcntl(self.lease, fcntl.F_SETLEASE, fcntl.F_WRLCK)
-        self.command = [*launcher, program, self.folder]
+        self.launcher = launcher
+        self.command = [program, self.folder]
         self.start(output)
 
     def start(self, output=None):
         with open(self.folder / "log", "a") as log:
             # It leads a group, as a shell's job does. Signals can't suspend an orphaned group.
             self.supervisor = subprocess.Popen(
-                self.command, stdout=output or log, stderr=output or log, preexec_fn=os.setpgrp
+                [*self.launcher, *self.command],
+                stdout=output or log,
+                stderr=output or log,
+                preexec_fn=os.setpgrp,
             )
 
     def start_again(self):
