@@ -38,7 +38,9 @@
 16. `NAME: restarted` is printed only once a copy that was started after the request has sent a
     heartbeat.
 17. A `--restart` stops only that process and its dependents, each once at most.
-18. Renaming a process doesn't lift its hold: while a saved hold names no process, a supervisor
+18. The supervisor kills only what the control programs started. Where it can't tell, it kills,
+    and the log says so.
+19. Renaming a process doesn't lift its hold: while a saved hold names no process, a supervisor
     starts nothing.
 
 ## Other rules
@@ -72,6 +74,8 @@
 - Each process has a `stet-exec` above it. Killing that counts as the process's exit, and the
   supervisor kills what it leaves. If that won't die within 0.2 s, the log says so and it carries
   on.
+- The supervisor adopts the orphans of whatever was launched before its `exec`. It leaves them
+  running, and reaps those that end.
 - Supervision never waits for the log. Unread lines are kept in memory, and get 5 seconds after a
   shutdown. Lines that can't be written, as on a full disk, are lost. If the log's disk is stuck, a
   shutdown stops every process on time, but the supervisor's own exit waits for the disk.

@@ -141,6 +141,16 @@ If the supervisor and its `stet-exec` trackers all get SIGKILL together, what th
 started runs on. That includes a saw whose script didn't `exec` it. Only something outside can
 prevent this, such as a service manager that kills the whole control group.
 
+**Where it can't tell a neighbor from a stray, it kills both.** A neighbor is a program, such as an
+operator's panel, that a script launched before it became the supervisor by `exec`. One that has gone
+into the background is safe once the supervisor has looked, which it does ten times a second. But
+it's killed if it goes there:
+- just as a tracker is killed, or ends after killing helpers that outlived their program by 0.5 s.
+- after a warning of a stray, until that stray has died and another process has then exited.
+
+The log then says `killing process 1234, which may not be one that it started`. To rule this out,
+start the supervisor without `exec`, and not as a container's first process.
+
 ## What's proved
 The proofs cover the supervisor's parts, one at a time. **That a command's answer is true from end
 to end is only tested,** since these jobs lie between the parts:

@@ -3,7 +3,7 @@ import exec { Orphan, Script, ScriptStep }
 import io
 import json
 import time
-import unix
+import unix { ProcessControl }
 import server/scenarios {
   CommandResult, HostProcess, main_host, run_command, start_command, wait, write_file,
 }
@@ -335,9 +335,12 @@ test "only one supervisor at a time can use a folder" {
   })
 }
 
-// The next exit will leave a stray, as when a tracker is killed.
-fn leave_stray(can_be_killed: Bool) {
-  Exec.orphans.push(Orphan { pid: 7777, is_running: true })
+// Plays the killing of a process's tracker, which leaves its program and a helper as orphans.
+fn leave_stray(name: Str, can_be_killed: Bool) {
+  start = started_names().find_last_where(started => started == name) else panic("it never started")
+  pid = Set.of(Exec.pid.calls.filter_map(call => call.result)).keys()[start]
+  Exec.orphans.extend([Orphan { pid }, Orphan { pid: 7777, is_running: true }])
+  _ = main_host().run_function(() => ProcessControl.signal(pid, :kill))
   if can_be_killed { return }
 
   // It's tried every millisecond, for 200 ms.
@@ -346,14 +349,14 @@ fn leave_stray(can_be_killed: Bool) {
 
 test "a stray that can't be killed is logged, and doesn't keep the saw from being stopped" {
   in_shop(() => {
-    register_once("coolant", crashes_after(5))
     supervisor = start_command("shop")
-    wait(5s)
-    leave_stray(can_be_killed: false)
-    wait(750ms)  // That's 0.25 s after the crash.
-    expect Exec.signals == [:term]
+    wait(5550ms)
+    leave_stray("coolant", can_be_killed: false)
+    wait(250ms)
+    expect Exec.signals == [:kill, :term]  // The first is this test's.
     expect log_of(supervisor, from: 5s) == [
-      "5.7s coolant: exited with code 3",
+      "5.5s coolant: killing process 7777, which may not be one that it started",
+      "5.7s coolant: ended by signal 9",
       "5.7s coolant: may have left something running that can't be killed",
       "5.7s saw: stopping, because it depends on coolant, which failed",
       "5.7s saw: ended by signal 15",
@@ -374,13 +377,18 @@ test "the last line tells of a stray at any exit, and the exit code doesn't" {
   gives_up = each(true, false)
   in_shop(() => {
     register_once("dust", crashes_after(5))
+    register("coolant", Script { ..beats(300), ignores_signals: is_during_shutdown })
     if gives_up { register("dust", crashes_after(1)) }
     supervisor = start_command("shop")
-    wait(5s)
-    if not is_during_shutdown { leave_stray(can_be_killed) }
+    wait(5050ms)
+    if not is_during_shutdown { leave_stray("dust", can_be_killed) }
     wait(1m)
-    if is_during_shutdown { leave_stray(can_be_killed) }
     supervisor.signal(:term)
+    if is_during_shutdown {
+      wait(150ms)
+      leave_stray("coolant", can_be_killed)
+    }
+
     expect supervisor.wait_for_exit(1s) == Int(gives_up)
 
     log = supervisor.stdout()
@@ -515,15 +523,17 @@ test "a supervisor that can't read its saved holds starts nothing" {
 test "a hold fails after a warning of a stray, but takes effect and is saved" {
   is_from_the_hold = each(true, false)
   in_shop(() => {
-    if not is_from_the_hold { register_once("coolant", crashes_after(5)) }
+    register("saw", Script { ..beats(300), ignores_signals: is_from_the_hold })
     supervisor = start_command("shop")
-    wait(5s)
-    leave_stray(can_be_killed: false)
+    wait(5050ms)
+    if not is_from_the_hold { leave_stray("coolant", can_be_killed: false) }
     wait(10s)
-    expect run_command("shop --hold saw") == CommandResult {
-      exit_code: 2,
-      stderr: "supervisor: the hold of saw failed: it's in effect, but something may still be running\n",
-    }
+    hold = start_command("shop --hold saw")
+    wait(150ms)
+    if is_from_the_hold { leave_stray("saw", can_be_killed: false) }
+    expect hold.wait_for_exit(1s) == 2 and hold.stdout() == ""
+    expect hold.stderr()
+      == "supervisor: the hold of saw failed: it's in effect, but something may still be running\n"
 
     expect run_command("shop --status").stdout.contains("saw: down, held\n")
     supervisor.signal(:term)

@@ -12,7 +12,7 @@ import ./journal
 import ./orders { Order, Orders, Ticket }
 import ./plan { Id, Plan }
 import ./status { Snapshot }
-import ./strays { Strays }
+import ./strays { Program, Strays }
 import ./supervisor { Action, Refusal, Step, StopReason, Supervisor }
 
 const heartbeat_line = "heartbeat"
@@ -21,7 +21,7 @@ const heartbeat_line = "heartbeat"
 // `dating_error` means that it counts from when it's read, unless the supervisor was held up.
 const longest_wait = 100ms
 
-// Looking for exits takes a while, so between two looks there's this long for each process.
+// A look around takes a while, so between two looks there's this long for each process.
 const look_interval = 100us
 
 pub type Outcome = clean | gave_up
@@ -31,6 +31,8 @@ type Runner {
   supervisor: Supervisor,
   children: children.Children<Id>,
   strays: Strays,
+  // Each process's latest program, unless that couldn't be started.
+  programs: List<Program?>,
   // Splits each process's standard output into lines.
   outputs: List<streams.LineReader>,
   // All that was sent before this has been read.
@@ -122,6 +124,7 @@ pub fn run(
     orders.wait_for_order,
     orders.Board.reply,
     orders.Board.close,
+    Strays.note_neighbors,
     Strays.kill_all,
   ]
 
@@ -160,7 +163,7 @@ pub fn run(
   // No step is chosen, and no order obeyed, on news that leaves out an exit with helpers.
   claim before Supervisor.next_step(_, _) { has_looked_since_listening() }
   claim before Runner.obey(_, _, _) { has_looked_since_listening() }
-  claim never uses Supervisor.note_quit except [Runner.look_for_quits]
+  claim never uses Supervisor.note_quit except [Runner.look_around]
 
   claim never uses Supervisor.note_exit except [Runner.handle_exit]
   claim never uses Supervisor.shut_down except [Runner.listen]
@@ -207,6 +210,7 @@ pub fn run(
     supervisor: Supervisor.new(plan, saved_holds, Clock.monotonic()),
     children: children.Children<Id>.new(max_queued_bytes: 0),
     strays,
+    programs: List.filled(plan.entries.size, none),
     outputs: List.filled_by(plan.entries.size, _ => new_line_reader()),
     read_until: Clock.monotonic(),
     next_look: Clock.monotonic(),
@@ -231,7 +235,7 @@ pub fn run(
     }
 
     runner.read_until = now
-    runner.look_for_quits()
+    runner.look_around()
 
     // There's at most one order too, so that no crowd of commands can hold up a stop.
     if Orders.next() is some((ticket, order)) { runner.obey(ticket, order) }
@@ -291,42 +295,55 @@ fn Runner.listen(edit self, signals: sockets.SignalQueue, time: Duration) {
 
     match take event {
       :output(id, bytes) => @handle_output(id, bytes)
-      :exited(id, result) => @handle_exit(id, result.status)
+      :exited(id, result) => @handle_exit(id, result)
       :error(_, _) | :writable(_) => panic("only a child's output is a pipe")
     }
   }
 }
 
-// An exit is only reported once the process's helpers have gone too, which can take a second.
-fn Runner.look_for_quits(edit self) {
+// Looks for what no event tells of. An exit is only reported once the process's helpers have gone
+// too, which can take a second, and an orphan isn't reported at all.
+fn Runner.look_around(edit self) {
   claim before Supervisor.note_quit(_, id, _) {
-    last children.Children<Id>.child(_, key) returned some(_)
-      and key == id
-      and last has_quit returned true
+    last Machine.process(pid) returned :failed(:missing) and (old @programs)[id]?.pid == pid
   }
 
-  claim after has_quit(_) returned true { Supervisor.note_quit called }
+  claim after is_hidden(_) returned false { Supervisor.note_quit called }
   claim @supervisor.has_given_up() == (old @supervisor).has_given_up()
   claim @has_warned == old @has_warned
 
   now = Clock.monotonic()
   if now < @next_look { return }
-  @next_look = now + look_interval * @outputs.size
-  for id in 0..@outputs.size {
-    child = @children.child(id) else continue
-    if has_quit(Exec.pid(child)) {
-      @supervisor.note_quit(id, now)
-      @log_new_hold(id)
+  @next_look = now + look_interval * @programs.size
+  for id in 0..@programs.size {
+    if @supervisor.phase(id) is :killed or not @supervisor.phase(id).is_running() { continue }
+    program = @programs[id] else continue
+    match Machine.process(program.pid) {
+      :ok(_) => @programs[id] = Program { ..program, seen_alive: now }
+      :failed(:missing) if not is_hidden(program.pid) => {
+        @supervisor.note_quit(id, now)
+        @log_new_hold(id)
+      }
+      :failed(_) => {}
     }
   }
+
+  @strays.note_neighbors(() => are_all_tracked(@supervisor, @children))
 }
 
-// A process is also missing if /proc hides it, and the second call then fails. That never waits,
-// since no process has a start time of 0.
-fn has_quit(pid: Int) -> Bool {
-  pid > 0
-    and Machine.process(pid) is :failed(:missing)
-    and ProcessControl.wait_for_exit(pid, start_time: 0) is :exited
+// Whether a process that's missing from /proc may be there all the same. This never waits, since no
+// process has a start time of 0.
+fn is_hidden(pid: Int) -> Bool {
+  ProcessControl.wait_for_exit(pid, start_time: 0) is not :exited
+}
+
+fn are_all_tracked(supervisor: Supervisor, trackers: children.Children<Id>) -> Bool {
+  for id, state in supervisor.states {
+    is_tracked = trackers.child(id) is some(child) and not Exec.has_ended(child)
+    if state.phase.is_running() and not is_tracked { return false }
+  }
+
+  true
 }
 
 fn Runner.obey(edit self, ticket: Ticket, order: Order) {
@@ -480,21 +497,28 @@ fn has_heartbeat(edit lines: streams.LineReader, take chunk: List<u8>) -> Bool {
   }
 }
 
-fn Runner.handle_exit(edit self, id: Id, status: exec.ExitStatus) {
+fn Runner.handle_exit(edit self, id: Id, ending: exec.RunResult) {
   claim Supervisor.note_exit.calls.size == 1
   claim before Supervisor.note_exit(_, gone, now) {
     gone == id and last Clock.monotonic returned time and time == now
   }
 
-  claim before Supervisor.note_exit(_, _, _) { Strays.kill_all returned _ }
+  claim before Supervisor.note_exit(_, _, _) {
+    Strays.kill_all returned _ or Strays.are_possible returned false or (old @programs)[id] is none
+  }
 
   // The log says so if a stray may be left, and only then.
   claim Runner.log(id: id, message: "may have left something running that can't be killed") called
     == may_have_left_strays()
 
-  is_clean = @strays.kill_all()
+  name = @name(id)
+  may_have_strays = @programs[id] is some(program) and @strays.are_possible(program, ending)
+  is_clean = not may_have_strays or @strays.kill_all(pid => {
+    journal.line("{name}: killing process {pid}, which may not be one that it started")
+  })
+
   @supervisor.note_exit(id, Clock.monotonic())
-  @log(id, describe_exit(status))
+  @log(id, describe_exit(ending.status))
   if not is_clean {
     @has_warned = true
     @log(id, "may have left something running that can't be killed")
@@ -592,7 +616,14 @@ fn Runner.start(edit self, id: Id) {
   }
 
   @outputs[id] = new_line_reader()
+  seen_alive = Clock.monotonic()
   child = exec.start(exec.any_program("/bin/sh", words), options)
+  @programs[id] = if child is :started(started) {
+    Program { pid: Exec.pid(started), seen_alive }
+  } else {
+    none
+  }
+
   if not @children.add(id, child, stop: exec.StopOptions { read_after: 0s }) {
     panic("the Supervisor only starts a process that's down")
   }

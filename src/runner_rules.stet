@@ -24,7 +24,7 @@ spec fn has_listened_since_choosing() -> Bool {
 }
 
 spec fn has_looked_since_listening() -> Bool {
-  after Runner.listen(_, _, _) returned _ { Runner.look_for_quits returned _ }
+  after Runner.listen(_, _, _) returned _ { Runner.look_around returned _ }
 }
 
 spec fn was_each_event_handled() -> Bool {

@@ -1,5 +1,9 @@
-// Each child has a process above it, named stet-exec, that ends all that the child started. If that
-// is killed, they run on as strays, and one may be the saw. This adopts them, and kills them.
+// Each child has a tracker above it, named stet-exec, that ends all that the child started. If that
+// is killed, or gives up, they run on as strays, and one may be the saw. This adopts them, and
+// kills them.
+//
+// It can't help adopting neighbors too, such as what a script started before it became the
+// supervisor. Nothing says whose an orphan is, but no stray gets past a tracker that's still there.
 import error
 import exec
 import tasks
@@ -7,45 +11,94 @@ import tasks
 // Nothing is watched while strays are dying, so one that can't be killed is soon given up on.
 const time_to_die = 200ms
 
+// A tracker gives up on what it has been killing for a second, and it reports that like any exit.
+const tracker_patience = 500ms
+
+// An id stays in these until it's reaped, so it can't be used again meanwhile.
 pub type Strays {
-  // Those that were given up on, and any children that this program began with, such as a logger
-  // that a script started before its `exec`. They're never reaped, so their ids aren't used again.
-  spared: List<Int>,
+  neighbors: Set<Int>,
+  // Those that were given up on.
+  undying: Set<Int> = Set(),
+}
+
+// What a tracker was started for.
+pub data Program {
+  pid: Int,
+  // Its tracker hadn't begun to kill anything by then.
+  seen_alive: MonotonicTime,
 }
 
 // Call this before starting anything.
 pub fn Strays.adopt() -> Strays {
   if Exec.adopt_orphans() is :failed(e) { fail error.other("{e}") }
   match Exec.adopted() {
-    :ok(spared) => Strays { spared }
+    :ok(neighbors) => Strays { neighbors: Set.of(neighbors) }
     :failed(e) => fail error.other("{e}")
   }
 }
 
-// Kills each stray, and the orphans that it leaves in turn. Returns whether they've all gone.
-pub fn Strays.kill_all(edit self) -> Bool {
+// Takes the orphans for neighbors, if no stray can be among them. `are_all_tracked` is asked once
+// they've been listed.
+pub fn Strays.note_neighbors(edit self, are_all_tracked: fn() -> Bool) {
+  (running, dead) = orphans() else return
+  if dead.is_empty() and running.all(pid => @neighbors.has(pid)) { return }
+  if @undying.is_empty() and are_all_tracked() {
+    @neighbors = Set.of(running.filter(pid => not dead.has(pid)))
+    for pid in dead { reap(pid) }
+  }
+}
+
+// Whether there may be strays, now that this program's tracker has ended.
+pub fn Strays.are_possible(self, program: Program, ending: exec.RunResult) -> Bool {
+  (running, dead) = orphans() else return true
+
+  // A tracker reaps its program last of all, so one that was killed leaves it as an orphan.
+  was_killed = running.has(program.pid) or dead.has(program.pid)
+  may_have_given_up =
+    not ending.complete and Clock.monotonic() - program.seen_alive >= tracker_patience
+  was_killed or may_have_given_up or not @undying.is_empty()
+}
+
+// Kills each orphan that isn't known to be a neighbor, and those that it leaves in turn. Each is
+// passed to `announce` first. Returns whether they've all gone.
+pub fn Strays.kill_all(edit self, announce: fn(Int)) -> Bool {
   deadline = Clock.monotonic() + time_to_die
+  var announced = Set<Int>()
   loop {
-    :ok(adopted) = Exec.adopted() else return false
-    running = adopted.filter(pid => not @spared.has(pid))
-    for pid in running { _ = Exec.signal_adopted(pid, :kill) }
+    (adopted, unreaped) = orphans() else return false
+    running = adopted.filter(pid => not @neighbors.has(pid) and not @undying.has(pid))
+    for pid in running {
+      if announced.add(pid) { announce(pid) }
+      _ = Exec.signal_adopted(pid, :kill)
+    }
 
     // One that has just died may have left orphans since they were listed.
-    :ok(unreaped) = Exec.unreaped() else return false
-    dead = unreaped.filter(pid => not @spared.has(pid))
+    dead = unreaped.filter(pid => not @neighbors.has(pid))
     for pid in dead {
-      if Exec.take_adopted(pid) is :ok(child) {
-        _ = tasks.limit_waits(time_to_die, () => exec.wait_for_end(child))
-      }
+      reap(pid)
+      @undying.swap_remove(pid)
     }
 
     if running.is_empty() and dead.is_empty() { return true }
 
     if Clock.monotonic() >= deadline {
-      @spared.extend(running)
+      @undying.extend(running.filter(pid => not dead.has(pid)))
       return false
     }
 
     _ = tasks.sleep(1ms)
+  }
+}
+
+// Lists those that are running, and then those that have died. One may be in both.
+fn orphans() -> (List<Int>, List<Int>)? {
+  :ok(running) = Exec.adopted() else return none
+  :ok(dead) = Exec.unreaped() else return none
+  (running, dead)
+}
+
+fn reap(pid: Int) {
+  if Exec.take_adopted(pid) is :ok(child) {
+    _ = tasks.limit_waits(time_to_die, () => exec.wait_for_end(child))
   }
 }

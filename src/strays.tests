@@ -12,7 +12,7 @@ test "a stray that can't be killed holds things up only briefly, and only once" 
   for _ in 0..=time_to_die.ms() { Exec.signal_adopted.answer_next(:failed(:denied)) }
 
   began = Clock.monotonic()
-  expect not strays.kill_all()
-  expect strays.kill_all()
+  expect not strays.kill_all(_ => {})
+  expect strays.kill_all(_ => {})
   expect Clock.monotonic() - began < 250ms
 }
