@@ -352,14 +352,16 @@ test "a stray that can't be killed is logged, and doesn't keep the saw from bein
     supervisor = start_command("shop")
     wait(5550ms)
     leave_stray("coolant", can_be_killed: false)
-    wait(250ms)
+    wait(20ms)
     expect Exec.signals == [:kill, :term]  // The first is this test's.
+    expect run_command("shop --status").stdout.starts_with("coolant: stopping\n")
+    wait(230ms)
     expect log_of(supervisor, from: 5s) == [
+      "5.5s coolant: ended by signal 9",
       "5.5s coolant: killing process 7777, which may not be one that it started",
-      "5.7s coolant: ended by signal 9",
+      "5.5s saw: stopping, because it depends on coolant, which failed",
+      "5.5s saw: ended by signal 15",
       "5.7s coolant: may have left something running that can't be killed",
-      "5.7s saw: stopping, because it depends on coolant, which failed",
-      "5.7s saw: ended by signal 15",
     ]
 
     wait(1m)
