@@ -73,7 +73,7 @@
   may not be able to kill them.
 - Each process has a `stet-exec` above it. Killing that counts as the process's exit, and the
   supervisor kills what it leaves. If that won't die within 0.2 s, the log says so and it carries
-  on.
+  on. Otherwise a helper has 1.2 s to die before that warning.
 - The supervisor adopts the orphans of whatever was launched before its `exec`. It leaves them
   running, and reaps those that end.
 - Supervision never waits for the log. Unread lines are kept in memory, and get 5 seconds after a

@@ -343,7 +343,7 @@ fn leave_stray(name: Str, can_be_killed: Bool) {
   _ = main_host().run_function(() => ProcessControl.signal(pid, :kill))
   if can_be_killed { return }
 
-  // It's tried every millisecond, for 200 ms.
+  // It's tried in every round for 200 ms, which is fewer times than this.
   for _ in 0..=200 { Exec.signal_adopted.answer_next(:failed(:denied)) }
 }
 

@@ -21,6 +21,9 @@ const heartbeat_line = "heartbeat"
 // `dating_error` means that it counts from when it's read, unless the supervisor was held up.
 const longest_wait = 100ms
 
+// No event tells of a stray's death.
+const wait_for_strays = 5ms
+
 // A look around takes a while, so between two looks there's this long for each process.
 const look_interval = 100us
 
@@ -33,6 +36,9 @@ type Runner {
   strays: Strays,
   // Each process's latest program, unless that couldn't be started.
   programs: List<Program?>,
+  // The processes that have exited, and whose strays have until the deadline to die.
+  leaving: List<Id> = [],
+  strays_deadline: MonotonicTime = MonotonicTime.distant_future(),
   // Splits each process's standard output into lines.
   outputs: List<streams.LineReader>,
   // All that was sent before this has been read.
@@ -104,17 +110,20 @@ pub fn run(
   }
 
   // It waits only when no step is due, and then no later than the Supervisor's wake time.
-  claim before Runner.listen(_, _, time) {
+  claim before Runner.listen(listener, _, time) {
     time == 0s
       or (last Supervisor.next_step(_, asked_at) returned none
         and last Supervisor.wake_time(_, now) returned wake
         and now == asked_at
-        and time == min(wake - now, longest_wait))
+        and time == min(
+          wake - now,
+          if listener.leaving.is_empty() { longest_wait } else { wait_for_strays },
+        ))
   }
 
-  // Its only other waits are for a start and for strays. Adding a child, logging and replying to an
-  // order don't wait.
-  claim never uses Timer except [Strays.kill_all]
+  // Its only other waits are for a start and to reap an orphan that has died. Adding a child,
+  // logging and replying to an order don't wait.
+  claim never uses Timer
   claim never uses tasks except [
     tasks.race,
     children.Children.wait,
@@ -165,7 +174,8 @@ pub fn run(
   claim before Runner.obey(_, _, _) { has_looked_since_listening() }
   claim never uses Supervisor.note_quit except [Runner.look_around]
 
-  claim never uses Supervisor.note_exit except [Runner.handle_exit]
+  claim never uses Supervisor.note_exit except [Runner.handle_exit, Runner.kill_strays]
+  claim never uses Supervisor.note_strays except [Runner.handle_exit]
   claim never uses Supervisor.shut_down except [Runner.listen]
 
   // Nothing is held, released or restarted but by an order, and each has a round of its own.
@@ -231,10 +241,12 @@ pub fn run(
       runner.perform(step)
       runner.listen(signals, 0s)
     } else {
-      runner.listen(signals, min(runner.supervisor.wake_time(now) - now, longest_wait))
+      limit = if runner.leaving.is_empty() { longest_wait } else { wait_for_strays }
+      runner.listen(signals, min(runner.supervisor.wake_time(now) - now, limit))
     }
 
     runner.read_until = now
+    runner.kill_strays()
     runner.look_around()
 
     // There's at most one order too, so that no crowd of commands can hold up a stop.
@@ -273,7 +285,7 @@ fn Runner.listen(edit self, signals: sockets.SignalQueue, time: Duration) {
   claim sockets.SignalQueue.next.calls.size == 1
   claim children.Children.wait.calls.size == 1
   claim @supervisor.has_given_up() == (old @supervisor).has_given_up()
-  claim @has_warned == (old @has_warned or may_have_left_strays())
+  claim @has_warned == old @has_warned
 
   // No event is left unread, and none is dropped.
   claim last children.Children<Id>.next returned none
@@ -291,7 +303,7 @@ fn Runner.listen(edit self, signals: sockets.SignalQueue, time: Duration) {
   while @children.next() is some(event) {
     invariant @supervisor.is_shutting_down
       == ((old @supervisor).is_shutting_down or was_asked_to_stop())
-    invariant @has_warned == (old @has_warned or may_have_left_strays())
+    invariant @has_warned == old @has_warned
 
     match take event {
       :output(id, bytes) => @handle_output(id, bytes)
@@ -498,38 +510,61 @@ fn has_heartbeat(edit lines: streams.LineReader, take chunk: List<u8>) -> Bool {
 }
 
 fn Runner.handle_exit(edit self, id: Id, ending: exec.RunResult) {
-  claim Supervisor.note_exit.calls.size == 1
+  // The exit counts at once, but the process has only gone if it can have left no stray.
+  claim Supervisor.note_exit.calls.size + Supervisor.note_strays.calls.size == 1
   claim before Supervisor.note_exit(_, gone, now) {
-    gone == id and last Clock.monotonic returned time and time == now
+    gone == id
+      and last Clock.monotonic returned time
+      and time == now
+      and (Strays.are_possible returned false or (old @programs)[id] is none)
   }
 
-  claim before Supervisor.note_exit(_, _, _) {
-    Strays.kill_all returned _ or Strays.are_possible returned false or (old @programs)[id] is none
+  claim before Supervisor.note_strays(_, exited) { exited == id }
+  claim @leaving == if Supervisor.note_strays called { old @leaving + [id] } else { old @leaving }
+
+  if @programs[id] is some(program) and @strays.are_possible(program, ending) {
+    @supervisor.note_strays(id)
+    @leaving.push(id)
+    @strays_deadline = Clock.monotonic() + strays.time_to_die
+  } else {
+    @supervisor.note_exit(id, Clock.monotonic())
   }
 
-  // The log says so if a stray may be left, and only then.
-  claim Runner.log(id: id, message: "may have left something running that can't be killed") called
-    == may_have_left_strays()
-
-  name = @name(id)
-  may_have_strays = @programs[id] is some(program) and @strays.are_possible(program, ending)
-  is_clean = not may_have_strays or @strays.kill_all(pid => {
-    journal.line("{name}: killing process {pid}, which may not be one that it started")
-  })
-
-  @supervisor.note_exit(id, Clock.monotonic())
   @log(id, describe_exit(ending.status))
-  if not is_clean {
-    @has_warned = true
-    @log(id, "may have left something running that can't be killed")
-  }
-
   @log_new_hold(id)
 }
 
-fn describe_exit(status: exec.ExitStatus) -> LogLine {
-  claim result != "may have left something running that can't be killed"
+// Nothing says which process left a stray, so all those that may have wait for all the strays.
+fn Runner.kill_strays(edit self) {
+  claim before Supervisor.note_exit(_, gone, now) {
+    (old @leaving).has(gone)
+      and Strays.kill_all returned :gone | :given_up
+      and last Clock.monotonic returned time
+      and time == now
+  }
 
+  // The log says so if a stray may be left, and only then.
+  claim Runner.log(message: "may have left something running that can't be killed") called
+    == may_have_left_strays()
+  claim @has_warned == (old @has_warned or may_have_left_strays())
+  claim @supervisor.has_given_up() == (old @supervisor).has_given_up()
+
+  name = @name(@leaving.last() else return)
+  fate = @strays.kill_all(@strays_deadline, pid => {
+    journal.line("{name}: killing process {pid}, which may not be one that it started")
+  })
+
+  if fate is :dying { return }
+  if fate is :given_up { @has_warned = true }
+  for id in replace(edit @leaving, []) {
+    @supervisor.note_exit(id, Clock.monotonic())
+    if fate is :given_up {
+      @log(id, "may have left something running that can't be killed")
+    }
+  }
+}
+
+fn describe_exit(status: exec.ExitStatus) -> LogLine {
   match status {
     :exited(126) => "exited with code 126, which usually means that its program can't be run"
     :exited(127) => "exited with code 127, which usually means that its program is missing"

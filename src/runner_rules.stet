@@ -58,4 +58,4 @@ spec fn has_chosen_since_obeying() -> Bool {
   after Runner.obey(_, _, _) returned _ { Supervisor.next_step returned _ }
 }
 
-spec fn may_have_left_strays() -> Bool { Strays.kill_all returned false }
+spec fn may_have_left_strays() -> Bool { Strays.kill_all returned :given_up }

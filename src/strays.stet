@@ -8,8 +8,8 @@ import error
 import exec
 import tasks
 
-// Nothing is watched while strays are dying, so one that can't be killed is soon given up on.
-const time_to_die = 200ms
+// A process hasn't gone while its strays are dying, so one that can't be killed is given up on.
+pub const time_to_die = 200ms
 
 // A tracker gives up on what it has been killing for a second, and it reports that like any exit.
 const tracker_patience = 500ms
@@ -17,6 +17,7 @@ const tracker_patience = 500ms
 // An id stays in these until it's reaped, so it can't be used again meanwhile.
 pub type Strays {
   neighbors: Set<Int>,
+  announced: Set<Int> = Set(),
   // Those that were given up on.
   undying: Set<Int> = Set(),
 }
@@ -59,35 +60,30 @@ pub fn Strays.are_possible(self, program: Program, ending: exec.RunResult) -> Bo
   was_killed or may_have_given_up or not @undying.is_empty()
 }
 
-// Kills each orphan that isn't known to be a neighbor, and those that it leaves in turn. Each is
-// passed to `announce` first. Returns whether they've all gone.
-pub fn Strays.kill_all(edit self, announce: fn(Int)) -> Bool {
-  deadline = Clock.monotonic() + time_to_die
-  var announced = Set<Int>()
-  loop {
-    (adopted, unreaped) = orphans() else return false
-    running = adopted.filter(pid => not @neighbors.has(pid) and not @undying.has(pid))
-    for pid in running {
-      if announced.add(pid) { announce(pid) }
-      _ = Exec.signal_adopted(pid, :kill)
-    }
+pub type Fate = gone | dying | given_up
 
-    // One that has just died may have left orphans since they were listed.
-    dead = unreaped.filter(pid => not @neighbors.has(pid))
-    for pid in dead {
-      reap(pid)
-      @undying.swap_remove(pid)
-    }
-
-    if running.is_empty() and dead.is_empty() { return true }
-
-    if Clock.monotonic() >= deadline {
-      @undying.extend(running.filter(pid => not dead.has(pid)))
-      return false
-    }
-
-    _ = tasks.sleep(1ms)
+// Kills each orphan that isn't known to be a neighbor, after passing it to `announce`. They may
+// leave orphans in turn, so call this again for as long as they're dying.
+pub fn Strays.kill_all(edit self, deadline: MonotonicTime, announce: fn(Int)) -> Fate {
+  (adopted, unreaped) = orphans() else return :given_up
+  running = adopted.filter(pid => not @neighbors.has(pid) and not @undying.has(pid))
+  for pid in running {
+    if @announced.add(pid) { announce(pid) }
+    _ = Exec.signal_adopted(pid, :kill)
   }
+
+  // One that has just died may have left orphans since they were listed.
+  dead = unreaped.filter(pid => not @neighbors.has(pid))
+  for pid in dead {
+    reap(pid)
+    @announced.swap_remove(pid)
+    @undying.swap_remove(pid)
+  }
+
+  if running.is_empty() and dead.is_empty() { return :gone }
+  if Clock.monotonic() < deadline { return :dying }
+  @undying.extend(running.filter(pid => not dead.has(pid)))
+  :given_up
 }
 
 // Lists those that are running, and then those that have died. One may be in both.

@@ -200,6 +200,24 @@ pub fn Supervisor.note_quit(edit self, id: Id, now: MonotonicTime) {
   @states[id].phase = :stopping(now + @plan.entries[id].grace_period)
 }
 
+// Notes that a process has exited, but that strays of its own may be left, which are being killed.
+pub fn Supervisor.note_strays(edit self, id: Id) {
+  require @phase(id).is_running()
+  spec was = (old @states)[id]
+  claim @states[id] == State {
+    ..was,
+    phase: :killed,
+    has_failed: was.has_failed or was.phase is :starting(_) | :healthy(_),
+    is_held: was.is_held or @plan.entries[id].manual_start,
+  }
+
+  claim changes_only(old self, self, id)
+
+  if @phase(id) is :starting(_) | :healthy(_) { @states[id].has_failed = true }
+  if @plan.entries[id].manual_start { @states[id].is_held = true }
+  @states[id].phase = :killed
+}
+
 // Notes that a process has gone, or couldn't be started.
 pub fn Supervisor.note_exit(edit self, id: Id, now: MonotonicTime) {
   require @phase(id).is_running()
