@@ -50,9 +50,12 @@ class Shop:
         prefix="the shop's $1 ",
         heartbeat_timeout=HEARTBEAT_TIMEOUT,
         manual_start=None,
+        is_link=False,
         **traits,
     ):
         self.folder = Path(tempfile.mkdtemp(prefix=prefix, dir="."))
+        if is_link:
+            self.folder.symlink_to(self.folder.rename(f"{self.folder}.real").name)
         names = [name for name in DEPENDS_ON if name != "feeder" or name == stuck]
         processes = [
             {
