@@ -42,6 +42,9 @@
     and the log says so.
 19. Renaming a process doesn't lift its hold: while a saved hold names no process, a supervisor
     starts nothing.
+20. Replacing the folder doesn't let a held saw run. The supervisor shuts down, and until its
+    processes have gone, no hold at that path succeeds, no status is false, and no second supervisor
+    starts. README.md gives the limits.
 
 ## Other rules
 - Any exit that wasn't asked for is a failure, even with code 0. So is a program that won't start.
@@ -80,6 +83,12 @@
   shutdown. Lines that can't be written, as on a full disk, are lost. If the log's disk is stuck, a
   shutdown stops every process on time, but the supervisor's own exit waits for the disk.
 - The supervisor reads processes.json once, as it starts.
+- Its folder also counts as moved if the path is denied to it, or has become a loop of links. An
+  error from the disk doesn't count. Moving it back doesn't call the shutdown off, and a move during
+  a shutdown isn't logged.
+- After a move, a hold that still reaches the supervisor takes effect but fails, and a release is
+  refused. If it can't add its holds to the new folder's, it says so on standard error as it exits.
+- A stuck disk under the folder holds up the supervisor's exit by 0.2 s, or by 5 s after a move.
 - A process that fails while it's waiting for its turn to stop for a hold or a `--restart` has
   failed as usual. The `--restart` carries on, unless that process has no restarts left.
 - A release doesn't skip `restart_delay`. A `manual_start` process's is refused until its delay is

@@ -82,6 +82,23 @@ command returns at its first heartbeat. **The saw then starts by itself,** unles
 `manual_start`. Interrupting the command doesn't call the restart off. `processes.json` isn't read
 again, so put the new program where the old one was.
 
+## Replacing the folder
+Files inside the folder can be replaced while the shop runs. But if the path that the supervisor was
+given no longer leads to its folder, as when a copy is swapped in or a link is pointed elsewhere, it
+logs `shutting down, because its folder was moved or replaced`, and shuts down as usual.
+
+Until its processes have gone, it locks whatever folder is at that path. So a second supervisor
+starts nothing, and a command waits for the shutdown, or fails after 5 seconds. It also adds its
+holds to that folder's, in case the copy is older than they are.
+
+- **The first 0.1 s after a swap isn't covered, so wait a second before you give a command.** In that
+  moment a command finds no supervisor, and may say `held` or `down` of a saw that's running, and a
+  second supervisor can start. It lasts longer while the disk is stuck or the supervisor is suspended.
+- A folder that's put there when no supervisor is running has only its own holds. That includes one
+  that comes after this shutdown has finished. Copy `holds.json` last, and check the status.
+- A relative path is followed from the folder that the supervisor was started in, wherever that goes.
+  So `.` always leads to its folder, and that swap isn't noticed. Give the whole path.
+
 ## The commands
 | Option | What it does |
 |-|-|

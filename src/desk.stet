@@ -5,6 +5,7 @@ import net
 import sockets { Sockets }
 import tasks
 import ./holds
+import ./home { Home }
 import ./ledger
 import ./orders { Orders, Ticket }
 import ./passes { Pass }
@@ -19,11 +20,12 @@ const max_clients = 256
 // A request has only a verb and two numbers.
 const max_request_bytes = 64
 
-data Desk { folder: Path, plan: Plan }
+data Desk { home: Home, plan: Plan }
 
 // Returns once the event loop has ended, and each request that was taken has been answered.
-pub fn serve(folder: Path, plan: Plan) {
+pub fn serve(home: Home, plan: Plan) {
   claim never uses files except [
+    Home.has_moved,
     holds.save,
     holds.save_without,
     holds.put_back,
@@ -31,12 +33,14 @@ pub fn serve(folder: Path, plan: Plan) {
     passes.was_shown,
   ]
 
-  listener = open(folder) catch e {
-    Log.line("supervisor: commands won't work, since there's no socket in {folder.display()}: {e}")
+  listener = open(home.path) catch e {
+    Log.line(
+      "supervisor: commands won't work, since there's no socket in {home.path.display()}: {e}"
+    )
     return
   }
 
-  desk = Desk { folder, plan }
+  desk = Desk { home, plan }
   tasks.cancel_when(
     () => tasks.workers(max_clients, () => listener.next_client(), client => desk.attend(client)),
     () => orders.wait_for_close(),
@@ -96,7 +100,7 @@ fn Desk.answer(
     order is :look or take_request(deadline: greeted + request.time_left) returned true
   }
 
-  if demanded is some(pass) and not passes.was_shown(@folder, pass) {
+  if demanded is some(pass) and not passes.was_shown(@home.path, pass) {
     return :failed("only a user who may write to the folder can do that")
   }
 
@@ -134,7 +138,7 @@ fn Desk.hold(self, id: Id) -> Answer {
   }
 
   ticket = Orders.post(:hold(id))
-  trouble = ledger.in_turn(() => ledger.save_hold(@folder, @plan.entries[id].name))
+  trouble = ledger.in_turn(() => ledger.save_hold(@home, @plan.entries[id].name))
   some(:held_down(has_warned)) = orders.wait_for_reply(ticket) else return :not_taken
 
   var troubles = List<Text>()
@@ -149,7 +153,7 @@ fn Desk.release(self, id: Id, client: net.Conn) -> Answer {
 
   begun = Orders.post(:begin_release(id))
   refusal = ledger.in_turn(() => {
-    @wait_for_verdict(begun) else ledger.save_release(@folder, @plan.entries[id].name, () => {
+    @wait_for_verdict(begun) else ledger.save_release(@home, @plan.entries[id].name, () => {
       if Net.peek(client) is not :quiet { return "the command has ended" }
       @wait_for_verdict(Orders.post(:finish_release(id, begun)))
     })

@@ -27,16 +27,22 @@ pub fn line(message: LogLine) {
 }
 
 // Writes the log while `work` runs. Returns the work's result, and whether every line was written.
-// Threads can only be started in one place, so this also gives one to `beside`.
-pub fn keep<R: Owned>(work: concurrent fn() -> R, beside: concurrent fn()) -> (R, Bool) {
+// Threads can only be started in one place, so this also gives one to each of the other two.
+pub fn keep<R: Owned>(
+  work: concurrent fn() -> R,
+  second: concurrent fn(),
+  third: concurrent fn(),
+) -> (R, Bool) {
   var is_whole = true
   (_, result) = tasks.race(
     () => {
       // Core 0 is this thread.
-      cores.each(3, core => if core == 1 {
+      cores.each(4, core => if core == 1 {
         write_lines()
       } else if core == 2 {
-        beside()
+        second()
+      } else if core == 3 {
+        third()
       }) catch LinesLost(_) {
         is_whole = false
       }

@@ -2,6 +2,7 @@
 import cores
 import semaphore { Semaphore }
 import ./holds
+import ./home { Home }
 
 pub locked port Ledger = HeldNames { add, remove, all, handle_turn }
 
@@ -30,19 +31,28 @@ pub fn in_turn<R: Owned>(change: fn() -> R) -> R {
   }
 }
 
+// A save goes by the path, so it would replace another folder's holds, and leave this one's.
+const moved = "the supervisor's folder was moved or replaced"
+
 // Returns what went wrong, if anything. The name is then saved along with the next change.
-pub fn save_hold(folder: Path, name: Str) -> Text? {
-  claim if result is none { holds.save returned _ }
+pub fn save_hold(home: Home, name: Str) -> Text? {
+  claim before holds.save(_, _) { last Home.has_moved returned false }
+  claim if result is none {
+    holds.save returned _ and after holds.save(_, _) returned _ { Home.has_moved returned false }
+  }
 
   Ledger.add(name)
   names = Ledger.all()
-  cores.without_blocking(() => holds.save(folder, names)) catch e { return "{e}" }
-  none
+  if home.has_moved() { return moved }
+  cores.without_blocking(() => holds.save(home.path, names)) catch e { return "{e}" }
+  if home.has_moved() { moved } else { none }
 }
 
 // Saves a release, and then has `finish` make it take effect. Each returns why it didn't, if it
 // didn't, and the hold is then still saved.
-pub fn save_release(folder: Path, name: Str, finish: fn() -> Text?) -> Text? {
+pub fn save_release(home: Home, name: Str, finish: fn() -> Text?) -> Text? {
+  if home.has_moved() { return moved }
+  folder = home.path
   names = Ledger.all()
   cores.without_blocking(() => holds.save_without(folder, names, name)) catch e {
     return "it couldn't be saved: {e}"

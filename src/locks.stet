@@ -4,11 +4,17 @@
 import file_details
 import io
 import tasks
+import unix { Metadata }
 
 const retry_delay = 5ms
 const silent_wait = 5s
 
-pub type Locks { folder: io.Lock, file: io.File? }
+pub type Locks { folder: io.Lock, file: io.File?, pub readonly folder_details: Metadata }
+
+fn Locks.new(take folder: io.Lock, take file: io.File?) -> Locks {
+  folder_details = file_details.metadata_of(folder.file)
+  Locks { folder, file, folder_details }
+}
 
 // Returns none if another supervisor has the folder. If only commands do, it waits for them.
 pub fn for_supervisor(folder: Path) -> Locks? {
@@ -28,15 +34,27 @@ pub fn for_supervisor(folder: Path) -> Locks? {
 fn try_exclusive(folder: Path) -> Locks? {
   {
     folder_lock = io.lock("{folder}/", 0s)
-    file = io.open_to_write("{folder}/lock", durable: false)
-    file.lock(0s)
-
-    // Another user's command has to open it. If this fails, that command will say so.
-    let_all_read(file) catch _ {}
-    Locks { folder: folder_lock, file }
+    Locks.new(folder_lock, lock_file(folder))
   } catch io.Error { reason: :busy, .. } {
     none
   }
+}
+
+// Locks a folder that has taken the place of this supervisor's. That may be read-only, or its file
+// may be a hard link to the one that's locked already, so the folder's own lock will do.
+pub fn for_replacement(folder: Path) -> Locks {
+  folder_lock = io.lock("{folder}/", 0s)
+  file: io.File? = lock_file(folder) catch _ { none }
+  Locks.new(folder_lock, file)
+}
+
+fn lock_file(folder: Path) -> io.File {
+  file = io.open_to_write("{folder}/lock", durable: false)
+  file.lock(0s)
+
+  // Another user's command has to open it. If this fails, that command will say so.
+  let_all_read(file) catch _ {}
+  file
 }
 
 fn let_all_read(file: io.File) {
@@ -50,11 +68,11 @@ pub fn for_command(folder: Path) -> Locks? {
 
     // If a command made this file, the supervisor's user might not be able to write it.
     file = io.open("{folder}/lock") catch io.Error { reason: :missing, .. } {
-      return Locks { folder: folder_lock, file: none }
+      return Locks.new(folder_lock, none)
     }
 
     file.lock(0s, shared: true)
-    Locks { folder: folder_lock, file }
+    Locks.new(folder_lock, file)
   } catch io.Error { reason: :busy, .. } {
     none
   }

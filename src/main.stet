@@ -12,9 +12,11 @@ import unix
 import ./commands { Command }
 import ./desk
 import ./holds
+import ./home { Home }
 import ./journal
 import ./ledger { HeldNames, Ledger }
 import ./locks
+import ./lookout
 import ./orders { Board, Orders }
 import ./plan { Plan }
 import ./runner
@@ -114,13 +116,14 @@ fn main() -> u8 {
     }
   }
 
-  // Only the locks and the operator's commands change anything in the folder.
+  // Only the locks, the operator's commands and the lookout change anything in the folder.
   claim never uses files except [
     io.read,
     locks.for_supervisor,
     holds.load,
     commands.run,
     desk.serve,
+    lookout.watch,
     exec.start,
     exec.replace,
   ]
@@ -152,10 +155,8 @@ fn main() -> u8 {
   }
 
   taken = locks.for_supervisor(folder) catch e { return report(e.unquoted()) }
-  if taken is none {
-    return report("another supervisor is using {folder.display()}")
-  }
-
+  some(kept) = taken else return report("another supervisor is using {folder.display()}")
+  home = Home { path: folder, folder: kept.folder_details }
   saved_holds = holds.load_for(folder, processes) catch e { return report("{e}") }
   adopted = Strays.adopt() catch e { return report("can't adopt stray processes: {e}") }
   sockets.receive_signals(runner.caught_signals, signals => {
@@ -164,7 +165,8 @@ fn main() -> u8 {
         Ledger = HeldNames.new(saved_holds) {
       journal.keep(
         () => runner.run(processes, saved_holds, folder, adopted, signals),
-        () => desk.serve(folder, processes),
+        () => desk.serve(home, processes),
+        () => lookout.watch(home),
       )
     }
 

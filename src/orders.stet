@@ -11,6 +11,7 @@ pub type Order =
   | begin_release(Id)
   | finish_release(Id, begun: Ticket)
   | restart(Id)
+  | leave_moved_folder  // This one is the lookout's, and gets no reply.
 
 pub type Reply =
   | seen(Snapshot)

@@ -72,8 +72,8 @@ const shutdown_signals: List<unix.SignalKind> = [
 // Ctrl-Z is caught only to be refused, since it would leave the saw running with nobody watching.
 pub const caught_signals: List<unix.SignalKind> = shutdown_signals + [:tstp]
 
-// Runs the plan's processes, with `folder` as their working folder, until a signal has asked for a
-// shutdown and they've all gone.
+// Runs the plan's processes, with `folder` as their working folder, until a signal or the lookout
+// has asked for a shutdown and they've all gone.
 pub fn run(
   plan: Plan,
   saved_holds: Set<Text>,
@@ -176,7 +176,7 @@ pub fn run(
 
   claim never uses Supervisor.note_exit except [Runner.handle_exit, Runner.kill_strays]
   claim never uses Supervisor.note_strays except [Runner.handle_exit]
-  claim never uses Supervisor.shut_down except [Runner.listen]
+  claim never uses Supervisor.shut_down except [Runner.listen, Runner.obey]
 
   // Nothing is held, released or restarted but by an order, and each has a round of its own.
   claim never uses Supervisor.hold except [Runner.obey]
@@ -291,7 +291,7 @@ fn Runner.listen(edit self, signals: sockets.SignalQueue, time: Duration) {
   claim last children.Children<Id>.next returned none
   claim before children.Children<Id>.next(_) { was_each_event_handled() }
 
-  // Any signal but Ctrl-Z begins a shutdown, and nothing else does.
+  // Any signal but Ctrl-Z begins a shutdown, and nothing else here does.
   claim @supervisor.is_shutting_down == ((old @supervisor).is_shutting_down or was_asked_to_stop())
 
   (_, (_, received)) = tasks.race(
@@ -367,6 +367,8 @@ fn Runner.obey(edit self, ticket: Ticket, order: Order) {
   claim before Supervisor.finish_release(_, id, begun, _) { order == :finish_release(id, begun) }
   claim before Supervisor.begin_restart(_, id, _) { order == :restart(id) }
   claim if order is :hold(id) { Supervisor.hold(id: id) called }
+  claim @supervisor.is_shutting_down
+    == ((old @supervisor).is_shutting_down or order is :leave_moved_folder)
 
   // A restart is waited for, under its own ticket, only if it was accepted.
   claim if order is :restart(id) and Supervisor.begin_restart returned none {
@@ -415,6 +417,7 @@ fn Runner.obey(edit self, ticket: Ticket, order: Order) {
       @log(id, "restarting")
       @awaited_restarts.push((ticket, id))
     }
+    :leave_moved_folder => @shut_down("because its folder was moved or replaced")
   }
 }
 
@@ -463,8 +466,14 @@ fn Runner.reply_to_restarts(edit self) {
 fn Runner.handle_signal(edit self, signal: unix.SignalKind) {
   if signal is :tstp {
     journal.line("refusing to be suspended")
-  } else if not @supervisor.is_shutting_down {
-    journal.line("shutting down, on signal {signal.number}")
+  } else {
+    @shut_down("on signal {signal.number}")
+  }
+}
+
+fn Runner.shut_down(edit self, cause: LogLine) {
+  if not @supervisor.is_shutting_down {
+    journal.line("shutting down, {cause}")
     @supervisor.shut_down()
   }
 }

@@ -93,3 +93,30 @@ test "whenever the folder is replaced, no answer is false and no held saw runs" 
     }
   })
 }
+
+test "a hold that reaches the supervisor at its folder's new path fails, and replaces no holds" {
+  Floor.add_life("coolant", steady(none))
+  in_shop(first => {
+    write_file("new/holds.json", `{"held": ["coolant"]}`)
+    replace_shop("old", gap: 0s)
+    expect run_command("old --hold saw").stderr.ends_with(
+      "it's in effect, but it couldn't be saved: the supervisor's folder was moved or replaced\n"
+    )
+
+    expect first.wait_for_exit(1m) == 0
+    expect read_file("shop/holds.json") == `{"held":["coolant","saw"]}` + "\n"
+  })
+}
+
+test "a folder that's only moved away is a shutdown, and a failing disk isn't" {
+  in_shop(first => {
+    for fault in [scenarios.DiskFault.error, :stalled("shop"), :ok] {
+      scenarios.set_disk_fault(fault, optional: true)
+      wait(1s)
+    }
+
+    expect not first.stdout().contains("shutting down")
+    rename("shop", "old")
+    expect first.wait_for_exit(200ms) == 0 and first.stderr() == ""
+  })
+}
