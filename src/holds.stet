@@ -38,6 +38,8 @@ pub fn unlisted(held: Set<Text>, plan: Plan) -> List<Text> {
 // Loads the holds for a plan that's to be run. It fails if one names no process, since that may be
 // a held saw that has been renamed.
 pub fn load_for(folder: Path, plan: Plan) -> Set<Text> {
+  claim if succeeds { last load returned saved and identical(saved, result) }
+
   held = load(folder)
   names = unlisted(held, plan)
   if not names.is_empty() {

@@ -96,8 +96,8 @@ fn main() -> u8 {
   // Its holds were read once the locks were taken, so no command can have saved one since.
   claim before runner.run(_, held, _, _, _) {
     locks.for_supervisor returned some(_)
-      and (after locks.for_supervisor(_) returned _ { holds.load returned _ })
-      and last holds.load returned saved
+      and (after locks.for_supervisor(_) returned _ { holds.load_for returned _ })
+      and last holds.load_for returned saved
       and identical(saved, held)
   }
 
