@@ -1,11 +1,7 @@
 # Notes
 
 ## Open questions about the spec
-- Can a `manual_start` process be restarted? Rule 12 lets only a release start it, so `--restart`
-  is refused, and leaves it running. Restarting something that it depends on leaves it held.
-- If a process has failed and is then given `--restart`, does its next start count as a restart? The
-  ticket says that the command neither uses up restarts nor forgets them. So the failure counts
-  once, as it would have anyway, and the command can't be used to get round rule 5.
+None.
 
 ## Rules that must always hold
 1. The saw is never started unless coolant and dust monitoring are both sending heartbeats.
@@ -13,7 +9,7 @@
    whatever was left behind.
 3. The coolant pump and the dust monitor are neither stopped nor restarted until the saw has gone,
    unless something that they depend on themselves has failed.
-4. There are never two copies of a process.
+4. There are never two copies of a process. README.md gives the limits of this rule and the others.
 5. A process that restarts too often is given up on, its dependents stay down until it's released,
    and the log says why.
 6. Shutdown leaves nothing running. Every process gets the whole grace period that an accepted file
@@ -112,6 +108,9 @@
   stopped comes back by the usual rules.
 - A `--restart` of a process that has failed with its window full is refused, even before it has
   gone and been given up on.
+- A `--restart` of a `manual_start` process leaves it running. Restarting something that it depends
+  on leaves it held.
+- If a process has failed and is then given `--restart`, that failure still counts as one restart.
 - A `--restart` stops a copy that's still starting, and doesn't signal one that's already stopping.
   It's under way until its command is answered. A warning of a stray doesn't make it fail.
 - A supervisor's exit waits for any save that has begun. While a save is stuck in its last step, a
@@ -125,6 +124,7 @@
   nothing.
 - A `--restart` by root or the supervisor's own user is refused if the folder is read-only to them.
   It works on a full disk.
+- A command has to be of the same version as the running supervisor, or its request may not be taken.
 - A supervisor that can't make its socket says so on standard error, and supervises without it.
 - To see whether there's a supervisor, a command shares its locks for an instant, and with none, for
   as long as it's saving. A supervisor that's starting waits for it, even if it's suspended, and

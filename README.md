@@ -49,6 +49,10 @@ Killing a program doesn't cut its motor's power, so this is no substitute for a 
 **A hold doesn't replace locking out the power.** It keeps a program from running, and can't keep a
 motor from turning.
 
+**With no supervisor, `held` and `down` don't show that nothing was left running.** The commands then
+look only at the files. So if the status begins with `no supervisor is running`, look for the saw's
+program yourself.
+
 1. Hold the saw, and wait for the answer. If the command fails, read its reason, and don't go on.
 
        $ tmp/main shop --hold saw
@@ -129,9 +133,8 @@ ends with a line such as `saw: held, but not in processes.json`. Hold the new na
 the old one. A hold goes by name alone, so if you give that name to another process, it holds that.
 
 A running supervisor is reached through the Unix socket `socket`, so only from the same machine. If
-it doesn't take a request within 5 seconds, the command fails and changes nothing. That's also what
-happens if `socket` has been deleted, or if the folder was given as a relative path of more than
-about 90 bytes. An absolute path may be longer.
+it doesn't take a request within 5 seconds, the command fails then, and changes nothing, then or
+later. Once it has taken one, the command waits for as long as that needs.
 
 Holding, releasing and restarting need leave to write to the folder. Anyone who can get into it can
 ask for the status, and could keep the commands from being served, so close it to users you don't
@@ -154,32 +157,55 @@ which add up along a chain of dependencies. If it signals every process at once,
 while the saw is still stopping. With systemd, set `KillMode=mixed` and a `TimeoutStopSec`
 that's longer than their sum.
 
-If the supervisor and its `stet-exec` trackers all get SIGKILL together, what the control programs
-started runs on. That includes a saw whose script didn't `exec` it. Only something outside can
-prevent this, such as a service manager that kills the whole control group.
+## Limits
+A "stray" is something that a control program started and left behind. "Replacing the folder" has
+limits of its own.
 
-**Where it can't tell a neighbor from a stray, it kills both.** A neighbor is a program, such as an
-operator's panel, that a script launched before it became the supervisor by `exec`. One that has gone
-into the background is safe once the supervisor has looked, which it does ten times a second. But
-it's killed if it goes there:
-- just as a tracker is killed, or ends after killing helpers that outlived their program by 0.5 s.
-- after a warning of a stray, until that stray has died and another process has then exited.
+- **If the supervisor and its `stet-exec` trackers all get SIGKILL together, what the control
+  programs started runs on.** That includes a saw whose script didn't `exec` it, and the commands
+  then call it `held` and `down`. Only something outside can prevent this, such as a service manager
+  that kills the whole control group.
+- **A saw that can't be killed is treated as gone,** once the log has warned of it. The pump may then
+  be stopped or restarted, and a second saw started beside it. The warning is forgotten when the
+  supervisor exits, so the status then says `down`, and a hold succeeds.
+- **A running saw can't always be held.** Every command fails after 5 seconds if:
+  - `socket` has been deleted.
+  - hundreds of silent callers are connected to it.
+  - the folder was given as a relative path that begins with `@`, or has more than about 90 bytes.
+    Give the whole path, which may be longer.
+  - a save is stuck in its last step, a rename. Commands that were taken already wait for that too,
+    even a `--restart`.
+- **A release that failed may have lifted the hold,** if the supervisor was killed while saving it.
+  The saw then starts with the next supervisor. Look at the status, and hold it again.
+- **A give-up is forgotten when the supervisor is started again.** So a service manager that restarts
+  it on exit code 1 starts the failing pump again, and the saw after it.
+- **If the supervisor is launched with SIGTERM ignored, its programs inherit that.** A saw that's a
+  shell script then runs through its whole grace period, and is killed.
+- **`processes.json` can't be a link to a file outside the folder.** The supervisor exits with 2.
+- **Where it can't tell a neighbor from a stray, it kills both,** and logs `killing process 1234,
+  which may not be one that it started`. A neighbor is a program, such as an operator's panel, that a
+  script launched before it became the supervisor by `exec`. One that goes into the background is
+  safe once the supervisor has looked, which it does ten times a second. But it's killed if it goes
+  there:
+  - just as a tracker is killed, or while what that left is dying.
+  - just as a tracker ends, having killed helpers that outlived their program by half a second.
+  - after a warning of a stray, until that stray has died and another process has then exited.
 
-The log then says `killing process 1234, which may not be one that it started`. To rule this out,
-start the supervisor without `exec`, and not as a container's first process.
+  To rule this out, start the supervisor without `exec`, and not as a container's first process.
 
 ## What's proved
 The proofs cover the supervisor's parts, one at a time. **That a command's answer is true from end
 to end is only tested,** since these jobs lie between the parts:
 - Finding the supervisor. A command that finds none takes every process to be down, and doesn't look
-  for any that are still running.
+  for any that are still running. Noticing that the folder has moved, and locking the new one, are
+  part of this.
 - Carrying a request to the supervisor, remembering which process the command is waiting for, and
   carrying the answer back.
 - Failing a command after 5 seconds, and agreeing with the supervisor on whether it was taken.
 - Saving the right holds, so that they outlast the supervisor.
 
-Below, a process has "gone" once the system has reported its exit. A "stray" is something that it
-started and left behind.
+Below, a process has "gone" once the system has reported its exit, and any strays that were found
+have died or been warned of.
 
 **The file** (src/plan.stet). The plan that's run has exactly the entries that were decoded from the
 file, and no two share a name. What a process "depends on" below is exactly the processes that its
@@ -194,6 +220,8 @@ file, and no two share a name. What a process "depends on" below is exactly the 
 - While a process that has lost a dependency is yet to be told to stop, or one has outlasted its
   grace period and is yet to be killed, the supervisor neither rests nor starts anything. It never
   asks to sleep past a time at which something falls due.
+- A process whose program is found to have exited unasked has failed at once, whatever it left, and
+  none of its heartbeats counts any longer. If it had been told to stop, finding that changes nothing.
 - A process whose own dependencies are healthy is stopped only for going quiet, a hold, a
   `--restart` or a shutdown, and only after its dependents have gone. None is killed before its
   grace period is over.
@@ -220,14 +248,18 @@ file, and no two share a name. What a process "depends on" below is exactly the 
   this also ends its wait for the children is only tested. It never prints or uses a file itself.
 - A heartbeat or an exit counts only for the process that it came from. Each exit that's reported
   is noted, and so is each heartbeat that's recognized, unless its sender has died.
+- After each wait, and before any step or request, it runs its check for programs that have exited
+  ahead of their helpers, and it notes each that it finds. That this finds them all within about
+  0.1 s is only tested.
 - It holds, releases or restarts only the process that it's asked to. Between any two requests, it
   looks for a stop or a start that's due.
 - It reports a hold done only if the process that it's waiting for has gone, and so have that one's
   dependents. It reports a restart done only if the decisions say that it has succeeded. That it
   reports each restart as soon as it has ended is only tested.
 - It asks to catch every signal that Stet can, but for SIGWINCH, SIGCHLD and SIGCONT.
-- Any caught signal but Ctrl-Z begins a shutdown, and nothing else does. The loop doesn't return
-  until that has finished. The exit code is then 1 if a process is still given up on, and only then.
+- Any caught signal but Ctrl-Z begins a shutdown, as does word that the folder has moved, and nothing
+  else does. The loop doesn't return until that has finished. The exit code is then 1 if a process is
+  still given up on, and only then.
 - If killing strays is reported to have failed, it logs a warning, and its last line then says that
   something may still be running. Only otherwise does that line say that nothing is.
 
@@ -235,7 +267,8 @@ file, and no two share a name. What a process "depends on" below is exactly the 
 - Nothing is held, released or restarted unless the event loop has answered within the time that the
   request says it has left.
 - A running supervisor counts a hold as a success only if a save has succeeded and the loop has
-  reported it done, with no warning of a stray.
+  reported it done, with no warning of a stray. Its check that the folder hasn't moved has to pass
+  before that save and after it.
 - It lets a release take effect only after a save has succeeded. Putting the saved hold back, if the
   release is then refused, is only tested.
 - It counts a restart as a success only if the loop has reported it done, and saves nothing for it.
@@ -251,7 +284,6 @@ file, and no two share a name. What a process "depends on" below is exactly the 
 
 The proofs are about what the loop asks for, and not how long the system takes. In particular, it
 watches nothing while the system is starting /bin/sh, though it doesn't wait for the program itself.
-After an exit it also kills any strays (src/strays.stet), and gives them about 0.2 s to die.
 
 ## What's checked as it runs
 - The starting order comes from a library. If it put a process before one that it depends on, the
@@ -262,21 +294,25 @@ After an exit it also kills any strays (src/strays.stet), and gives them about 0
 
 ## What's only tested
 That a good file is accepted and how its JSON is read, recognizing heartbeats, what the shell does
-with a command, finding and killing strays, the locks, the socket, the log's other lines and the
-writing of all of them are only tested. So are the four jobs at the top of "What's proved", and what
-Stet's library and the system do: reporting exits, delivering signals, leaving a process's helpers
-alone for its grace period, ending them, and waking on time.
+with a command, finding and killing strays, telling them from neighbors, the locks, the socket, the
+log's other lines and the writing of all of them are only tested. So are the four jobs at the top of
+"What's proved", and what Stet's library and the system do: reporting exits, delivering signals,
+leaving a process's helpers alone for its grace period, ending them, and waking on time.
 - src/main.tests runs the three-process shop in simulated time, and checks its log and its locks. It
   also tries a stray that can't be killed.
 - src/shops.tests generates shops of up to five processes, with their own dependencies, times,
   crashes, hangs and slow stops. Stand-ins record what they're sent, and src/shift.tests checks that
   each start, SIGTERM and SIGKILL came when it was due, and that the log's reasons are true.
   It also holds the supervisor up, and checks that no start rests on an old heartbeat.
+- src/crashes.tests generates crashes whose helpers are slow to die, among releases of the saw.
+  src/neighbors.tests generates neighbors among crashes and commands. src/swaps.tests generates swaps
+  of the folder, among commands and other supervisors.
 - src/commands.tests gives commands with no supervisor, two at once, and on a disk that fails or
-  loses power. src/operator.tests gives them to a running one. src/crowd.tests generates several
-  operators at once, with failures and restarts of the supervisor, and checks that nothing runs
-  under a hold, that each manual start had its own release, that each `--restart` that succeeded had
-  its own new copy and stopped nothing twice, and that the saw goes first.
+  loses power. src/operator.tests gives them to a running one, and stalls it after each message.
+  src/crowd.tests generates several operators at once, with failures and restarts of the supervisor,
+  and checks that nothing runs under a hold, that each manual start had its own release, that each
+  `--restart` that succeeded had its own new copy and stopped nothing twice, and that the saw goes
+  first.
 - test/commands.py tries the commands on real processes, with callers that are silent or flood it,
   a save that's stuck, and supervisors that start and exit among busy commands. It needs strace.
 - test/late.py stalls the supervisor before a request, just after its command has connected, and
@@ -287,7 +323,8 @@ alone for its grace period, ending them, and waking on time.
 - test/signals.py sends each signal that begins a shutdown, and each that's harmless. The
   list of those that kill the supervisor outright was only tried by hand.
 - test/stalls.py tries programs that are slow to load, and a log on a stuck disk. It needs strace.
-- test/leftovers.py tries output that another process holds open, and kills the `stet-exec` that
-  tracks a process.
+- test/leftovers.py tries output that another process holds open, a helper that won't die and a panel
+  in the background, and kills the `stet-exec` that tracks a process. It needs strace and ptrace.
+- test/swaps.py replaces the folder, its link and its files, and stalls its disk. It needs strace.
 - slow/grace.py times grace periods of up to 60 seconds, for saws that a script runs with and
   without `exec`. It takes a minute, so it's run by hand.
