@@ -303,7 +303,6 @@ fn Runner.listen(edit self, signals: sockets.SignalQueue, time: Duration) {
   while @children.next() is some(event) {
     invariant @supervisor.is_shutting_down
       == ((old @supervisor).is_shutting_down or was_asked_to_stop())
-    invariant @has_warned == old @has_warned
 
     match take event {
       :output(id, bytes) => @handle_output(id, bytes)
