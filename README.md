@@ -97,7 +97,8 @@ holds to that folder's, in case the copy is older than they are.
 
 - **The first 0.1 s after a swap isn't covered, so wait a second before you give a command.** In that
   moment a command finds no supervisor, and may say `held` or `down` of a saw that's running, and a
-  second supervisor can start. It lasts longer while the disk is stuck or the supervisor is suspended.
+  second supervisor can start. It lasts longer while the disk is stuck or the supervisor is
+  suspended.
 - A folder that's put there when no supervisor is running has only its own holds. That includes one
   that comes after this shutdown has finished. Copy `holds.json` last, and check the status.
 - A relative path is followed from the folder that the supervisor was started in, wherever that goes.
@@ -221,7 +222,7 @@ file, and no two share a name. What a process "depends on" below is exactly the 
   grace period and is yet to be killed, the supervisor neither rests nor starts anything. It never
   asks to sleep past a time at which something falls due.
 - A process whose program is found to have exited unasked has failed at once, whatever it left, and
-  none of its heartbeats counts any longer. If it had been told to stop, finding that changes nothing.
+  none of its heartbeats counts any longer. If it had been told to stop, that changes nothing.
 - A process whose own dependencies are healthy is stopped only for going quiet, a hold, a
   `--restart` or a shutdown, and only after its dependents have gone. None is killed before its
   grace period is over.

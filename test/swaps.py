@@ -38,8 +38,9 @@ def check_swap_under_a_stubborn_saw(shop):
     told = shop.when("saw told")
     assert time.monotonic() - swapped < 1
     time.sleep(swapped + 2 - time.monotonic())
+    requests = [["--status"], ["--hold", "saw"], []]  # The last starts a second supervisor.
     with ThreadPoolExecutor() as pool:
-        answers = list(pool.map(lambda words: shop.ask(*words), [["--status"], ["--hold", "saw"], []]))
+        answers = list(pool.map(lambda words: shop.ask(*words), requests))
     assert is_alive(saw) and [answer[:2] for answer in answers] == [(2, "")] * 3, answers
     assert "another supervisor" in answers[2][2]
 
