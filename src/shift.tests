@@ -1,5 +1,5 @@
-// Judges a whole run of the supervisor by what its children saw. It's written from SPEC.md and
-// NOTES.md, and calls none of the program's code.
+// Judges a whole run of the supervisor by what its children saw. It's written from SPEC.md,
+// README.md and NOTES.md, and calls none of the program's code.
 import time
 import ./plan { Entry }
 import ./stand_ins { Run }
