@@ -3,7 +3,7 @@ import server/scenarios {
   CommandResult, check_all_or_nothing, check_concurrent, read_file, run_command, set_disk_fault,
   start_command, wait, write_file,
 }
-import ./main as program
+import ./scenes { in_shop, prints, says }
 
 const chain = `
   {"processes": [
@@ -15,18 +15,8 @@ const chain = `
 
 with scenarios
 
-fn in_shop(scene: fn()) {
-  scenarios.run(program.main, autostart: false, files: [("shop/processes.json", chain)], scene)
-}
-
-fn prints(lines: [Text]) -> CommandResult { CommandResult { stdout: lines.join("\n") + "\n" } }
-
-fn says(reason: Str) -> CommandResult {
-  CommandResult { exit_code: 2, stderr: "supervisor: {reason}\n" }
-}
-
 test "holds and releases work on the saved holds" {
-  in_shop(() => {
+  in_shop(chain, () => {
     for _ in 0..2 {
       expect run_command("shop --hold dust") == prints(["dust: held"])
     }
@@ -50,7 +40,7 @@ test "holds and releases work on the saved holds" {
 }
 
 test "a manual saw is held, and can't be released" {
-  in_shop(() => {
+  in_shop(chain, () => {
     write_file("shop/processes.json", chain.replace(`["dust"]`, `["dust"], "manual_start": true`))
     expect run_command("shop --status") == prints([
       "no supervisor is running",
@@ -65,7 +55,7 @@ test "a manual saw is held, and can't be released" {
 }
 
 test "an unknown name is refused" {
-  in_shop(() => {
+  in_shop(chain, () => {
     expect run_command("shop --hold blade")
       == says("the hold of blade failed: no process has that name")
     expect run_command("shop --release blade")
@@ -76,7 +66,7 @@ test "an unknown name is refused" {
 }
 
 test "a restart is refused, and changes nothing" {
-  in_shop(() => {
+  in_shop(chain, () => {
     expect run_command("shop --restart coolant")
       == says("the restart of coolant failed: no supervisor is running")
     for arguments in ["shop --restart", "shop --restart dust --hold saw"] {
@@ -101,7 +91,7 @@ test "any two options together are refused" {
     "--release dust",
     "--restart dust",
   )
-  in_shop(() => {
+  in_shop(chain, () => {
     refusal = run_command("shop {first} {second}")
     expect refusal.exit_code == 2 and refusal.stdout == "" and refusal.stderr != ""
     expect read_file("shop/holds.json") is none
@@ -111,7 +101,7 @@ test "any two options together are refused" {
 test "a broken file fails each command, and is left as it is" {
   file = each("processes.json", "holds.json")
   option = each("--status", "--hold saw", "--release saw")
-  in_shop(() => {
+  in_shop(chain, () => {
     write_file("shop/{file}", "[")
     refusal = run_command("shop {option}")
     expect refusal.exit_code == 2 and refusal.stdout == "" and refusal.stderr.contains(file)
@@ -120,7 +110,7 @@ test "a broken file fails each command, and is left as it is" {
 }
 
 test "a hold outlasts its name's absence from the file" {
-  in_shop(() => {
+  in_shop(chain, () => {
     _ = run_command("shop --hold saw")
     write_file("shop/processes.json", chain.replace(`"saw"`, `"lathe"`))
     for option in ["--hold", "--release"] {
@@ -134,7 +124,7 @@ test "a hold outlasts its name's absence from the file" {
 
 test "a release that can't be saved changes nothing, wherever the disk fails" {
   fault: scenarios.DiskFault = each(:full, :error_after(each(0..4)))
-  in_shop(() => {
+  in_shop(chain, () => {
     _ = run_command("shop --hold saw")
     set_disk_fault(fault)
     refusal = run_command("shop --release saw")
@@ -147,7 +137,7 @@ test "a release that can't be saved changes nothing, wherever the disk fails" {
 test "a change that's interrupted is whole or not there" {
   set_time_limit(120s)
   option = each("--hold dust", "--release saw")
-  in_shop(() => {
+  in_shop(chain, () => {
     _ = run_command("shop --hold saw")
     check_all_or_nothing("shop {option}", reads: ["shop --status"])
   })
@@ -155,7 +145,7 @@ test "a change that's interrupted is whole or not there" {
 
 test "two commands at once lose nothing" {
   second = each("--hold dust", "--hold saw", "--release saw")
-  in_shop(() => {
+  in_shop(chain, () => {
     _ = run_command("shop --hold saw")
     check_concurrent("shop --release saw", "shop {second}", reads: ["shop --status"])
   })

@@ -1,11 +1,10 @@
 // Processes crash and leave helpers that are slow to die, while an operator keeps trying to start
 // the saw. It's judged by what the children and the commands saw.
-import json
 import sim
 import unix { Machine, ProcessControl }
-import server/scenarios { run_command, start_command, wait, write_file }
-import ./main as program
+import server/scenarios { run_command, wait }
 import ./plan { Entry }
+import ./scenes { in_running_shop }
 import ./shift { slack }
 import ./stand_ins { FakeFloor, Floor, Life, Run }
 
@@ -71,10 +70,7 @@ test "an exit counts at once, and once, however long its helpers take to die" (_
     for life in drawn { Floor.add_life(name, life) }
   }
 
-  scenarios.run(program.main, autostart: false, other_programs: stand_ins.play, () => {
-    write_file("/proc/self/status", "SigIgn:\t0000000000300000\n")
-    write_file("shop/processes.json", `{"processes": ` + json.encode(entries) + "}")
-    supervisor = start_command("shop")
+  in_running_shop(entries, supervisor => {
     var statuses = List<(Moment, Text)>()
     for _ in 0..10 {
       wait(10ms * Sim.below(60))

@@ -1,10 +1,9 @@
 // Several operators give commands at once, while processes fail and the supervisor is killed and
 // started again. The commands' rules are judged by what the commands and the children saw.
-import json
 import sim
-import server/scenarios { HostProcess, start_command, wait, write_file }
-import ./main as program
+import server/scenarios { HostProcess, start_command, wait }
 import ./plan { Entry }
+import ./scenes { in_running_shop }
 import ./shift { slack }
 import ./stand_ins { FakeFloor, Floor, Life, Run }
 
@@ -134,10 +133,8 @@ fn try_crowd(options: [Text]) {
     for _ in 0..5 { Floor.add_life(name, any_life()) }
   }
 
-  scenarios.run(program.main, autostart: false, other_programs: stand_ins.play, () => {
-    write_file("/proc/self/status", "SigIgn:\t0000000000300000\n")
-    write_file("shop/processes.json", `{"processes": ` + json.encode(entries) + "}")
-    var supervisor = start_command("shop"), calls = List<Call>()
+  in_running_shop(entries, first => {
+    var supervisor = first, calls = List<Call>()
     for _ in 0..30 {
       if Sim.below(2) == 0 { pass_time(edit calls, Sim.below(40)) }
       if Sim.below(15) == 0 {

@@ -7,6 +7,7 @@ import unix { ProcessControl }
 import server/scenarios {
   CommandResult, HostProcess, main_host, run_command, start_command, wait, write_file,
 }
+import ./scenes { in_shop, set_ignored_signals }
 
 const shop = `
   {"processes": [
@@ -18,10 +19,8 @@ const shop = `
 
 with scenarios
 
-fn in_shop(scene: fn()) {
-  scenarios.run(main, autostart: false, files: [("shop/processes.json", shop)], () => {
-    // A scene can't exec, so here SIGTTIN and SIGTTOU are ignored from the start.
-    write_file("/proc/self/status", "SigIgn:\t0000000000300000\n")
+fn in_scripted_shop(scene: fn()) {
+  in_shop(shop, () => {
     for name in ["saw", "coolant", "dust"] { register(name, beats(300)) }
     scene()
   })
@@ -63,14 +62,14 @@ fn log_of(process: HostProcess, from: Duration = 0s) -> List<Text> {
 }
 
 test "--check prints the starting order" {
-  in_shop(() => {
+  in_scripted_shop(() => {
     expect run_command("shop --check")
       == CommandResult { stdout: "coolant\ndust\nsaw, after coolant, dust\n" }
   })
 }
 
 test "a missing or wrong file is reported" {
-  in_shop(() => {
+  in_scripted_shop(() => {
     expect run_command("yard") == CommandResult {
       exit_code: 2,
       stderr: "supervisor: yard/processes.json: no such file or folder\n",
@@ -102,7 +101,7 @@ test "a grace period that's over 60 seconds or negative is refused, and nothing 
   name = each("coolant", "dust", "saw")
   (seconds, reason) =
     each(("60.001", "60 seconds"), ("61", "60 seconds"), ("90", "60 seconds"), ("-1", "negative"))
-  in_shop(() => {
+  in_scripted_shop(() => {
     write_chain(name, `"grace_period": ` + seconds)
     for arguments in ["shop --check", "shop"] {
       refusal = run_command(arguments)
@@ -118,7 +117,7 @@ test "a grace period may be 0 or 60 seconds, and the other times have no limit" 
     `"grace_period": 0, "startup_timeout": 120, "heartbeat_timeout": 90, `
       + `"restart_delay": 600, "restart_window": 86400`,
   )
-  in_shop(() => {
+  in_scripted_shop(() => {
     write_chain("saw", fields)
     expect run_command("shop --check")
       == CommandResult { stdout: "coolant\ndust, after coolant\nsaw, after coolant, dust\n" }
@@ -126,7 +125,7 @@ test "a grace period may be 0 or 60 seconds, and the other times have no limit" 
 }
 
 test "the saw starts only once the slower of the two is sending heartbeats" {
-  in_shop(() => {
+  in_scripted_shop(() => {
     register("dust", Script { steps: [:stdout("warming up\n"), :sleep(5s)] + beat_steps(99) })
     supervisor = start_command("shop")
     wait(1m)
@@ -142,7 +141,7 @@ test "the saw starts only once the slower of the two is sending heartbeats" {
 }
 
 test "a crash stops the saw at once, and they restart in order" (is_dust: Bool) {
-  in_shop(() => {
+  in_scripted_shop(() => {
     name = if is_dust { "dust" } else { "coolant" }
     register_once(name, crashes_after(5))
     supervisor = start_command("shop")
@@ -160,7 +159,7 @@ test "a crash stops the saw at once, and they restart in order" (is_dust: Bool) 
 }
 
 test "a hang stops the saw, and a saw that ignores that is killed" {
-  in_shop(() => {
+  in_scripted_shop(() => {
     register_once("coolant", beats(5))
     register_once("saw", Script { ..beats(99), ignores_signals: true })
     supervisor = start_command("shop")
@@ -181,7 +180,7 @@ test "a hang stops the saw, and a saw that ignores that is killed" {
 }
 
 test "the last heartbeat of a process that has died doesn't start the saw" {
-  in_shop(() => {
+  in_scripted_shop(() => {
     register_once("dust", Script { steps: [:sleep(1500ms), :stdout("heartbeat\n")] })
     supervisor = start_command("shop")
     wait(2s)
@@ -190,7 +189,7 @@ test "the last heartbeat of a process that has died doesn't start the saw" {
 }
 
 test "a heartbeat that grew old while the supervisor was held up doesn't start the saw" {
-  in_shop(() => {
+  in_scripted_shop(() => {
     register_once("coolant", beats(1))
     supervisor = start_command("shop")
     wait(500ms)
@@ -204,7 +203,7 @@ test "a heartbeat that grew old while the supervisor was held up doesn't start t
 }
 
 test "half a heartbeat isn't completed by another process, or by the next copy" {
-  in_shop(() => {
+  in_scripted_shop(() => {
     register_once("coolant", Script { steps: [:stdout("heart"), :sleep(1s)] })
     for name in ["coolant", "dust"] {
       register(name, Script { steps: [:sleep(500ms), :stdout("beat\n"), :sleep(24h)] })
@@ -218,7 +217,7 @@ test "half a heartbeat isn't completed by another process, or by the next copy" 
 }
 
 test "shutdown stops the saw first, and kills whatever outlasts its grace period" {
-  in_shop(() => {
+  in_scripted_shop(() => {
     for name in ["saw", "dust"] {
       register(name, Script { ..beats(99), ignores_signals: true })
     }
@@ -246,7 +245,7 @@ test "shutdown stops the saw first, and kills whatever outlasts its grace period
 
 test "each request to stop is a shutdown, and Ctrl-Z isn't" {
   signal: unix.SignalKind = each(:term, :int, :hup, :quit)
-  in_shop(() => {
+  in_scripted_shop(() => {
     supervisor = start_command("shop")
     wait(550ms)
     supervisor.signal(:tstp)
@@ -259,8 +258,8 @@ test "each request to stop is a shutdown, and Ctrl-Z isn't" {
 }
 
 test "nothing is started if SIGTTIN and SIGTTOU could suspend the supervisor" {
-  in_shop(() => {
-    write_file("/proc/self/status", "SigIgn:\t0000000000000000\n")
+  in_scripted_shop(() => {
+    set_ignored_signals(0)
     expect run_command("shop") == CommandResult {
       exit_code: 2,
       stderr: "supervisor: can't ignore SIGTTIN and SIGTTOU: /bin/sh: no such file or folder\n",
@@ -271,7 +270,7 @@ test "nothing is started if SIGTTIN and SIGTTOU could suspend the supervisor" {
 }
 
 test "a process that keeps crashing is given up on, and the log says why the saw stays down" {
-  in_shop(() => {
+  in_scripted_shop(() => {
     register("coolant", crashes_after(2))
     supervisor = start_command("shop")
     wait(50550ms)
@@ -293,7 +292,7 @@ test "a process that keeps crashing is given up on, and the log says why the saw
 }
 
 test "a program that can't be started is retried, and then given up on" {
-  in_shop(() => {
+  in_scripted_shop(() => {
     register("dust", Script { runnable: false })
     supervisor = start_command("shop")
     wait(1m)
@@ -308,7 +307,7 @@ test "a program that can't be started is retried, and then given up on" {
 }
 
 test "the supervisor carries on when its log can't be written, and says so by its exit code" {
-  in_shop(() => {
+  in_scripted_shop(() => {
     register_once("coolant", crashes_after(5))
     supervisor = start_command("shop")
     supervisor.close_output()
@@ -320,7 +319,7 @@ test "the supervisor carries on when its log can't be written, and says so by it
 }
 
 test "only one supervisor at a time can use a folder" {
-  in_shop(() => {
+  in_scripted_shop(() => {
     first = start_command("shop")
     wait(5s)
     expect run_command("shop")
@@ -348,7 +347,7 @@ fn leave_stray(name: Str, can_be_killed: Bool) {
 }
 
 test "a stray that can't be killed is logged, and doesn't keep the saw from being stopped" {
-  in_shop(() => {
+  in_scripted_shop(() => {
     supervisor = start_command("shop")
     wait(5550ms)
     leave_stray("coolant", can_be_killed: false)
@@ -377,7 +376,7 @@ test "the last line tells of a stray at any exit, and the exit code doesn't" {
   can_be_killed = each(true, false)
   is_during_shutdown = each(true, false)
   gives_up = each(true, false)
-  in_shop(() => {
+  in_scripted_shop(() => {
     register_once("dust", crashes_after(5))
     register("coolant", Script { ..beats(300), ignores_signals: is_during_shutdown })
     if gives_up { register("dust", crashes_after(1)) }
@@ -414,7 +413,7 @@ fn can_lock(path: Path) -> Bool {
 
 // Across a network share only the file's lock counts, so the folder's mustn't stand in for it.
 test "each lock is held until the last process has gone" {
-  in_shop(() => {
+  in_scripted_shop(() => {
     register("coolant", Script { ..beats(300), ignores_signals: true })
     supervisor = start_command("shop")
     wait(2m)
@@ -430,8 +429,8 @@ test "each lock is held until the last process has gone" {
 type Role = coolant | dust | saw
 type Beats = Int where 0 <= it <= 6
 
-// What a process does on one of its starts.
-data Life { role: Role, beats: Beats, hangs: Bool, is_stubborn: Bool }
+// How a process goes wrong on one of its starts.
+data Mishap { role: Role, beats: Beats, hangs: Bool, is_stubborn: Bool }
 
 // Reads a log from top to bottom, and checks each line against what came before it.
 fn check_rules(log: [Text]) {
@@ -471,11 +470,14 @@ fn check_rules(log: [Text]) {
   for name in ["coolant", "dust"] { expect starts.count(started => started == name) <= 4 }
 }
 
-test "the rules hold however the three misbehave together" (lives: List<Life>, half_seconds: u8) {
-  in_shop(() => {
-    for life in lives {
-      script = if life.hangs { beats(life.beats) } else { crashes_after(life.beats) }
-      register_once(life.role.name, Script { ..script, ignores_signals: life.is_stubborn })
+test "the rules hold however the three misbehave together" (
+  mishaps: List<Mishap>,
+  half_seconds: u8,
+) {
+  in_scripted_shop(() => {
+    for mishap in mishaps {
+      script = if mishap.hangs { beats(mishap.beats) } else { crashes_after(mishap.beats) }
+      register_once(mishap.role.name, Script { ..script, ignores_signals: mishap.is_stubborn })
     }
 
     supervisor = start_command("shop")
@@ -492,7 +494,7 @@ fn make_saw_manual() {
 }
 
 test "a manual saw is held from the start, and --check doesn't show it" {
-  in_shop(() => {
+  in_scripted_shop(() => {
     make_saw_manual()
     expect run_command("shop --check").stdout == "coolant\ndust\nsaw, after coolant, dust\n"
     supervisor = start_command("shop")
@@ -502,7 +504,7 @@ test "a manual saw is held from the start, and --check doesn't show it" {
 }
 
 test "a saved hold keeps a process and its dependents down" {
-  in_shop(() => {
+  in_scripted_shop(() => {
     write_file("shop/holds.json", `{"held": ["dust"]}`)
     supervisor = start_command("shop")
     wait(1m)
@@ -513,7 +515,7 @@ test "a saved hold keeps a process and its dependents down" {
 
 test "a supervisor that can't read its saved holds starts nothing" {
   damaged = each("", `{}`, `{"held": ["saw"`, `{"held": null}`, `{"held": [], "more": ["saw"]}`)
-  in_shop(() => {
+  in_scripted_shop(() => {
     write_file("shop/holds.json", damaged)
     refusal = run_command("shop")
     expect refusal.exit_code == 2 and refusal.stdout == "" and Exec.calls.is_empty()
@@ -524,7 +526,7 @@ test "a supervisor that can't read its saved holds starts nothing" {
 
 test "a hold fails after a warning of a stray, but takes effect and is saved" {
   is_from_the_hold = each(true, false)
-  in_shop(() => {
+  in_scripted_shop(() => {
     register("saw", Script { ..beats(300), ignores_signals: is_from_the_hold })
     supervisor = start_command("shop")
     wait(5050ms)
@@ -545,7 +547,7 @@ test "a hold fails after a warning of a stray, but takes effect and is saved" {
 }
 
 test "a held saw that's renamed doesn't start, until its old name is released" {
-  in_shop(() => {
+  in_scripted_shop(() => {
     write_file("shop/holds.json", `{"held": ["saw"]}`)
     write_file("shop/processes.json", chain.replace(`"saw"`, `"bridge"`))
     for arguments in ["shop", "shop --check"] {
@@ -587,7 +589,7 @@ test "a held saw that's renamed doesn't start, until its old name is released" {
 
 test "the refusal has every held name that's missing, however many there are" {
   names = List.filled_by(500, number => "wire saw {number.zero_pad(3)}")
-  in_shop(() => {
+  in_scripted_shop(() => {
     write_file("shop/holds.json", `{"held": ` + json.encode(names.reversed() + ["saw"]) + "}")
     refusal = run_command("shop")
     expect refusal.exit_code == 2 and refusal.stderr.contains(": {names.join(", ")}. If it")

@@ -1,10 +1,9 @@
 // Other programs' orphans come to the supervisor at any time, as they do after a script's `exec`.
 import exec { Orphan }
-import json
 import sim
-import server/scenarios { start_command, wait, write_file }
-import ./main as program
+import server/scenarios { start_command, wait }
 import ./plan { Entry }
+import ./scenes { in_running_shop }
 import ./stand_ins { FakeFloor, Floor, Life }
 
 with scenarios, Floor = FakeFloor.new()
@@ -24,10 +23,7 @@ test "whatever becomes of the processes, no neighbor is killed or left a zombie"
     for _ in 0..3 { Floor.add_life(entry.name, any_life()) }
   }
 
-  scenarios.run(program.main, autostart: false, other_programs: stand_ins.play, () => {
-    write_file("/proc/self/status", "SigIgn:\t0000000000300000\n")
-    write_file("shop/processes.json", `{"processes": ` + json.encode(entries) + "}")
-    supervisor = start_command("shop")
+  in_running_shop(entries, supervisor => {
     var living = List<Int>()
     for pid in 7000..7020 {
       wait(10ms * Sim.below(50))

@@ -2,40 +2,18 @@
 // children saw.
 import file_details
 import io
-import json
 import net
 import sockets { Credentials, Sockets }
 import server/scenarios {
   CommandResult, HostProcess, main_host, run_command, set_disk_fault, start_command, wait,
   write_file,
 }
-import ./main as program
 import ./plan { Entry }
 import ./protocol { Answer, Greeting, Peer, Verb }
-import ./stand_ins { FakeFloor, Floor, Life }
+import ./scenes { coolant, dust, file_of, in_running_shop, prints, saw, says, status_line, tenths }
+import ./stand_ins { FakeFloor, Floor, Life, steady }
 
 with scenarios, Floor = FakeFloor.new()
-
-fn in_shop(entries: List<Entry>, scene: fn(HostProcess)) {
-  scenarios.run(program.main, autostart: false, other_programs: stand_ins.play, () => {
-    write_file("/proc/self/status", "SigIgn:\t0000000000300000\n")
-    write_file("shop/processes.json", `{"processes": ` + json.encode(entries) + "}")
-    scene(start_command("shop"))
-  })
-}
-
-const coolant = Entry { name: "coolant", command: ["coolant"], depends_on: [] }
-const dust = Entry { name: "dust", command: ["dust"], depends_on: [] }
-const saw = Entry { name: "saw", command: ["saw"], depends_on: ["coolant", "dust"] }
-
-const steady = Life { beats: List.filled(999, 200ms) }
-
-// The status, on one line.
-fn status() -> Text {
-  answer = run_command("shop --status")
-  expect answer.exit_code == 0 and answer.stderr == ""
-  answer.stdout.lines().join("; ")
-}
 
 // What became of each start, in tenths of a second since the first.
 fn history() -> List<Text> {
@@ -47,34 +25,25 @@ fn history() -> List<Text> {
   })
 }
 
-// Each simulated call takes a millisecond or so.
-fn tenths(span: Duration) -> Duration { 100ms * ((span + 20ms) / 100ms) }
-
-fn prints(line: Str) -> CommandResult { CommandResult { stdout: "{line}\n" } }
-
-fn says(reason: Str) -> CommandResult {
-  CommandResult { exit_code: 2, stderr: "supervisor: {reason}\n" }
-}
-
 test "the status follows the running processes, whatever becomes of the files" {
   Floor.add_life("coolant", Life { beats: [1s] })
   Floor.add_life("saw", Life { ..steady, stops_after: 1s })
-  in_shop([saw, Entry { ..coolant, max_restarts: 0 }, dust], _ => {
+  in_running_shop([saw, Entry { ..coolant, max_restarts: 0 }, dust], _ => {
     wait(500ms)
     for file in ["processes.json", "holds.json"] { write_file("shop/{file}", "broken") }
     scenarios.remove_file("shop/lock")
-    expect status() == "coolant: starting; dust: running; saw: down, waiting for coolant"
+    expect status_line() == "coolant: starting; dust: running; saw: down, waiting for coolant"
     wait(1s)
-    expect status() == "coolant: running; dust: running; saw: running"
+    expect status_line() == "coolant: running; dust: running; saw: running"
     wait(2s)
-    expect status() == "coolant: stopping; dust: running; saw: stopping"
+    expect status_line() == "coolant: stopping; dust: running; saw: stopping"
     wait(1s)
-    expect status() == "coolant: given up; dust: running; saw: down, waiting for coolant"
+    expect status_line() == "coolant: given up; dust: running; saw: down, waiting for coolant"
   })
 }
 
 test "a suspended supervisor has 5 seconds to come back" {
-  in_shop([coolant], supervisor => {
+  in_running_shop([coolant], supervisor => {
     wait(1s)
     supervisor.signal(:stop)
     asked = Clock.now()
@@ -89,19 +58,19 @@ test "a suspended supervisor has 5 seconds to come back" {
 }
 
 test "what a killed supervisor leaves misleads neither a command nor the next supervisor" {
-  in_shop([coolant], supervisor => {
+  in_running_shop([coolant], supervisor => {
     wait(1s)
     supervisor.signal(:kill)
     wait(100ms)
-    expect status() == "no supervisor is running; coolant: down"
+    expect status_line() == "no supervisor is running; coolant: down"
     _ = start_command("shop")
     wait(1s)
-    expect status() == "coolant: running"
+    expect status_line() == "coolant: running"
   })
 }
 
 test "a supervisor that can't make its socket says so, and supervises" {
-  in_shop([coolant], first => {
+  in_running_shop([coolant], first => {
     first.signal(:kill)
     write_file("shop/socket/in the way", "")
     supervisor = start_command("shop")
@@ -117,42 +86,45 @@ test "a supervisor that can't make its socket says so, and supervises" {
 test "a hold stops the saw and then the pump, and returns once both have gone" {
   Floor.add_life("saw", Life { ..steady, stops_after: 500ms })
   Floor.add_life("coolant", Life { ..steady, stops_after: 300ms })
-  in_shop([saw, coolant, dust].map(entry => Entry { ..entry, max_restarts: 0 }), supervisor => {
-    wait(2s)
-    asked = Clock.now()
-    expect run_command("shop --hold coolant") == prints("coolant: held")
-    expect tenths(Clock.now() - asked) == 800ms
-    expect run_command("shop --hold coolant") == prints("coolant: held")
-    wait(10s)
-    expect status() == "coolant: down, held; dust: running; saw: down, waiting for coolant"
-    expect history() == [
-      "coolant at 0s, told at 2.5s, stopped at 2.8s",
-      "dust at 0s",
-      "saw at 200ms, told at 2s, stopped at 2.5s",
-    ]
+  in_running_shop(
+    [saw, coolant, dust].map(entry => Entry { ..entry, max_restarts: 0 }),
+    supervisor => {
+      wait(2s)
+      asked = Clock.now()
+      expect run_command("shop --hold coolant") == prints(["coolant: held"])
+      expect tenths(Clock.now() - asked) == 800ms
+      expect run_command("shop --hold coolant") == prints(["coolant: held"])
+      wait(10s)
+      expect status_line() == "coolant: down, held; dust: running; saw: down, waiting for coolant"
+      expect history() == [
+        "coolant at 0s, told at 2.5s, stopped at 2.8s",
+        "dust at 0s",
+        "saw at 200ms, told at 2s, stopped at 2.5s",
+      ]
 
-    for line in [
-      "coolant: held",
-      "saw: stopping, because coolant is held",
-      "coolant: stopping, because coolant is held",
-    ] {
-      expect supervisor.stdout().count(" {line}\n") == 1
-    }
+      for line in [
+        "coolant: held",
+        "saw: stopping, because coolant is held",
+        "coolant: stopping, because coolant is held",
+      ] {
+        expect supervisor.stdout().count(" {line}\n") == 1
+      }
 
-    expect run_command("shop --release coolant") == prints("coolant: released")
-    wait(1s)
-    expect history()[3..] == ["coolant at 12.8s", "saw at 13s"]
-    expect supervisor.stdout().count(" coolant: released\n") == 1
-  })
+      expect run_command("shop --release coolant") == prints(["coolant: released"])
+      wait(1s)
+      expect history()[3..] == ["coolant at 12.8s", "saw at 13s"]
+      expect supervisor.stdout().count(" coolant: released\n") == 1
+    },
+  )
 }
 
 test "a failure during a hold stops the saw at once, without waiting for the feed" {
   Floor.add_life("feed", Life { ..steady, stops_after: none })
   Floor.add_life("dust", Life { beats: List.filled(14, 200ms), crashes_after: 200ms })
   feed = Entry { name: "feed", command: ["feed"], depends_on: ["saw"], grace_period: 5s }
-  in_shop([saw, coolant, dust, feed], _ => {
+  in_running_shop([saw, coolant, dust, feed], _ => {
     wait(2s)
-    expect run_command("shop --hold coolant") == prints("coolant: held")
+    expect run_command("shop --hold coolant") == prints(["coolant: held"])
     expect history()[..4] == [
       "coolant at 0s, told at 7s, stopped at 7s",
       "dust at 0s",
@@ -163,7 +135,7 @@ test "a failure during a hold stops the saw at once, without waiting for the fee
 }
 
 test "a hold that can't be saved takes effect but fails, and a later one saves it" {
-  in_shop([saw, coolant, dust], supervisor => {
+  in_running_shop([saw, coolant, dust], supervisor => {
     wait(1s)
     set_disk_fault(:full)
     failure = run_command("shop --hold saw")
@@ -171,18 +143,19 @@ test "a hold that can't be saved takes effect but fails, and a later one saves i
     expect failure.stderr.contains(
       "the hold of saw failed: it's in effect, but it couldn't be saved"
     )
-    expect status() == "coolant: running; dust: running; saw: down, held"
+    expect status_line() == "coolant: running; dust: running; saw: down, held"
 
     set_disk_fault(:ok)
-    expect run_command("shop --hold dust") == prints("dust: held")
+    expect run_command("shop --hold dust") == prints(["dust: held"])
     supervisor.signal(:kill)
     wait(1s)
-    expect status() == "no supervisor is running; coolant: down; dust: down, held; saw: down, held"
+    expect status_line()
+      == "no supervisor is running; coolant: down; dust: down, held; saw: down, held"
   })
 }
 
 test "a slow save delays no stop, and the exit waits for it" {
-  in_shop([saw, coolant, dust], supervisor => {
+  in_running_shop([saw, coolant, dust], supervisor => {
     wait(1s)
     set_disk_fault(:slow(10s))
     command = start_command("shop --hold saw")
@@ -197,7 +170,7 @@ test "a slow save delays no stop, and the exit waits for it" {
     ]
 
     expect command.wait_for_exit(1m) == 0 and supervisor.wait_for_exit(1s) == 0
-    expect status() == "no supervisor is running; coolant: down; dust: down; saw: down, held"
+    expect status_line() == "no supervisor is running; coolant: down; dust: down; saw: down, held"
   })
 }
 
@@ -216,42 +189,42 @@ fn ask_directly(verb: Verb, id: Size) -> Answer? {
 
 test "another user has to write to the folder to hold or release" {
   refusal = Answer.failed("only a user who may write to the folder can do that")
-  in_shop([coolant], _ => {
+  in_running_shop([coolant], _ => {
     wait(1s)
     be_another_user()
     expect ask_directly(:hold, id: 0) == refusal
     be_another_user()
-    expect status() == "coolant: running"
+    expect status_line() == "coolant: running"
     be_another_user()
-    expect run_command("shop --hold coolant") == prints("coolant: held")
+    expect run_command("shop --hold coolant") == prints(["coolant: held"])
     be_another_user()
     expect ask_directly(:release, id: 0) == refusal
-    expect status() == "coolant: down, held"
+    expect status_line() == "coolant: down, held"
     be_another_user()
-    expect run_command("shop --release coolant") == prints("coolant: released")
+    expect run_command("shop --release coolant") == prints(["coolant: released"])
     expect main_host().run_function(() => io.list_names("shop"))
       == ["holds.json", "lock", "processes.json", "socket"]
   })
 }
 
 test "only the running supervisor's names are known" {
-  in_shop([coolant], _ => {
+  in_running_shop([coolant], _ => {
     wait(1s)
-    write_file("shop/processes.json", `{"processes": ` + json.encode([dust]) + "}")
+    write_file("shop/processes.json", file_of([dust]))
     expect run_command("shop --hold dust")
       == says("the hold of dust failed: no process has that name")
     expect ask_directly(:hold, id: 1) == :failed("there's no such process")
-    expect run_command("shop --hold coolant") == prints("coolant: held")
+    expect run_command("shop --hold coolant") == prints(["coolant: held"])
   })
 }
 
 test "a stubborn saw's hold succeeds once it's killed, and outlasts the supervisor" {
   Floor.add_life("saw", Life { ..steady, stops_after: none })
-  in_shop([Entry { ..saw, grace_period: 8s }, coolant, dust], first => {
+  in_running_shop([Entry { ..saw, grace_period: 8s }, coolant, dust], first => {
     wait(1s)
     hold = start_command("shop --hold saw")
     wait(1s)
-    expect status() == "coolant: running; dust: running; saw: stopping, held"
+    expect status_line() == "coolant: running; dust: running; saw: stopping, held"
     expect run_command("shop --release saw") == says("the release of saw failed: saw has yet to go")
     wait(6900ms)
     expect hold.exit_code() is none and hold.wait_for_exit(200ms) == 0
@@ -262,12 +235,12 @@ test "a stubborn saw's hold succeeds once it's killed, and outlasts the supervis
     second = start_command("shop")
     wait(1m)
     expect second.stdout().contains(" saw: held\n")
-    expect status() == "coolant: running; dust: running; saw: down, held"
-    expect run_command("shop --release saw") == prints("saw: released")
-    expect status() == "coolant: running; dust: running; saw: starting"
+    expect status_line() == "coolant: running; dust: running; saw: down, held"
+    expect run_command("shop --release saw") == prints(["saw: released"])
+    expect status_line() == "coolant: running; dust: running; saw: starting"
     second.signal(:kill)
     wait(1s)
-    expect not status().contains("held")
+    expect not status_line().contains("held")
   })
 }
 
@@ -276,15 +249,15 @@ test "a release ends a give-up, and the exit code forgets it" {
     Floor.add_life("coolant", Life { beats: [200ms], crashes_after: 1s })
   }
 
-  in_shop([saw, Entry { ..coolant, max_restarts: 1 }, dust], supervisor => {
+  in_running_shop([saw, Entry { ..coolant, max_restarts: 1 }, dust], supervisor => {
     wait(10s)
-    expect status() == "coolant: given up; dust: running; saw: down, waiting for coolant"
+    expect status_line() == "coolant: given up; dust: running; saw: down, waiting for coolant"
     expect run_command("shop --release saw")
       == says("the release of saw failed: it's neither held nor given up on")
-    expect run_command("shop --release coolant") == prints("coolant: released")
+    expect run_command("shop --release coolant") == prints(["coolant: released"])
     for time in [800ms, 5s] {
       wait(time)
-      expect status() == "coolant: running; dust: running; saw: running"
+      expect status_line() == "coolant: running; dust: running; saw: running"
     }
 
     expect Floor.runs().count(run => run.name == "coolant") == 4
@@ -297,15 +270,15 @@ test "a manual saw starts on its release, and not when the pump comes back" {
   slow_start = Life { beats: [2s] + steady.beats }
   Floor.add_life("coolant", Life { beats: [2s, 1s], crashes_after: 1s })
   Floor.add_life("coolant", slow_start)
-  in_shop([Entry { ..saw, manual_start: true }, coolant, dust], supervisor => {
+  in_running_shop([Entry { ..saw, manual_start: true }, coolant, dust], supervisor => {
     wait(1s)
     expect run_command("shop --release saw")
       == says("the release of saw failed: it can't start at once, since it's waiting for coolant")
     wait(2s)
-    expect status() == "coolant: running; dust: running; saw: down, held"
-    expect run_command("shop --release saw") == prints("saw: released")
+    expect status_line() == "coolant: running; dust: running; saw: down, held"
+    expect run_command("shop --release saw") == prints(["saw: released"])
     wait(1m)
-    expect status() == "coolant: running; dust: running; saw: down, held"
+    expect status_line() == "coolant: running; dust: running; saw: down, held"
     expect history()[2..] == ["saw at 3s, told at 4s, stopped at 4s", "coolant at 5s"]
     expect supervisor.stdout().count(" saw: held\n") == 2
   })
@@ -318,11 +291,11 @@ fn expect_saw_still_held(supervisor: HostProcess) {
   expect Floor.runs().count(run => run.name == "saw") <= 1
   supervisor.signal(:kill)
   wait(1s)
-  expect status().ends_with("saw: down, held")
+  expect status_line().ends_with("saw: down, held")
 }
 
 test "a release that a suspended supervisor didn't take never takes effect" {
-  in_shop([saw, coolant, dust], supervisor => {
+  in_running_shop([saw, coolant, dust], supervisor => {
     wait(1s)
     _ = run_command("shop --hold saw")
     supervisor.signal(:stop)
@@ -335,7 +308,7 @@ test "a release that a suspended supervisor didn't take never takes effect" {
 
 test "a release that can't be saved changes nothing, wherever the disk fails" {
   fault: scenarios.DiskFault = each(:full, :error_after(each(0..4)))
-  in_shop([saw, coolant, dust], supervisor => {
+  in_running_shop([saw, coolant, dust], supervisor => {
     wait(1s)
     _ = run_command("shop --hold saw")
     set_disk_fault(fault)
@@ -348,7 +321,7 @@ test "a release that can't be saved changes nothing, wherever the disk fails" {
 
 test "a release that's being saved is undone by a shutdown, a hold or its command's end" {
   event = each("shutdown", "hold", "interrupt")
-  in_shop([saw, coolant, dust], supervisor => {
+  in_running_shop([saw, coolant, dust], supervisor => {
     wait(1s)
     _ = run_command("shop --hold saw")
     set_disk_fault(:slow(500ms))
@@ -356,7 +329,7 @@ test "a release that's being saved is undone by a shutdown, a hold or its comman
     wait(200ms)
     match event {
       "shutdown" => supervisor.signal(:term)
-      "hold" => expect run_command("shop --hold saw") == prints("saw: held")
+      "hold" => expect run_command("shop --hold saw") == prints(["saw: held"])
       else => release.signal(:int)
     }
 
@@ -367,17 +340,17 @@ test "a release that's being saved is undone by a shutdown, a hold or its comman
 
 test "a hold succeeds at whatever moment of a shutdown it comes" {
   delay = 1ms * each(0..25)
-  in_shop([saw, coolant, dust], supervisor => {
+  in_running_shop([saw, coolant, dust], supervisor => {
     wait(1s)
     supervisor.signal(:term)
     wait(delay)
-    expect run_command("shop --hold dust") == prints("dust: held")
-    expect supervisor.wait_for_exit(1s) == 0 and status().contains("dust: down, held")
+    expect run_command("shop --hold dust") == prints(["dust: held"])
+    expect supervisor.wait_for_exit(1s) == 0 and status_line().contains("dust: down, held")
   })
 }
 
 test "a request that a supervisor's exit overtakes is told to try again" {
-  in_shop([coolant], supervisor => {
+  in_running_shop([coolant], supervisor => {
     wait(1s)
     answer = main_host().run_function(() => {
       var peer = Peer.new(net.connect_at("shop/socket"), 1000)
@@ -392,43 +365,46 @@ test "a request that a supervisor's exit overtakes is told to try again" {
 
 test "a restart stops the saw and then the pump, and returns at the new pump's first heartbeat" {
   Floor.add_life("saw", Life { ..steady, stops_after: 500ms })
-  in_shop([saw, coolant, dust].map(entry => Entry { ..entry, max_restarts: 0 }), supervisor => {
-    wait(2s)
-    asked = Clock.now()
-    restart = start_command("shop --restart coolant")
-    wait(1s)
-    expect status() == "coolant: down; dust: running; saw: down, waiting for coolant"
-    expect restart.wait_for_exit(1s) == 0 and tenths(Clock.now() - asked) == 1700ms
-    expect restart.stdout() == "coolant: restarted\n" and restart.stderr() == ""
-    wait(10s)
-    expect status() == "coolant: running; dust: running; saw: running"
-    expect history() == [
-      "coolant at 0s, told at 2.5s, stopped at 2.5s",
-      "dust at 0s",
-      "saw at 200ms, told at 2s, stopped at 2.5s",
-      "coolant at 3.5s",
-      "saw at 3.7s",
-    ]
+  in_running_shop(
+    [saw, coolant, dust].map(entry => Entry { ..entry, max_restarts: 0 }),
+    supervisor => {
+      wait(2s)
+      asked = Clock.now()
+      restart = start_command("shop --restart coolant")
+      wait(1s)
+      expect status_line() == "coolant: down; dust: running; saw: down, waiting for coolant"
+      expect restart.wait_for_exit(1s) == 0 and tenths(Clock.now() - asked) == 1700ms
+      expect restart.stdout() == "coolant: restarted\n" and restart.stderr() == ""
+      wait(10s)
+      expect status_line() == "coolant: running; dust: running; saw: running"
+      expect history() == [
+        "coolant at 0s, told at 2.5s, stopped at 2.5s",
+        "dust at 0s",
+        "saw at 200ms, told at 2s, stopped at 2.5s",
+        "coolant at 3.5s",
+        "saw at 3.7s",
+      ]
 
-    for line in [
-      "coolant: restarting",
-      "saw: stopping, because coolant is being restarted",
-      "coolant: stopping, because coolant is being restarted",
-    ] {
-      expect supervisor.stdout().count(" {line}\n") == 1
-    }
+      for line in [
+        "coolant: restarting",
+        "saw: stopping, because coolant is being restarted",
+        "coolant: stopping, because coolant is being restarted",
+      ] {
+        expect supervisor.stdout().count(" {line}\n") == 1
+      }
 
-    expect scenarios.read_file("shop/holds.json") is none
-  })
+      expect scenarios.read_file("shop/holds.json") is none
+    },
+  )
 }
 
 test "a stubborn saw is restarted once it's killed, and a second restart is refused meanwhile" {
   Floor.add_life("saw", Life { ..steady, stops_after: none })
-  in_shop([Entry { ..saw, grace_period: 8s }, coolant, dust], supervisor => {
+  in_running_shop([Entry { ..saw, grace_period: 8s }, coolant, dust], supervisor => {
     wait(1s)
     restart = start_command("shop --restart saw")
     wait(1s)
-    expect status() == "coolant: running; dust: running; saw: stopping"
+    expect status_line() == "coolant: running; dust: running; saw: stopping"
     expect run_command("shop --restart saw")
       == says("the restart of saw failed: it's already being restarted")
     wait(8s)
@@ -445,7 +421,7 @@ test "a new copy that exits fails the restart, and has failed as usual" {
     Floor.add_life("coolant", life)
   }
 
-  in_shop([saw, Entry { ..coolant, max_restarts: 1 }, dust], _ => {
+  in_running_shop([saw, Entry { ..coolant, max_restarts: 1 }, dust], _ => {
     wait(1s)
     expect run_command("shop --restart coolant") == says(
       "the restart of coolant failed: its new copy exited or went quiet before its first heartbeat"
@@ -455,18 +431,18 @@ test "a new copy that exits fails the restart, and has failed as usual" {
       == ["coolant at 2s", "coolant at 3.1s", "saw at 3.3s, told at 4.3s, stopped at 4.3s"]
 
     // That took its one restart, so its next failure was its last.
-    expect status() == "coolant: given up; dust: running; saw: down, waiting for coolant"
+    expect status_line() == "coolant: given up; dust: running; saw: down, waiting for coolant"
   })
 }
 
 test "a restart neither uses up restarts nor forgets them" {
   brief = Life { beats: [200ms], crashes_after: 1s }
   for life in [brief, steady, brief] { Floor.add_life("coolant", life) }
-  in_shop([saw, Entry { ..coolant, max_restarts: 1 }, dust], _ => {
+  in_running_shop([saw, Entry { ..coolant, max_restarts: 1 }, dust], _ => {
     wait(5s)
-    expect run_command("shop --restart coolant") == prints("coolant: restarted")
+    expect run_command("shop --restart coolant") == prints(["coolant: restarted"])
     wait(5s)
-    expect status() == "coolant: given up; dust: running; saw: down, waiting for coolant"
+    expect status_line() == "coolant: given up; dust: running; saw: down, waiting for coolant"
     expect run_command("shop --restart coolant")
       == says("the restart of coolant failed: it has failed, and has no restarts left")
     expect run_command("shop --restart saw")
@@ -478,7 +454,7 @@ test "a restart neither uses up restarts nor forgets them" {
 test "a restart outlasts its command, but not a shutdown" {
   is_shut_down = each(true, false)
   Floor.add_life("saw", Life { ..steady, stops_after: 2s })
-  in_shop([saw, coolant, dust], supervisor => {
+  in_running_shop([saw, coolant, dust], supervisor => {
     wait(1s)
     restart = start_command("shop --restart coolant")
     wait(1s)
@@ -492,13 +468,13 @@ test "a restart outlasts its command, but not a shutdown" {
       restart.signal(:kill)
       wait(5s)
       expect history()[3..] == ["coolant at 4s", "saw at 4.2s"]
-      expect run_command("shop --restart coolant") == prints("coolant: restarted")
+      expect run_command("shop --restart coolant") == prints(["coolant: restarted"])
     }
   })
 }
 
 test "a restart is answered even if a shutdown finds nothing to stop" {
-  in_shop([coolant], supervisor => {
+  in_running_shop([coolant], supervisor => {
     wait(1s)
     restart = start_command("shop --restart coolant")
     wait(500ms)
@@ -515,38 +491,39 @@ fn expect_nothing_restarted(supervisor: HostProcess) {
 }
 
 test "another user has to write to the folder to restart" {
-  in_shop([coolant], supervisor => {
+  in_running_shop([coolant], supervisor => {
     wait(1s)
     be_another_user()
     expect ask_directly(:restart, id: 0)
       == :failed("only a user who may write to the folder can do that")
     expect_nothing_restarted(supervisor)
     be_another_user()
-    expect run_command("shop --restart coolant") == prints("coolant: restarted")
+    expect run_command("shop --restart coolant") == prints(["coolant: restarted"])
   })
 }
 
 test "even the supervisor's own user can't restart in a read-only folder, but can still hold" {
-  in_shop([coolant], supervisor => {
+  in_running_shop([coolant], supervisor => {
     wait(1s)
     main_host().run_function(() => file_details.chmod("shop", 0o555))
     expect run_command("shop --restart coolant")
       == says("the restart of coolant failed: it needs to write to shop: access is denied")
     expect_nothing_restarted(supervisor)
-    expect run_command("shop --hold coolant").exit_code == 2 and status() == "coolant: down, held"
+    expect run_command("shop --hold coolant").exit_code == 2
+      and status_line() == "coolant: down, held"
   })
 }
 
 test "a restart needs no room on the disk" {
-  in_shop([coolant], _ => {
+  in_running_shop([coolant], _ => {
     wait(1s)
     set_disk_fault(:full, optional: true)
-    expect run_command("shop --restart coolant") == prints("coolant: restarted")
+    expect run_command("shop --restart coolant") == prints(["coolant: restarted"])
   })
 }
 
 test "a restart that a suspended supervisor didn't take never takes effect" {
-  in_shop([Entry { ..coolant, heartbeat_timeout: 1m }], supervisor => {
+  in_running_shop([Entry { ..coolant, heartbeat_timeout: 1m }], supervisor => {
     wait(1s)
     supervisor.signal(:stop)
     expect run_command("shop --restart coolant")
@@ -578,7 +555,7 @@ test "wherever a stall begins, a request that's untouched at 5 seconds fails the
 
   turns = each(0..4)
   stall = each(4500ms, 5100ms, 12s)
-  in_shop(
+  in_running_shop(
     [saw, coolant, dust].map(entry => Entry { ..entry, heartbeat_timeout: 1m }),
     supervisor => {
       wait(1s)

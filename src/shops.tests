@@ -1,35 +1,23 @@
 // These tests run the real main on other shops, and judge it by what its children saw.
-import json
 import sim
 import time
 import unix
-import server/scenarios { HostProcess, start_command, wait, write_file }
-import ./main as program
+import server/scenarios { wait }
 import ./plan { Entry }
+import ./scenes { in_running_shop, tenths }
 import ./shift { Shift }
 import ./stand_ins { FakeFloor, Floor, Life, Run }
 
 with scenarios, Floor = FakeFloor.new()
 
-fn in_shop(entries: List<Entry>, scene: fn(HostProcess)) {
-  scenarios.run(program.main, autostart: false, other_programs: stand_ins.play, () => {
-    write_file("/proc/self/status", "SigIgn:\t0000000000300000\n")
-    write_file("shop/processes.json", `{"processes": ` + json.encode(entries) + "}")
-    scene(start_command("shop"))
-  })
-}
-
 fn entry(name: Str, depends_on: List<Text> = []) -> Entry {
   Entry { name, command: [name], depends_on }
 }
 
-// Its times are in tenths of a second, since each simulated call takes a millisecond or so.
 fn describe(run: Run, launch: Moment) -> Text {
   told = if run.told_to_stop is some(moment) { ", told at {tenths(moment - launch)}" } else { "" }
   "{run.name} at {tenths(run.started - launch)}{told}, {run.ending} at {tenths(run.last_seen - launch)}"
 }
-
-fn tenths(span: Duration) -> Duration { 100ms * ((span + 20ms) / 100ms) }
 
 test "each process in a chain gets its own signals, at its own times" {
   Floor.add_life("water", Life { beats: [1s], stops_after: 300ms })
@@ -41,7 +29,7 @@ test "each process in a chain gets its own signals, at its own times" {
     Entry { ..entry("water"), heartbeat_timeout: 3s, restart_delay: 2s },
   ]
 
-  in_shop(entries, supervisor => {
+  in_running_shop(entries, supervisor => {
     launch = Clock.now()
     wait(10s)
     supervisor.signal(:term)
@@ -65,7 +53,7 @@ test "each request to shut down lets the saw stop first" {
   real_time = List.filled_by(31, at => 34 + at)
   number = each([1, 2, 3, 10, 12, 14, 15, 24, 26, 27, 29, 30] + real_time)
   Floor.add_life("saw", Life { beats: List.filled(99, 500ms), stops_after: 500ms })
-  in_shop(saw_shop(grace_period: 3s), supervisor => {
+  in_running_shop(saw_shop(grace_period: 3s), supervisor => {
     launch = Clock.now()
     wait(2s)
     supervisor.signal(unix.SignalKind.of_number(number) else panic("there's no such signal"))
@@ -82,7 +70,7 @@ test "each request to shut down lets the saw stop first" {
 test "SIGWINCH doesn't begin a shutdown, and a signal during one changes nothing" {
   second = each(unix.SignalKind.all.filter(signal => signal.can_be_received))
   Floor.add_life("saw", Life { beats: List.filled(99, 500ms), stops_after: none })
-  in_shop(saw_shop(grace_period: 1s), supervisor => {
+  in_running_shop(saw_shop(grace_period: 1s), supervisor => {
     launch = Clock.now()
     wait(1s)
     supervisor.signal(:winch)
@@ -112,7 +100,7 @@ test "times that are as good as forever don't wrap around" {
     restart_window: forever,
   })
 
-  in_shop(entries, supervisor => {
+  in_running_shop(entries, supervisor => {
     launch = Clock.now()
     wait(1h)
     supervisor.signal(:term)
@@ -164,7 +152,7 @@ fn any_shop() -> List<Entry> {
 
 test "the rules hold for any dependencies, times and misbehavior" (_seed: u32) {
   entries = any_shop()
-  in_shop(entries, supervisor => {
+  in_running_shop(entries, supervisor => {
     launch = Clock.now()
     wait(tenths_from(1, 150))
     shutdown = Clock.now()
@@ -185,7 +173,7 @@ test "the rules hold for any dependencies, times and misbehavior" (_seed: u32) {
 
 test "however the supervisor is held up, each start follows recent heartbeats" (_seed: u32) {
   entries = any_shop().map(drawn => Entry { ..drawn, startup_timeout: tenths_from(2, 100) })
-  in_shop(entries, supervisor => {
+  in_running_shop(entries, supervisor => {
     for _ in 0..4 {
       wait(tenths_from(0, 3) + 50ms)
       supervisor.signal(:stop)

@@ -17,6 +17,9 @@ pub data Life {
   helpers_die_after: Duration = 0s,
 }
 
+// It works until it's told to stop.
+pub const steady = Life { beats: List.filled(999, 200ms) }
+
 // What became of one start.
 pub data Run {
   name: Text,
@@ -55,7 +58,7 @@ pub FakeFloor is Floor {
     @history.push(Run { name, pid, started: Clock.now(), last_seen: Clock.now() })
     life = match @lives.find_where(added => added.0 == name) {
       some(at) => @lives.remove(at).1
-      none => Life { beats: List.filled(999, 200ms) }
+      none => steady
     }
 
     (@history.size - 1, life)

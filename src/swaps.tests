@@ -1,15 +1,14 @@
 // The folder is replaced, even more than once, while operators give commands at its path and try to
 // start other supervisors. It's judged by what the commands and the children saw.
 import io
-import json
 import sim
 import server/scenarios {
   HostProcess, main_host, read_file, run_command, start_command, wait, write_file,
 }
-import ./main as program
 import ./plan { Entry }
+import ./scenes { file_of, in_running_shop }
 import ./shift { slack }
-import ./stand_ins { FakeFloor, Floor, Life }
+import ./stand_ins { FakeFloor, Floor, Life, steady }
 
 with scenarios, Floor = FakeFloor.new()
 
@@ -19,38 +18,24 @@ const saw = Entry { ..coolant, name: "saw", command: ["saw"], depends_on: ["cool
 // README.md gives this as the moment that isn't covered.
 const time_to_notice = 100ms
 
-fn write_shop(folder: Str) {
-  write_file("{folder}/processes.json", `{"processes": ` + json.encode([coolant, saw]) + "}")
-}
-
-fn in_shop(scene: fn(HostProcess)) {
-  scenarios.run(program.main, autostart: false, other_programs: stand_ins.play, () => {
-    write_file("/proc/self/status", "SigIgn:\t0000000000300000\n")
-    write_shop("shop")
-    supervisor = start_command("shop")
-    wait(1s)
-    scene(supervisor)
-  })
-}
-
 fn rename(from: Str, to: Str) {
   main_host().run_function(() => io.rename("./{from}", "./{to}"))
 }
 
 // The new folder has no saved holds, like a copy that was made before them.
 fn replace_shop(old_name: Str, gap: Duration) {
-  write_shop("new")
+  write_file("new/processes.json", file_of([coolant, saw]))
   rename("shop", old_name)
   wait(gap)
   rename("new", "shop")
 }
 
-fn steady(stops_after: Duration?) -> Life { Life { beats: List.filled(999, 200ms), stops_after } }
-
 test "whenever the folder is replaced, no answer is false and no held saw runs" (_seed: u32) {
-  Floor.add_life("coolant", steady(none))
-  Floor.add_life("saw", steady(if Sim.below(2) == 0 { none } else { 100ms * Sim.below(20) }))
-  in_shop(first => {
+  Floor.add_life("coolant", Life { ..steady, stops_after: none })
+  stops_after = if Sim.below(2) == 0 { none } else { 100ms * Sim.below(20) }
+  Floor.add_life("saw", Life { ..steady, stops_after })
+  in_running_shop([coolant, saw], first => {
+    wait(1s)
     var held_at: Moment? = none
     if Sim.below(3) == 0 {
       expect run_command("shop --hold saw").exit_code == 0
@@ -95,8 +80,9 @@ test "whenever the folder is replaced, no answer is false and no held saw runs" 
 }
 
 test "a hold that reaches the supervisor at its folder's new path fails, and replaces no holds" {
-  Floor.add_life("coolant", steady(none))
-  in_shop(first => {
+  Floor.add_life("coolant", Life { ..steady, stops_after: none })
+  in_running_shop([coolant, saw], first => {
+    wait(1s)
     write_file("new/holds.json", `{"held": ["coolant"]}`)
     replace_shop("old", gap: 0s)
     expect run_command("old --hold saw").stderr.ends_with(
@@ -109,7 +95,8 @@ test "a hold that reaches the supervisor at its folder's new path fails, and rep
 }
 
 test "a folder that's only moved away is a shutdown, and a failing disk isn't" {
-  in_shop(first => {
+  in_running_shop([coolant, saw], first => {
+    wait(1s)
     for fault in [scenarios.DiskFault.error, :stalled("shop"), :ok] {
       scenarios.set_disk_fault(fault, optional: true)
       wait(1s)
