@@ -8,6 +8,7 @@ import server/scenarios {
   CommandResult, HostProcess, main_host, run_command, start_command, wait, write_file,
 }
 import ./scenes { in_shop, set_ignored_signals }
+import ./strays { FakeKiller, Killer, undying_pid }
 
 const shop = `
   {"processes": [
@@ -17,7 +18,7 @@ const shop = `
   ]}
   `
 
-with scenarios
+with scenarios, Killer = FakeKiller {}
 
 fn in_scripted_shop(scene: fn()) {
   in_shop(shop, () => {
@@ -338,12 +339,9 @@ test "only one supervisor at a time can use a folder" {
 fn leave_stray(name: Str, can_be_killed: Bool) {
   start = started_names().find_last_where(started => started == name) else panic("it never started")
   pid = Set.of(Exec.pid.calls.filter_map(call => call.result)).keys()[start]
-  Exec.orphans.extend([Orphan { pid }, Orphan { pid: 7777, is_running: true }])
+  helper = if can_be_killed { 8888 } else { undying_pid }
+  Exec.orphans.extend([Orphan { pid }, Orphan { pid: helper, is_running: true }])
   _ = main_host().run_function(() => ProcessControl.signal(pid, :kill))
-  if can_be_killed { return }
-
-  // It's tried in every round for 200 ms, which is fewer times than this.
-  for _ in 0..=200 { Exec.signal_adopted.answer_next(:failed(:denied)) }
 }
 
 test "a stray that can't be killed is logged, and doesn't keep the saw from being stopped" {

@@ -14,6 +14,19 @@ pub const time_to_die = 200ms
 // A tracker gives up on what it has been killing for a second, and it reports that like any exit.
 const tracker_patience = 500ms
 
+// This is a port so that a test can have a stray that won't die, which std's fake can't play.
+pub port Killer {
+  kill(pid: Int)
+}
+
+pub data SystemKiller {}
+
+pub SystemKiller is Killer {
+  fn kill(self, pid: Int) { _ = Exec.signal_adopted(pid, :kill) }
+}
+
+default Killer = SystemKiller {}
+
 // An id stays in these until it's reaped, so it can't be used again meanwhile.
 pub type Strays {
   neighbors: Set<Int>,
@@ -69,7 +82,7 @@ pub fn Strays.kill_all(edit self, deadline: MonotonicTime, announce: fn(Int)) ->
   running = adopted.filter(pid => not @neighbors.has(pid) and not @undying.has(pid))
   for pid in running {
     if @announced.add(pid) { announce(pid) }
-    _ = Exec.signal_adopted(pid, :kill)
+    Killer.kill(pid)
   }
 
   // One that has just died may have left orphans since they were listed.

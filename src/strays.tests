@@ -1,18 +1,29 @@
 import exec { FakeExec, Orphan }
 
-with Exec = FakeExec.new()
+// The orphan that has this id outlives any SIGKILL.
+pub const undying_pid = 7777
+
+pub data FakeKiller {}
+
+pub FakeKiller is Killer {
+  fn kill(self, pid: Int) {
+    if pid != undying_pid { Killer.kill(pid) }
+  }
+}
+
+with Exec = FakeExec.new(), Killer = FakeKiller {}
 
 test "a stray that can't be killed is announced once, and given up on only once" {
   var strays = Strays.adopt(), announced = List<Int>()
-  Exec.orphans.push(Orphan { pid: 7, is_running: true })
+  Exec.orphans.push(Orphan { pid: undying_pid, is_running: true })
   deadline = Clock.monotonic() + time_to_die
   for fate in [Fate.dying, :given_up] {
-    Exec.signal_adopted.answer_next(:failed(:denied))
     expect strays.kill_all(deadline, pid => announced.push(pid)) == fate
     _ = tasks.sleep(time_to_die)
   }
 
-  expect strays.kill_all(deadline, pid => announced.push(pid)) == :gone and announced == [7]
+  expect strays.kill_all(deadline, pid => announced.push(pid)) == :gone
+    and announced == [undying_pid]
 }
 
 test "an orphan is spared only if it came while there could be no stray" {
