@@ -3,7 +3,7 @@ import json
 import server/scenarios { CommandResult, HostProcess, run_command, start_command, write_file }
 import ./main as program
 import ./plan { Entry }
-import ./stand_ins
+import ./stand_ins { Run }
 
 pub const coolant = Entry { name: "coolant", command: ["coolant"], depends_on: [] }
 pub const dust = Entry { name: "dust", command: ["dust"], depends_on: [] }
@@ -56,3 +56,9 @@ pub fn status_line() -> Text {
 
 // Rounds to tenths of a second, since each simulated call takes a millisecond or so.
 pub fn tenths(span: Duration) -> Duration { 100ms * ((span + 20ms) / 100ms) }
+
+// What became of one start, with its times since `launch`.
+pub fn describe(run: Run, launch: Moment) -> Text {
+  told = if run.told_to_stop is some(moment) { ", told at {tenths(moment - launch)}" } else { "" }
+  "{run.name} at {tenths(run.started - launch)}{told}, {run.ending} at {tenths(run.last_seen - launch)}"
+}

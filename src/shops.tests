@@ -1,22 +1,16 @@
 // These tests run the real main on other shops, and judge it by what its children saw.
 import sim
 import time
-import unix
 import server/scenarios { wait }
 import ./plan { Entry }
-import ./scenes { in_running_shop, tenths }
+import ./scenes { describe, in_running_shop }
 import ./shift { Shift }
-import ./stand_ins { FakeFloor, Floor, Life, Run }
+import ./stand_ins { FakeFloor, Floor, Life }
 
 with scenarios, Floor = FakeFloor.new()
 
 fn entry(name: Str, depends_on: List<Text> = []) -> Entry {
   Entry { name, command: [name], depends_on }
-}
-
-fn describe(run: Run, launch: Moment) -> Text {
-  told = if run.told_to_stop is some(moment) { ", told at {tenths(moment - launch)}" } else { "" }
-  "{run.name} at {tenths(run.started - launch)}{told}, {run.ending} at {tenths(run.last_seen - launch)}"
 }
 
 test "each process in a chain gets its own signals, at its own times" {
@@ -41,49 +35,6 @@ test "each process in a chain gets its own signals, at its own times" {
       "water at 7.8s, told at 10s, stopped at 10s",
       "coolant at 8s, told at 10s, stopped at 10s",
       "saw at 8.2s, told at 10s, stopped at 10s",
-    ]
-  })
-}
-
-fn saw_shop(grace_period: Duration) -> List<Entry> {
-  [entry("coolant"), entry("dust"), Entry { ..entry("saw", ["coolant", "dust"]), grace_period }]
-}
-
-test "each request to shut down lets the saw stop first" {
-  real_time = List.filled_by(31, at => 34 + at)
-  number = each([1, 2, 3, 10, 12, 14, 15, 24, 26, 27, 29, 30] + real_time)
-  Floor.add_life("saw", Life { beats: List.filled(99, 500ms), stops_after: 500ms })
-  in_running_shop(saw_shop(grace_period: 3s), supervisor => {
-    launch = Clock.now()
-    wait(2s)
-    supervisor.signal(unix.SignalKind.of_number(number) else panic("there's no such signal"))
-    expect supervisor.wait_for_exit(1s) == 0
-    expect supervisor.stdout().contains(" shutting down, on signal {number}\n")
-    expect Floor.runs().map(run => describe(run, launch)) == [
-      "coolant at 0s, told at 2.5s, stopped at 2.5s",
-      "dust at 0s, told at 2.5s, stopped at 2.5s",
-      "saw at 200ms, told at 2s, stopped at 2.5s",
-    ]
-  })
-}
-
-test "SIGWINCH doesn't begin a shutdown, and a signal during one changes nothing" {
-  second = each(unix.SignalKind.all.filter(signal => signal.can_be_received))
-  Floor.add_life("saw", Life { beats: List.filled(99, 500ms), stops_after: none })
-  in_running_shop(saw_shop(grace_period: 1s), supervisor => {
-    launch = Clock.now()
-    wait(1s)
-    supervisor.signal(:winch)
-    wait(1s)
-    supervisor.signal(:term)
-    wait(300ms)
-    supervisor.signal(second)
-    expect supervisor.wait_for_exit(1s) == 0
-    expect supervisor.stdout().count("shutting down, on signal") == 1
-    expect Floor.runs().map(run => describe(run, launch)) == [
-      "coolant at 0s, told at 3s, stopped at 3s",
-      "dust at 0s, told at 3s, stopped at 3s",
-      "saw at 200ms, told at 2s, killed at 3s",
     ]
   })
 }
