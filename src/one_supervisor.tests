@@ -2,9 +2,11 @@
 import exec { Script }
 import io
 import server/scenarios { CommandResult, main_host, run_command, start_command, wait }
+import ./scenes { coolant, in_running_shop, status_line }
 import ./scripts { beats, in_scripted_shop, register, started_names }
+import ./stand_ins { FakeFloor, Floor }
 
-with scenarios
+with scenarios, Floor = FakeFloor.new()
 
 test "only one supervisor at a time can use a folder" {
   in_scripted_shop(() => {
@@ -46,5 +48,17 @@ test "each lock is held until the last process has gone" {
     expect not can_lock("shop/lock") and not can_lock("shop/")
     expect supervisor.wait_for_exit(1s) == 0
     expect can_lock("shop/lock") and can_lock("shop/")
+  })
+}
+
+test "what a killed supervisor leaves misleads neither a command nor the next supervisor" {
+  in_running_shop([coolant], supervisor => {
+    wait(1s)
+    supervisor.signal(:kill)
+    wait(100ms)
+    expect status_line() == "no supervisor is running; coolant: down"
+    _ = start_command("shop")
+    wait(1s)
+    expect status_line() == "coolant: running"
   })
 }

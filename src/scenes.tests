@@ -1,9 +1,9 @@
 // Helpers for tests that run the real main on a simulated machine, whose shop is the folder `shop`.
 import json
-import server/scenarios { CommandResult, HostProcess, run_command, start_command, write_file }
+import server/scenarios { CommandResult, HostProcess, run_command, start_command, wait, write_file }
 import ./main as program
 import ./plan { Entry }
-import ./stand_ins { Run }
+import ./stand_ins { Floor, Run }
 
 pub const coolant = Entry { name: "coolant", command: ["coolant"], depends_on: [] }
 pub const dust = Entry { name: "dust", command: ["dust"], depends_on: [] }
@@ -61,4 +61,20 @@ pub fn tenths(span: Duration) -> Duration { 100ms * ((span + 20ms) / 100ms) }
 pub fn describe(run: Run, launch: Moment) -> Text {
   told = if run.told_to_stop is some(moment) { ", told at {tenths(moment - launch)}" } else { "" }
   "{run.name} at {tenths(run.started - launch)}{told}, {run.ending} at {tenths(run.last_seen - launch)}"
+}
+
+// What became of each start, in tenths of a second since the first.
+pub fn history() -> List<Text> {
+  runs = Floor.runs()
+  runs.map(run => {
+    start = "{run.name} at {tenths(run.started - runs[0].started)}"
+    told = run.told_to_stop else return start
+    "{start}, told at {tenths(told - runs[0].started)}, {run.ending} at {tenths(run.last_seen - runs[0].started)}"
+  })
+}
+
+pub fn expect_nothing_restarted(supervisor: HostProcess) {
+  wait(10s)
+  expect not supervisor.stdout().contains("restart")
+  expect Floor.runs().all(run => run.told_to_stop is none)
 }
