@@ -32,27 +32,38 @@ def is_alive(pid):
 
 
 class Shop:
-    """A supervisor of three stand-ins. Each keyword gives the traits of one.
+    """A supervisor of three stand-ins, in a new folder.
 
-    The program that's named as `stuck` doesn't load until `unstick`, as if its disk had stalled.
-    That may be a fourth, the feeder, which starts while the saw is cutting.
-    Each is run by a shell script, whose one line is `script`.
+    saw, coolant, dust: that stand-in's traits, as words that stand_in.py knows.
+    output: where the supervisor prints, in place of the file `log`.
+    stuck: a program that doesn't load until `unstick`, as if its disk had stalled. That may be a
+        fourth, the feeder, which starts while the saw is cutting.
+    launcher, program: the words that go before the supervisor's file, and that file.
+    script: the one line of the shell script that runs each stand-in.
+    grace_period, heartbeat_timeout: every process's, in seconds.
+    manual_start: the name of the process that has it, if any.
+    prefix: how the folder's name begins.
+    is_link: whether the supervisor is given a link to the folder.
     """
 
     def __init__(
         self,
         output=None,
+        *,
+        saw="",
+        coolant="",
+        dust="",
         stuck=None,
         launcher=(),
         program=os.environ["PROGRAM"],
-        grace_period=GRACE_PERIOD,
         script='exec "$@"',
-        prefix="the shop's $1 ",
+        grace_period=GRACE_PERIOD,
         heartbeat_timeout=HEARTBEAT_TIMEOUT,
         manual_start=None,
+        prefix="the shop's $1 ",
         is_link=False,
-        **traits,
     ):
+        traits = {"saw": saw, "coolant": coolant, "dust": dust, "feeder": ""}
         self.folder = Path(tempfile.mkdtemp(prefix=prefix, dir="."))
         if is_link:
             self.folder.symlink_to(self.folder.rename(f"{self.folder}.real").name)
@@ -60,8 +71,7 @@ class Shop:
         processes = [
             {
                 "name": name,
-                "command": [f"./{name}", sys.executable, STAND_IN, name]
-                + traits.get(name, "").split(),
+                "command": [f"./{name}", sys.executable, STAND_IN, name, *traits[name].split()],
                 "depends_on": DEPENDS_ON[name],
                 "heartbeat_timeout": heartbeat_timeout,
                 "grace_period": grace_period,
