@@ -39,6 +39,19 @@ test "holds and releases work on the saved holds" {
   })
 }
 
+test "a release leaves a dependent's saved hold" {
+  in_shop(chain, () => {
+    write_file("shop/holds.json", `{"held": ["saw", "coolant"]}`)
+    expect run_command("shop --release coolant") == prints(["coolant: released"])
+    expect run_command("shop --status") == prints([
+      "no supervisor is running",
+      "coolant: down",
+      "dust: down, waiting for coolant",
+      "saw: down, held",
+    ])
+  })
+}
+
 test "a manual saw is held, and can't be released" {
   in_shop(chain, () => {
     write_file("shop/processes.json", chain.replace(`["dust"]`, `["dust"], "manual_start": true`))

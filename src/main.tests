@@ -1,6 +1,7 @@
 // Which files the real main accepts, and what it says of the others.
 import exec
 import server/scenarios { CommandResult, run_command, write_file }
+import ./scenes { in_shop, prints }
 import ./scripts { chain_file, in_scripted_shop, shop_file }
 
 with scenarios
@@ -24,6 +25,43 @@ test "a missing or wrong file is reported" {
       exit_code: 2,
       stderr: "supervisor: processes.json: the dependencies form a cycle: saw -> coolant -> saw\n",
     }
+  })
+}
+
+test "--check gives what each process needs through others too" {
+  file = `
+    {"processes": [
+      {"name": "feed", "command": ["./feed"], "depends_on": ["saw"]},
+      {"name": "saw", "command": ["./saw"], "depends_on": ["dust"]},
+      {"name": "coolant", "command": ["./pump"], "depends_on": []},
+      {"name": "dust", "command": ["./monitor"], "depends_on": ["coolant"]}
+    ]}
+    `
+
+  in_shop(file, () => {
+    expect run_command("shop --check") == prints([
+      "coolant",
+      "dust, after coolant",
+      "saw, after coolant, dust",
+      "feed, after coolant, dust, saw",
+    ])
+  })
+}
+
+test "a cycle, a misspelled dependency or a missing list is refused, by a command too" {
+  (right, wrong, named) = each(
+    ("[]", `["saw"]`, "cycle"),
+    (`"coolant", "dust"`, `"coolnt", "dust"`, "coolnt"),
+    (`, "depends_on": ["coolant", "dust"]`, "", "depends_on"),
+  )
+
+  in_shop(chain_file.replace(right, wrong), () => {
+    refusal = run_command("shop")
+    expect refusal.exit_code == 2 and refusal.stdout == "" and refusal.stderr.contains(named)
+    expect refusal.stderr.starts_with("supervisor: processes.json: ")
+    expect run_command("shop --status") == refusal
+    expect run_command("shop --hold saw").stderr
+      == refusal.stderr.replace("supervisor: ", "supervisor: the hold of saw failed: ")
   })
 }
 
