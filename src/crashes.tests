@@ -4,7 +4,7 @@ import sim
 import unix { Machine, ProcessControl }
 import server/scenarios { run_command, wait }
 import ./plan { Entry }
-import ./scenes { in_running_shop }
+import ./scenes { coolant, dust, in_running_shop, messages_after, saw }
 import ./shift { slack }
 import ./stand_ins { FakeFloor, Floor, Life, Run }
 
@@ -46,9 +46,9 @@ fn check_crash(crash: Crash, runs: [Run], statuses: [(Moment, Text)]) {
   back = next?.started else Clock.now()
   expect back >= crash.helpers_gone
 
-  for saw in runs.filter(run => run.name == "saw" and run.started < back) {
-    expect saw.started < crash.moment + slack
-    expect (saw.told_to_stop else saw.last_seen) < crash.moment + time_to_notice + slack
+  for cut in runs.filter(run => run.name == "saw" and run.started < back) {
+    expect cut.started < crash.moment + slack
+    expect (cut.told_to_stop else cut.last_seen) < crash.moment + time_to_notice + slack
   }
 
   for (asked, status) in statuses {
@@ -59,7 +59,6 @@ fn check_crash(crash: Crash, runs: [Run], statuses: [(Moment, Text)]) {
 }
 
 test "an exit counts at once, and once, however long its helpers take to die" (_seed: u32) {
-  saw = Entry { name: "saw", command: ["saw"], depends_on: ["coolant", "dust"] }
   entries = [Entry { ..saw, manual_start: Sim.below(2) == 0, restart_delay: 0s }]
     + saw.depends_on.map(name => {
       Entry { name, command: [name], depends_on: [], restart_delay: 100ms, max_restarts: 1 }
@@ -89,5 +88,18 @@ test "an exit counts at once, and once, however long its helpers take to die" (_
         check_crash(crash, Floor.runs(), statuses)
       }
     }
+  })
+}
+
+test "a manual saw is held as its program exits, and the log says how once its helpers have gone" {
+  Floor.add_life("saw", Life { beats: [200ms], crashes_after: 100ms, helpers_die_after: 800ms })
+  in_running_shop([Entry { ..saw, manual_start: true }, coolant, dust], supervisor => {
+    wait(1s)
+    _ = run_command("shop --release saw")
+    wait(700ms)
+    expect messages_after(supervisor, "saw: sending heartbeats") == ["saw: held"]
+    wait(700ms)
+    expect messages_after(supervisor, "saw: sending heartbeats")
+      == ["saw: held", "saw: exited with code 3"]
   })
 }

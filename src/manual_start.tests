@@ -1,7 +1,9 @@
 // A process that has `manual_start` starts only on its own release.
 import server/scenarios { run_command, start_command, wait, write_file }
 import ./plan { Entry }
-import ./scenes { coolant, dust, history, in_running_shop, prints, saw, says, status_line }
+import ./scenes {
+  coolant, dust, history, in_running_shop, messages_after, prints, saw, says, status_line,
+}
 import ./scripts { beats, in_scripted_shop, log_of, shop_file, started_names }
 import ./stand_ins { FakeFloor, Floor, Life, steady }
 
@@ -35,6 +37,39 @@ test "a manual saw starts on its release, and not when the pump comes back" {
     wait(1m)
     expect status_line() == "coolant: running; dust: running; saw: down, held"
     expect history()[2..] == ["saw at 3s, told at 4s, stopped at 4s", "coolant at 5s"]
+    expect supervisor.stdout().count(" saw: held\n") == 2
+  })
+}
+
+test "the log says that it's held again straight after the line that says why" {
+  (name, crashes_after, expected): (Str, Duration?, List<Text>) = each(
+    ("saw", 500ms, ["saw: exited with code 3", "saw: held"]),
+    (
+      "saw",
+      none,
+      [
+        "saw: went quiet: no heartbeat came in time",
+        "saw: held",
+        "saw: stopping, because it went quiet",
+      ],
+    ),
+    (
+      "coolant",
+      1500ms,
+      [
+        "coolant: exited with code 3",
+        "saw: stopping, because it depends on coolant, which failed",
+        "saw: held",
+      ],
+    ),
+  )
+
+  Floor.add_life(name, Life { beats: [200ms], crashes_after })
+  in_running_shop([Entry { ..saw, manual_start: true }, coolant, dust], supervisor => {
+    wait(1s)
+    _ = run_command("shop --release saw")
+    wait(3s)
+    expect messages_after(supervisor, "saw: sending heartbeats")[..expected.size] == expected
     expect supervisor.stdout().count(" saw: held\n") == 2
   })
 }

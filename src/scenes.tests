@@ -54,6 +54,13 @@ pub fn status_line() -> Text {
   answer.stdout.lines().join("; ")
 }
 
+// What the log says after the first time that it says this.
+pub fn messages_after(supervisor: HostProcess, message: Str) -> List<Text> {
+  messages =
+    supervisor.stdout().lines().map(line => Text(line.cut(' ').1 else panic("a line has no time")))
+  copy messages[(messages.find(message) else panic("the log never says that")) + 1..]
+}
+
 // Rounds to tenths of a second, since each simulated call takes a millisecond or so.
 pub fn tenths(span: Duration) -> Duration { 100ms * ((span + 20ms) / 100ms) }
 

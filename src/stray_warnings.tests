@@ -9,13 +9,27 @@ import ./strays { FakeKiller, Killer, undying_pid }
 
 with scenarios, Killer = FakeKiller {}
 
-// Plays the killing of a process's tracker, which leaves its program and a helper as orphans.
-fn leave_stray(name: Str, can_be_killed: Bool) {
+// Returns the id of the process's latest program.
+fn pid_of(name: Str) -> Int {
   start = started_names().find_last_where(started => started == name) else panic("it never started")
-  pid = Set.of(Exec.pid.calls.filter_map(call => call.result)).keys()[start]
-  helper = if can_be_killed { 8888 } else { undying_pid }
-  Exec.orphans.extend([Orphan { pid }, Orphan { pid: helper, is_running: true }])
+  Set.of(Exec.pid.calls.filter_map(call => call.result)).keys()[start]
+}
+
+// This leaves its program as an orphan.
+fn kill_tracker(name: Str) {
+  pid = pid_of(name)
+  Exec.orphans.push(Orphan { pid })
   _ = main_host().run_function(() => ProcessControl.signal(pid, :kill))
+}
+
+// Kills the tracker of a process that has a helper.
+fn leave_stray(name: Str, can_be_killed: Bool) {
+  Exec.orphans.push(Orphan {
+    pid: if can_be_killed { 8888 } else { undying_pid },
+    is_running: true,
+  })
+
+  kill_tracker(name)
 }
 
 test "a stray that can't be killed is logged, and doesn't keep the saw from being stopped" {
@@ -41,6 +55,22 @@ test "a stray that can't be killed is logged, and doesn't keep the saw from bein
     supervisor.signal(:term)
     expect supervisor.wait_for_exit(1s) == 0
     expect supervisor.stdout().ends_with(" shut down: something may still be running\n")
+  })
+}
+
+test "each process that may have left the stray has a warning of its own, and no other has" {
+  (first, second) = each(("coolant", "dust"), ("dust", "coolant"))
+  in_scripted_shop(() => {
+    supervisor = start_command("shop")
+    wait(5550ms)
+    leave_stray(first, can_be_killed: false)
+    wait(100ms)
+    kill_tracker(second)
+    wait(500ms)
+    expect log_of(supervisor).filter(line => line.contains("may have left")) == [
+      "5.8s {first}: may have left something running that can't be killed",
+      "5.8s {second}: may have left something running that can't be killed",
+    ]
   })
 }
 

@@ -113,6 +113,15 @@ def test_the_saw_is_not_released_while_the_pump_leaves_an_undying_helper():
             assert f"coolant: {WARNING}" in shop.log() and not shop.times("saw started")
 
 
+def test_with_no_grace_period_the_log_has_a_kill_before_an_unasked_exit():
+    with Shop(coolant="has_helper", grace_period=0) as shop:
+        shop.when("saw beating")
+        with undying_helper(shop, "coolant"):
+            shop.signal("coolant", signal.SIGUSR2)
+            wait_for(lambda: "coolant: exited with code 3" in shop.log())
+        assert shop.log().index("coolant: killing, because") < shop.log().index("coolant: exited")
+
+
 def test_the_helpers_of_a_script_that_is_told_to_stop_keep_its_grace_period():
     with Shop(script='"$@" & wait', saw="stubborn") as shop:
         shop.when("saw beating")
