@@ -4,18 +4,16 @@ part runner_rules
 import children
 import exec
 import sockets
-import streams
 import system
 import tasks
 import unix { Machine, ProcessControl }
+import ./heartbeats
 import ./journal
 import ./orders { Order, Orders, Ticket }
 import ./plan { Id, Plan }
 import ./status { Snapshot }
 import ./strays { Program, Strays }
 import ./supervisor { Action, Refusal, Step, StopReason, Supervisor }
-
-const heartbeat_line = "heartbeat"
 
 // A heartbeat is only known to have come during this round or the last. Keeping two rounds within
 // `dating_error` means that it counts from when it's read, unless the supervisor was held up.
@@ -39,8 +37,8 @@ type Runner {
   // The processes that have exited, and whose strays have until the deadline to die.
   leaving: List<Id> = [],
   strays_deadline: MonotonicTime = MonotonicTime.distant_future(),
-  // Splits each process's standard output into lines.
-  outputs: List<streams.LineReader>,
+  // There's one for each process's standard output.
+  readers: List<heartbeats.Reader>,
   // All that was sent before this has been read.
   read_until: MonotonicTime,
   next_look: MonotonicTime,
@@ -152,7 +150,7 @@ pub fn run(
     last children.Children<Id>.next returned event
       and event is some(:output(sender, bytes))
       and sender == id
-      and last has_heartbeat(_, chunk) returned true
+      and last heartbeats.Reader.has_heartbeat(_, chunk) returned true
       and chunk == bytes
       and last Clock.monotonic returned time
       and time == now
@@ -221,7 +219,7 @@ pub fn run(
     children: children.Children<Id>.new(max_queued_bytes: 0),
     strays,
     programs: List.filled(plan.entries.size, none),
-    outputs: List.filled_by(plan.entries.size, _ => new_line_reader()),
+    readers: List.filled_by(plan.entries.size, _ => heartbeats.Reader.new()),
     read_until: Clock.monotonic(),
     next_look: Clock.monotonic(),
     logged_holds: List.filled(plan.entries.size, false),
@@ -264,9 +262,6 @@ pub fn run(
 
   if runner.supervisor.has_given_up() { :gave_up } else { :clean }
 }
-
-// It needs room only for a heartbeat and its line ending, since it may skip any longer line.
-fn new_line_reader() -> streams.LineReader { streams.LineReader.new(heartbeat_line.size + 2) }
 
 fn Runner.name(self, id: Id) -> LogLine { system.unquoted_line(@supervisor.plan.entries[id].name) }
 
@@ -479,15 +474,15 @@ fn Runner.shut_down(edit self, cause: LogLine) {
 
 fn Runner.handle_output(edit self, id: Id, take bytes: List<u8>) {
   // One process's unfinished line can't be completed by another's output.
-  claim before has_heartbeat(lines, _) { identical(lines, (old @outputs)[id]) }
-  claim every other in 0..(old @outputs).size {
-    other == id or identical(@outputs[other], (old @outputs)[other])
+  claim before heartbeats.Reader.has_heartbeat(reader, _) { identical(reader, (old @readers)[id]) }
+  claim every other in 0..(old @readers).size {
+    other == id or identical(@readers[other], (old @readers)[other])
   }
 
   // A heartbeat counts unless its sender has died.
-  claim has_heartbeat(chunk: old bytes) called
+  claim heartbeats.Reader.has_heartbeat(chunk: old bytes) called
   claim Supervisor.note_heartbeat(id: id) called
-    == (has_heartbeat returned true
+    == (heartbeats.Reader.has_heartbeat returned true
       and not children.Children<Id>.child(key: id) returned none
       and not Exec.has_ended returned true)
 
@@ -496,7 +491,7 @@ fn Runner.handle_output(edit self, id: Id, take bytes: List<u8>) {
     last children.Children<Id>.child(_, key) returned found and key == id and found == child.id()
   }
 
-  if not has_heartbeat(edit @outputs[id], bytes) { return }
+  if not @readers[id].has_heartbeat(bytes) { return }
 
   // A process's last heartbeat may be read after it has died, and before its exit is reported.
   child = @children.child(id) else return
@@ -505,16 +500,6 @@ fn Runner.handle_output(edit self, id: Id, take bytes: List<u8>) {
   was_starting = @supervisor.phase(id) is :starting(_)
   @supervisor.note_heartbeat(id, @read_until, Clock.monotonic())
   if was_starting and @supervisor.phase(id) is :healthy(_) { @log(id, "sending heartbeats") }
-}
-
-// Reads the next chunk of some output, and returns whether it completes a heartbeat.
-fn has_heartbeat(edit lines: streams.LineReader, take chunk: List<u8>) -> Bool {
-  var is_found = false
-  loop {
-    has_line = lines.next_from_buffer(edit chunk, false) catch streams.LineTooLong(_) { continue }
-    if not has_line { return is_found }
-    if lines.line() == heartbeat_line { is_found = true }
-  }
 }
 
 fn Runner.handle_exit(edit self, id: Id, ending: exec.RunResult) {
@@ -658,7 +643,7 @@ fn Runner.start(edit self, id: Id) {
     group: :tree(0s),
   }
 
-  @outputs[id] = new_line_reader()
+  @readers[id] = heartbeats.Reader.new()
   seen_alive = Clock.monotonic()
   child = exec.start(exec.any_program("/bin/sh", words), options)
   @programs[id] = if child is :started(started) {
