@@ -4,16 +4,17 @@ part runner_rules
 import children
 import exec
 import sockets
-import system
+import system { FsError }
 import tasks
 import unix { Machine, ProcessControl }
 import ./heartbeats
 import ./journal
+import ./narrator { Event, Narrator, ShutdownCause }
 import ./orders { Order, Orders, Ticket }
 import ./plan { Id, Plan }
 import ./status { Snapshot }
 import ./strays { Program, Strays }
-import ./supervisor { Action, Refusal, Step, StopReason, Supervisor }
+import ./supervisor { Action, Refusal, Step, Supervisor }
 
 // A heartbeat is only known to have come during this round or the last. Keeping two rounds within
 // `dating_error` means that it counts from when it's read, unless the supervisor was held up.
@@ -31,6 +32,7 @@ type Runner {
   folder: Text,
   supervisor: Supervisor,
   children: children.Children<Id>,
+  narrator: Narrator,
   strays: Strays,
   // Each process's latest program, unless that couldn't be started.
   programs: List<Program?>,
@@ -42,8 +44,6 @@ type Runner {
   // All that was sent before this has been read.
   read_until: MonotonicTime,
   next_look: MonotonicTime,
-  // For each process, whether the log has said that it's held, and not since that it's released.
-  logged_holds: List<Bool>,
   // The holds and restarts that have yet to be replied to.
   awaited_holds: List<(Ticket, Id)> = [],
   awaited_restarts: List<(Ticket, Id)> = [],
@@ -87,7 +87,7 @@ pub fn run(
   claim never uses exec.start except [Runner.start]
 
   // Nor is any signaled otherwise.
-  claim before Runner.send(_, id, signal, _) {
+  claim before Runner.send(_, id, signal) {
     last Supervisor.next_step returned step
       and step is some(chosen)
       and id == chosen.id
@@ -213,19 +213,18 @@ pub fn run(
         }
   }
 
+  supervising = Supervisor.new(plan, saved_holds, Clock.monotonic())
   var runner = Runner {
     folder: exec.path_argument(folder),
-    supervisor: Supervisor.new(plan, saved_holds, Clock.monotonic()),
+    narrator: Narrator.begin(supervising),
+    supervisor: supervising,
     children: children.Children<Id>.new(max_queued_bytes: 0),
     strays,
     programs: List.filled(plan.entries.size, none),
     readers: List.filled_by(plan.entries.size, _ => heartbeats.Reader.new()),
     read_until: Clock.monotonic(),
     next_look: Clock.monotonic(),
-    logged_holds: List.filled(plan.entries.size, false),
   }
-
-  for id in 0..plan.entries.size { runner.log_new_hold(id) }
 
   while not runner.supervisor.is_finished() {
     invariant is_give_up_known(runner.supervisor.has_given_up())
@@ -254,25 +253,11 @@ pub fn run(
   }
 
   Orders.close()
-  if runner.has_warned {
-    journal.line("shut down: something may still be running")
-  } else {
-    journal.line("shut down: nothing is running")
-  }
-
+  narrator.say_last_line(runner.has_warned)
   if runner.supervisor.has_given_up() { :gave_up } else { :clean }
 }
 
-fn Runner.name(self, id: Id) -> LogLine { system.unquoted_line(@supervisor.plan.entries[id].name) }
-
-fn Runner.log(self, id: Id, message: LogLine) { journal.line("{@name(id)}: {message}") }
-
-fn Runner.log_new_hold(edit self, id: Id) {
-  if @supervisor.states[id].is_held and not @logged_holds[id] {
-    @logged_holds[id] = true
-    @log(id, "held")
-  }
-}
+fn Runner.log(edit self, id: Id, event: Event) { @narrator.tell(@supervisor, id, event) }
 
 // Waits up to `time` for something to happen, and handles all that has.
 fn Runner.listen(edit self, signals: sockets.SignalQueue, time: Duration) {
@@ -328,7 +313,7 @@ fn Runner.look_around(edit self) {
       :ok(_) => @programs[id] = Program { ..program, seen_alive: now }
       :failed(:missing) if not is_hidden(program.pid) => {
         @supervisor.note_quit(id, now)
-        @log_new_hold(id)
+        @log(id, :program_exited)
       }
       :failed(_) => {}
     }
@@ -392,26 +377,22 @@ fn Runner.obey(edit self, ticket: Ticket, order: Order) {
     }
     :hold(id) => {
       @supervisor.hold(id)
-      @log_new_hold(id)
+      @log(id, :held)
       @awaited_holds.push((ticket, id))
     }
     :begin_release(id) => reply_to_release(ticket, @supervisor.begin_release(id, ticket, now))
     :finish_release(id, begun) => {
       refusal = @supervisor.finish_release(id, begun, now)
-      if refusal is none {
-        @logged_holds[id] = false
-        @log(id, "released")
-      }
-
+      if refusal is none { @log(id, :released) }
       reply_to_release(ticket, refusal)
     }
     :restart(id) => if @supervisor.begin_restart(id, now) is some(hindrance) {
       Orders.reply(ticket, :restart_ended(:failed(hindrance)))
     } else {
-      @log(id, "restarting")
+      @log(id, :restarting)
       @awaited_restarts.push((ticket, id))
     }
-    :leave_moved_folder => @shut_down("because its folder was moved or replaced")
+    :leave_moved_folder => @shut_down(:moved_folder)
   }
 }
 
@@ -459,15 +440,15 @@ fn Runner.reply_to_restarts(edit self) {
 
 fn Runner.handle_signal(edit self, signal: unix.SignalKind) {
   if signal is :tstp {
-    journal.line("refusing to be suspended")
+    narrator.say_suspension_refused()
   } else {
-    @shut_down("on signal {signal.number}")
+    @shut_down(:signal(signal.number))
   }
 }
 
-fn Runner.shut_down(edit self, cause: LogLine) {
+fn Runner.shut_down(edit self, cause: ShutdownCause) {
   if not @supervisor.is_shutting_down {
-    journal.line("shutting down, {cause}")
+    narrator.say_shutting_down(cause)
     @supervisor.shut_down()
   }
 }
@@ -499,7 +480,7 @@ fn Runner.handle_output(edit self, id: Id, take bytes: List<u8>) {
 
   was_starting = @supervisor.phase(id) is :starting(_)
   @supervisor.note_heartbeat(id, @read_until, Clock.monotonic())
-  if was_starting and @supervisor.phase(id) is :healthy(_) { @log(id, "sending heartbeats") }
+  if was_starting and @supervisor.phase(id) is :healthy(_) { @log(id, :first_heartbeat) }
 }
 
 fn Runner.handle_exit(edit self, id: Id, ending: exec.RunResult) {
@@ -523,8 +504,7 @@ fn Runner.handle_exit(edit self, id: Id, ending: exec.RunResult) {
     @supervisor.note_exit(id, Clock.monotonic())
   }
 
-  @log(id, describe_exit(ending.status))
-  @log_new_hold(id)
+  @log(id, :ended(ending.status))
 }
 
 // Nothing says which process left a stray, so all those that may have wait for all the strays.
@@ -537,72 +517,33 @@ fn Runner.kill_strays(edit self) {
   }
 
   // The log says so if a stray may be left, and only then.
-  claim Runner.log(message: "may have left something running that can't be killed") called
+  claim narrator.say(message: "may have left something running that can't be killed") called
     == may_have_left_strays()
   claim @has_warned == (old @has_warned or may_have_left_strays())
   claim @supervisor.has_given_up() == (old @supervisor).has_given_up()
 
-  name = @name(@leaving.last() else return)
+  latest = @leaving.last() else return
   fate = @strays.kill_all(@strays_deadline, pid => {
-    journal.line("{name}: killing process {pid}, which may not be one that it started")
+    @narrator.tell(@supervisor, latest, :killing_stray(pid))
   })
 
   if fate is :dying { return }
   if fate is :given_up { @has_warned = true }
   for id in replace(edit @leaving, []) {
     @supervisor.note_exit(id, Clock.monotonic())
-    if fate is :given_up {
-      @log(id, "may have left something running that can't be killed")
-    }
-  }
-}
-
-fn describe_exit(status: exec.ExitStatus) -> LogLine {
-  match status {
-    :exited(126) => "exited with code 126, which usually means that its program can't be run"
-    :exited(127) => "exited with code 127, which usually means that its program is missing"
-    :exited(code) => "exited with code {code}"
-    :killed(signal) => "ended by signal {signal}"
-    :not_runnable => "couldn't be started: it isn't a program"
-    :failed(e) => "couldn't be started: {e}"
-    :needs_terminal => "ended because it tried to use the terminal"
-    :timed_out | :too_large | :canceled => "was cut short"
+    if fate is :given_up { @log(id, :left_stray) }
   }
 }
 
 fn Runner.perform(edit self, step: Step) {
   Step { id, action } = step
-  entry = @supervisor.plan.entries[id]
   match action {
     :start => @start(id)
-    :declare_quiet => @log(id, "went quiet: no heartbeat came in time")
-    :stop(reason) => @send(id, :term, "stopping, because {@describe_reason(reason)}")
-    :kill => @send(id, :kill, "killing, because it's still running after {entry.grace_period}")
-    :give_up => @log_giving_up(id)
-    :hold_again => {}
-  }
-
-  @log_new_hold(id)
-}
-
-fn Runner.log_giving_up(self, id: Id) {
-  entry = @supervisor.plan.entries[id]
-  limit: LogLine = "its limit on restarts is {entry.max_restarts} within {entry.restart_window}"
-  @log(id, "given up on, because it fails too often: {limit}")
-  for dependent, needs in @supervisor.plan.needs {
-    if needs.has(id) {
-      @log(dependent, "staying down, because it depends on {@name(id)}, which was given up on")
-    }
-  }
-}
-
-fn Runner.describe_reason(self, reason: StopReason) -> LogLine {
-  match reason {
-    :lost_dependency(lost) => "it depends on {@name(lost)}, which failed"
-    :went_quiet => "it went quiet"
-    :held(held) => "{@name(held)} is held"
-    :restarting(named) => "{@name(named)} is being restarted"
-    :shutting_down => "the supervisor is shutting down"
+    :declare_quiet => @log(id, :went_quiet)
+    :stop(reason) => @log(id, :told_to_stop(reason, trouble: @send(id, :term)))
+    :kill => @log(id, :killed(trouble: @send(id, :kill)))
+    :give_up => @log(id, :given_up)
+    :hold_again => @log(id, :held)
   }
 }
 
@@ -634,7 +575,7 @@ fn Runner.start(edit self, id: Id) {
   // Its exit is reported without waiting for its pipe to close, which another process can put off.
   claim before children.Children<Id>.add(_, _, _, _, stop) { stop.read_after == 0s }
 
-  @log(id, "starting")
+  @log(id, :starting)
   words = shell_arguments(@folder, @supervisor.plan.entries[id].command)
   options = exec.Start {
     output: :pipe,
@@ -657,7 +598,8 @@ fn Runner.start(edit self, id: Id) {
   }
 }
 
-fn Runner.send(self, id: Id, signal: unix.SignalKind, message: LogLine) {
+// Returns what went wrong, if anything.
+fn Runner.send(self, id: Id, signal: unix.SignalKind) -> FsError? {
   claim Exec.signal.calls.size == 1
   claim before Exec.signal(child, sent, is_to_group) {
     sent == signal
@@ -668,7 +610,5 @@ fn Runner.send(self, id: Id, signal: unix.SignalKind, message: LogLine) {
   }
 
   child = @children.child(id) else panic("the Supervisor only signals a process that's running")
-  outcome = Exec.signal(child, signal, true)
-  @log(id, message)
-  if outcome is :failed(e) { @log(id, "couldn't be signaled: {e}") }
+  if Exec.signal(child, signal, true) is :failed(e) { e } else { none }
 }

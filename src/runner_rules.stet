@@ -14,7 +14,7 @@ spec fn was_carried_out(step: Step) -> Bool {
     :start => Runner.start(id: step.id) called
     :stop(_) => Runner.send(id: step.id, signal: :term) called
     :kill => Runner.send(id: step.id, signal: :kill) called
-    :give_up => Runner.log_giving_up(id: step.id) called
+    :give_up => narrator.say_given_up(id: step.id) called
     :declare_quiet | :hold_again => true
   }
 }
