@@ -55,12 +55,16 @@ fn open(folder: Path) -> net.Conn {
 }
 
 // Waits for the event loop to come round. Returns none if it has ended.
-fn look() -> Snapshot? {
-  if orders.wait_for_reply(Orders.post(:look)) is some(:seen(snapshot)) { snapshot } else { none }
+fn take_snapshot() -> Snapshot? {
+  if orders.wait_for_reply(Orders.post(:take_snapshot)) is some(:snapshot(snapshot)) {
+    snapshot
+  } else {
+    none
+  }
 }
 
 fn Desk.attend(self, take conn: net.Conn) {
-  snapshot = look() else return
+  snapshot = take_snapshot() else return
   var client = Peer.new(conn, max_request_bytes)
   greeting = Greeting {
     names: @plan.entries.map(entry => Text(entry.name)),
@@ -97,7 +101,7 @@ fn Desk.answer(
 
   // Nothing is changed for a request that wasn't taken in its time.
   claim before Orders.post(order) {
-    order is :look or take_request(deadline: greeted + request.time_left) returned true
+    order is :take_snapshot or take_request(deadline: greeted + request.time_left) returned true
   }
 
   if demanded is some(pass) and not passes.was_shown(@home.path, pass) {
@@ -116,12 +120,12 @@ fn Desk.answer(
 // The event loop may have stalled since the greeting, so it has to show again that it's running.
 fn take_request(edit client: Peer, deadline: MonotonicTime) -> Bool {
   claim before Peer.say_taken(_, _) {
-    look returned some(_) and last Clock.monotonic returned now and now < deadline
+    take_snapshot returned some(_) and last Clock.monotonic returned now and now < deadline
   }
 
   claim result == Peer.say_taken returned true
 
-  look() is not none and Clock.monotonic() < deadline and client.say_taken(deadline)
+  take_snapshot() is not none and Clock.monotonic() < deadline and client.say_taken(deadline)
 }
 
 // It takes effect at once, and doesn't wait for the save.

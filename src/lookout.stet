@@ -13,7 +13,7 @@ import ./orders { Orders }
 const interval = 50ms
 
 // A stuck disk holds up the exit for this long.
-const time_for_last_look = 200ms
+const time_for_last_check = 200ms
 
 // Returns once the event loop has ended.
 pub fn watch(home: Home) {
@@ -30,7 +30,7 @@ pub fn watch(home: Home) {
     () => orders.wait_for_close(),
   )
 
-  if has_moved or tasks.limit_waits(time_for_last_look, () => home.has_moved()) {
+  if has_moved or tasks.limit_waits(time_for_last_check, () => home.has_moved()) {
     take_over(home, edit taken) catch e {
       if not Ledger.all().is_empty() {
         Log.line("supervisor: its holds couldn't be added to what's now {home.path.display()}: {e}")

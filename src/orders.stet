@@ -6,7 +6,7 @@ import ./status { Snapshot }
 import ./supervisor { Refusal, RestartEnding }
 
 pub type Order =
-  | look
+  | take_snapshot
   | hold(Id)
   | begin_release(Id)
   | finish_release(Id, begun: Ticket)
@@ -14,7 +14,7 @@ pub type Order =
   | leave_moved_folder  // This one is the lookout's, and gets no reply.
 
 pub type Reply =
-  | seen(Snapshot)
+  | snapshot(Snapshot)
   | held_down(has_warned: Bool)  // This comes once the process and its dependents have gone.
   | release_allowed
   | release_refused(Refusal)

@@ -6,14 +6,15 @@ import exec
 import sockets
 import system { FsError }
 import tasks
-import unix { Machine, ProcessControl }
+import unix { Machine }
 import ./heartbeats
 import ./journal
 import ./narrator { Event, Narrator, ShutdownCause }
 import ./orders { Order, Orders, Ticket }
 import ./plan { Id, Plan }
+import ./programs { Program, Programs }
 import ./status { Snapshot }
-import ./strays { Program, Strays }
+import ./strays { Strays }
 import ./supervisor { Action, Refusal, Step, Supervisor }
 
 // A heartbeat is only known to have come during this round or the last. Keeping two rounds within
@@ -23,9 +24,6 @@ const longest_wait = 100ms
 // No event tells of a stray's death.
 const wait_for_strays = 5ms
 
-// A look around takes a while, so between two looks there's this long for each process.
-const look_interval = 100us
-
 pub type Outcome = clean | gave_up
 
 type Runner {
@@ -34,8 +32,7 @@ type Runner {
   children: children.Children<Id>,
   narrator: Narrator,
   strays: Strays,
-  // Each process's latest program, unless that couldn't be started.
-  programs: List<Program?>,
+  programs: Programs,
   // The processes that have exited, and whose strays have until the deadline to die.
   leaving: List<Id> = [],
   strays_deadline: MonotonicTime = MonotonicTime.distant_future(),
@@ -43,7 +40,6 @@ type Runner {
   readers: List<heartbeats.Reader>,
   // All that was sent before this has been read.
   read_until: MonotonicTime,
-  next_look: MonotonicTime,
   // The holds and restarts that have yet to be replied to.
   awaited_holds: List<(Ticket, Id)> = [],
   awaited_restarts: List<(Ticket, Id)> = [],
@@ -141,7 +137,7 @@ pub fn run(
   claim never uses Stdout
   claim never uses Log
 
-  // Each step is chosen at the present time, and after one more look at the children.
+  // Each step is chosen at the present time, and after listening once more.
   claim before Supervisor.next_step(_, now) { last Clock.monotonic returned time and time == now }
   claim before Supervisor.next_step(_, _) { has_listened_since_choosing() }
 
@@ -168,9 +164,9 @@ pub fn run(
   }
 
   // No step is chosen, and no order obeyed, on news that leaves out an exit with helpers.
-  claim before Supervisor.next_step(_, _) { has_looked_since_listening() }
-  claim before Runner.obey(_, _, _) { has_looked_since_listening() }
-  claim never uses Supervisor.note_quit except [Runner.look_around]
+  claim before Supervisor.next_step(_, _) { has_polled_since_listening() }
+  claim before Runner.obey(_, _, _) { has_polled_since_listening() }
+  claim never uses Supervisor.note_quit except [Runner.poll_for_exits]
 
   claim never uses Supervisor.note_exit except [Runner.handle_exit, Runner.kill_strays]
   claim never uses Supervisor.note_strays except [Runner.handle_exit]
@@ -220,17 +216,16 @@ pub fn run(
     supervisor: supervising,
     children: children.Children<Id>.new(max_queued_bytes: 0),
     strays,
-    programs: List.filled(plan.entries.size, none),
+    programs: Programs.new(plan.entries.size),
     readers: List.filled_by(plan.entries.size, _ => heartbeats.Reader.new()),
     read_until: Clock.monotonic(),
-    next_look: Clock.monotonic(),
   }
 
   while not runner.supervisor.is_finished() {
     invariant is_give_up_known(runner.supervisor.has_given_up())
     invariant runner.has_warned == may_have_left_strays()
     invariant has_listened_since_choosing()
-    invariant has_looked_since_listening()
+    invariant has_polled_since_listening()
 
     // There's one step in each round, so that every step is chosen on the latest news.
     now = Clock.monotonic()
@@ -244,7 +239,13 @@ pub fn run(
 
     runner.read_until = now
     runner.kill_strays()
-    runner.look_around()
+
+    // No event tells of a program that has exited ahead of its helpers, or of a new orphan.
+    polled = Clock.monotonic()
+    if runner.programs.begin_poll(polled) {
+      runner.poll_for_exits(polled)
+      runner.strays.note_neighbors(() => are_all_tracked(runner.supervisor, runner.children))
+    }
 
     // There's at most one order too, so that no crowd of commands can hold up a stop.
     if Orders.next() is some((ticket, order)) { runner.obey(ticket, order) }
@@ -292,40 +293,22 @@ fn Runner.listen(edit self, signals: sockets.SignalQueue, time: Duration) {
   }
 }
 
-// Looks for what no event tells of. An exit is only reported once the process's helpers have gone
-// too, which can take a second, and an orphan isn't reported at all.
-fn Runner.look_around(edit self) {
+fn Runner.poll_for_exits(edit self, now: MonotonicTime) {
   claim before Supervisor.note_quit(_, id, _) {
-    last Machine.process(pid) returned :failed(:missing) and (old @programs)[id]?.pid == pid
+    last Machine.process(pid) returned :failed(:missing) and (old @programs).latest[id]?.pid == pid
   }
 
-  claim after is_hidden(_) returned false { Supervisor.note_quit called }
+  claim after programs.is_hidden(_) returned false { Supervisor.note_quit called }
   claim @supervisor.has_given_up() == (old @supervisor).has_given_up()
   claim @has_warned == old @has_warned
 
-  now = Clock.monotonic()
-  if now < @next_look { return }
-  @next_look = now + look_interval * @programs.size
-  for id in 0..@programs.size {
+  for id in 0..@programs.latest.size {
     if @supervisor.phase(id) is :killed or not @supervisor.phase(id).is_running() { continue }
-    program = @programs[id] else continue
-    match Machine.process(program.pid) {
-      :ok(_) => @programs[id] = Program { ..program, seen_alive: now }
-      :failed(:missing) if not is_hidden(program.pid) => {
-        @supervisor.note_quit(id, now)
-        @log(id, :program_exited)
-      }
-      :failed(_) => {}
+    if @programs.poll_for_exit(id, now) {
+      @supervisor.note_quit(id, now)
+      @log(id, :program_exited)
     }
   }
-
-  @strays.note_neighbors(() => are_all_tracked(@supervisor, @children))
-}
-
-// Whether a process that's missing from /proc may be there all the same. This never waits, since no
-// process has a start time of 0.
-fn is_hidden(pid: Int) -> Bool {
-  ProcessControl.wait_for_exit(pid, start_time: 0) is not :exited
 }
 
 fn are_all_tracked(supervisor: Supervisor, trackers: children.Children<Id>) -> Bool {
@@ -371,9 +354,9 @@ fn Runner.obey(edit self, ticket: Ticket, order: Order) {
 
   now = Clock.monotonic()
   match order {
-    :look => {
+    :take_snapshot => {
       snapshot = Snapshot { states: @supervisor.states, time: now, has_warned: @has_warned }
-      Orders.reply(ticket, :seen(snapshot))
+      Orders.reply(ticket, :snapshot(snapshot))
     }
     :hold(id) => {
       @supervisor.hold(id)
@@ -490,13 +473,13 @@ fn Runner.handle_exit(edit self, id: Id, ending: exec.RunResult) {
     gone == id
       and last Clock.monotonic returned time
       and time == now
-      and (Strays.are_possible returned false or (old @programs)[id] is none)
+      and (Strays.are_possible returned false or (old @programs).latest[id] is none)
   }
 
   claim before Supervisor.note_strays(_, exited) { exited == id }
   claim @leaving == if Supervisor.note_strays called { old @leaving + [id] } else { old @leaving }
 
-  if @programs[id] is some(program) and @strays.are_possible(program, ending) {
+  if @programs.latest[id] is some(program) and @strays.are_possible(program, ending) {
     @supervisor.note_strays(id)
     @leaving.push(id)
     @strays_deadline = Clock.monotonic() + strays.time_to_die
@@ -587,12 +570,13 @@ fn Runner.start(edit self, id: Id) {
   @readers[id] = heartbeats.Reader.new()
   seen_alive = Clock.monotonic()
   child = exec.start(exec.any_program("/bin/sh", words), options)
-  @programs[id] = if child is :started(started) {
+  program: Program? = if child is :started(started) {
     Program { pid: Exec.pid(started), seen_alive }
   } else {
     none
   }
 
+  @programs.note_start(id, program)
   if not @children.add(id, child, stop: exec.StopOptions { read_after: 0s }) {
     panic("the Supervisor only starts a process that's down")
   }

@@ -23,8 +23,10 @@ spec fn has_listened_since_choosing() -> Bool {
   after Supervisor.next_step(_, _) returned _ { Runner.listen returned _ }
 }
 
-spec fn has_looked_since_listening() -> Bool {
-  after Runner.listen(_, _, _) returned _ { Runner.look_around returned _ }
+spec fn has_polled_since_listening() -> Bool {
+  after Runner.listen(_, _, _) returned _ {
+    Runner.poll_for_exits returned _ or Programs.begin_poll returned false
+  }
 }
 
 spec fn was_each_event_handled() -> Bool {

@@ -7,6 +7,7 @@
 import error
 import exec
 import tasks
+import ./programs { Program }
 
 // A process hasn't gone while its strays are dying, so one that can't be killed is given up on.
 pub const time_to_die = 200ms
@@ -33,13 +34,6 @@ pub type Strays {
   announced: Set<Int> = Set(),
   // Those that were given up on.
   undying: Set<Int> = Set(),
-}
-
-// What a tracker was started for.
-pub data Program {
-  pid: Int,
-  // Its tracker hadn't begun to kill anything by then.
-  seen_alive: MonotonicTime,
 }
 
 // Call this before starting anything.
