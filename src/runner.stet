@@ -21,9 +21,6 @@ import ./supervisor { Action, Refusal, Step, Supervisor }
 // `dating_error` means that it counts from when it's read, unless the supervisor was held up.
 const longest_wait = 100ms
 
-// No event tells of a stray's death.
-const wait_for_strays = 5ms
-
 pub type Outcome = clean | gave_up
 
 type Runner {
@@ -33,9 +30,6 @@ type Runner {
   narrator: Narrator,
   strays: Strays,
   programs: Programs,
-  // The processes that have exited, and whose strays have until the deadline to die.
-  leaving: List<Id> = [],
-  strays_deadline: MonotonicTime = MonotonicTime.distant_future(),
   // There's one for each process's standard output.
   readers: List<heartbeats.Reader>,
   // All that was sent before this has been read.
@@ -43,8 +37,6 @@ type Runner {
   // The holds and restarts that have yet to be replied to.
   awaited_holds: List<(Ticket, Id)> = [],
   awaited_restarts: List<(Ticket, Id)> = [],
-  // Whether the log has ever warned that something may have been left running.
-  has_warned: Bool = false,
 }
 
 // Uncaught, each of these would kill the supervisor, and its processes with no grace period.
@@ -72,9 +64,11 @@ pub fn run(
   plan: Plan,
   saved_holds: Set<Text>,
   folder: Path,
-  strays: Strays,
+  adopted: Strays,
   signals: sockets.SignalQueue,
 ) -> Outcome {
+  require not adopted.has_warned
+
   // No process is started except by the step that the Supervisor has just chosen.
   claim before Runner.start(_, id) {
     last Supervisor.next_step returned step and step == Step { id, action: :start }
@@ -111,7 +105,7 @@ pub fn run(
         and now == asked_at
         and time == min(
           wake - now,
-          if listener.leaving.is_empty() { longest_wait } else { wait_for_strays },
+          if listener.strays.suspects.is_empty() { longest_wait } else { strays.sweep_interval },
         ))
   }
 
@@ -215,7 +209,7 @@ pub fn run(
     narrator: Narrator.begin(supervising),
     supervisor: supervising,
     children: children.Children<Id>.new(max_queued_bytes: 0),
-    strays,
+    strays: adopted,
     programs: Programs.new(plan.entries.size),
     readers: List.filled_by(plan.entries.size, _ => heartbeats.Reader.new()),
     read_until: Clock.monotonic(),
@@ -223,7 +217,7 @@ pub fn run(
 
   while not runner.supervisor.is_finished() {
     invariant is_give_up_known(runner.supervisor.has_given_up())
-    invariant runner.has_warned == may_have_left_strays()
+    invariant runner.strays.has_warned == may_have_left_strays()
     invariant has_listened_since_choosing()
     invariant has_polled_since_listening()
 
@@ -233,7 +227,7 @@ pub fn run(
       runner.perform(step)
       runner.listen(signals, 0s)
     } else {
-      limit = if runner.leaving.is_empty() { longest_wait } else { wait_for_strays }
+      limit = if runner.strays.suspects.is_empty() { longest_wait } else { strays.sweep_interval }
       runner.listen(signals, min(runner.supervisor.wake_time(now) - now, limit))
     }
 
@@ -254,7 +248,7 @@ pub fn run(
   }
 
   Orders.close()
-  narrator.say_last_line(runner.has_warned)
+  narrator.say_last_line(runner.strays.has_warned)
   if runner.supervisor.has_given_up() { :gave_up } else { :clean }
 }
 
@@ -266,7 +260,7 @@ fn Runner.listen(edit self, signals: sockets.SignalQueue, time: Duration) {
   claim sockets.SignalQueue.next.calls.size == 1
   claim children.Children.wait.calls.size == 1
   claim @supervisor.has_given_up() == (old @supervisor).has_given_up()
-  claim @has_warned == old @has_warned
+  claim @strays.has_warned == (old @strays).has_warned
 
   // No event is left unread, and none is dropped.
   claim last children.Children<Id>.next returned none
@@ -300,7 +294,7 @@ fn Runner.poll_for_exits(edit self, now: MonotonicTime) {
 
   claim after programs.is_hidden(_) returned false { Supervisor.note_quit called }
   claim @supervisor.has_given_up() == (old @supervisor).has_given_up()
-  claim @has_warned == old @has_warned
+  claim @strays.has_warned == (old @strays).has_warned
 
   for id in 0..@programs.latest.size {
     if @supervisor.phase(id) is :killed or not @supervisor.phase(id).is_running() { continue }
@@ -348,14 +342,14 @@ fn Runner.obey(edit self, ticket: Ticket, order: Order) {
         == (Supervisor.begin_release returned none or Supervisor.finish_release returned none)
   }
 
-  claim @has_warned == old @has_warned
+  claim @strays.has_warned == (old @strays).has_warned
   claim @supervisor.has_given_up() == (old @supervisor).has_given_up()
     or (Supervisor.finish_release returned none and not @supervisor.has_given_up())
 
   now = Clock.monotonic()
   match order {
     :take_snapshot => {
-      snapshot = Snapshot { states: @supervisor.states, time: now, has_warned: @has_warned }
+      snapshot = Snapshot { states: @supervisor.states, time: now, has_warned: @strays.has_warned }
       Orders.reply(ticket, :snapshot(snapshot))
     }
     :hold(id) => {
@@ -389,14 +383,14 @@ fn reply_to_release(ticket: Ticket, refusal: Refusal?) {
 fn Runner.reply_to_holds(edit self) {
   // Someone will reach into the saw on this reply.
   claim before Orders.reply(ticket, reply) {
-    reply == :held_down(old @has_warned) and any awaited in old @awaited_holds {
+    reply == :held_down((old @strays).has_warned) and any awaited in old @awaited_holds {
       awaited.0 == ticket and (old @supervisor).is_held_down(awaited.1)
     }
   }
 
   for (ticket, id) in replace(edit @awaited_holds, []) {
     if @supervisor.is_held_down(id) {
-      Orders.reply(ticket, :held_down(@has_warned))
+      Orders.reply(ticket, :held_down(@strays.has_warned))
     } else {
       @awaited_holds.push((ticket, id))
     }
@@ -477,12 +471,11 @@ fn Runner.handle_exit(edit self, id: Id, ending: exec.RunResult) {
   }
 
   claim before Supervisor.note_strays(_, exited) { exited == id }
-  claim @leaving == if Supervisor.note_strays called { old @leaving + [id] } else { old @leaving }
+  claim @strays.suspects
+    == (old @strays).suspects + if Supervisor.note_strays called { [id] } else { [] }
 
-  if @programs.latest[id] is some(program) and @strays.are_possible(program, ending) {
+  if @programs.latest[id] is some(program) and @strays.suspect(id, program, ending) {
     @supervisor.note_strays(id)
-    @leaving.push(id)
-    @strays_deadline = Clock.monotonic() + strays.time_to_die
   } else {
     @supervisor.note_exit(id, Clock.monotonic())
   }
@@ -490,31 +483,28 @@ fn Runner.handle_exit(edit self, id: Id, ending: exec.RunResult) {
   @log(id, :ended(ending.status))
 }
 
-// Nothing says which process left a stray, so all those that may have wait for all the strays.
 fn Runner.kill_strays(edit self) {
   claim before Supervisor.note_exit(_, gone, now) {
-    (old @leaving).has(gone)
+    (old @strays).suspects.has(gone)
       and Strays.kill_all returned :gone | :given_up
       and last Clock.monotonic returned time
       and time == now
   }
 
-  // The log says so if a stray may be left, and only then.
+  // The log says so if a stray may be left, and only then. It names each suspect, and no other.
+  claim every id: Id {
+    was_warned_of(id) == (may_have_left_strays() and (old @strays).suspects.has(id))
+  }
+
   claim narrator.say(message: "may have left something running that can't be killed") called
     == may_have_left_strays()
-  claim @has_warned == (old @has_warned or may_have_left_strays())
+  claim @strays.has_warned == ((old @strays).has_warned or may_have_left_strays())
   claim @supervisor.has_given_up() == (old @supervisor).has_given_up()
 
-  latest = @leaving.last() else return
-  fate = @strays.kill_all(@strays_deadline, pid => {
-    @narrator.tell(@supervisor, latest, :killing_stray(pid))
-  })
-
-  if fate is :dying { return }
-  if fate is :given_up { @has_warned = true }
-  for id in replace(edit @leaving, []) {
+  swept = @strays.sweep((id, pid) => @narrator.tell(@supervisor, id, :killing_stray(pid)))
+  for id in swept.gone {
     @supervisor.note_exit(id, Clock.monotonic())
-    if fate is :given_up { @log(id, :left_stray) }
+    if swept.is_stray_left { @log(id, :left_stray) }
   }
 }
 
