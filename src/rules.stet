@@ -34,11 +34,20 @@ spec fn time_of(state: State) -> MonotonicTime? {
   }
 }
 
+spec fn phase_after_exit(was: State, left: Remains, entry: Entry, now: MonotonicTime) -> Phase {
+  match left {
+    :helpers if is_left_to_run(was) => :stopping(now + entry.grace_period)
+    :helpers => was.phase
+    :strays => :dying
+    :nothing => :down(now + entry.restart_delay)
+  }
+}
+
 spec fn is_failure_marked(state: State) -> Bool {
   match state.phase {
     :starting(_) | :healthy(_) => not state.has_failed
     :quiet | :given_up(_) => state.has_failed
-    :down(_) | :stopping(_) | :killed => true
+    :down(_) | :stopping(_) | :dying => true
   }
 }
 
@@ -193,7 +202,7 @@ spec fn is_recorded(before: Supervisor, after: Supervisor, step: Step, now: Mono
     }
     :declare_quiet => state == State { ..was, phase: :quiet, has_failed: true, is_held }
     :stop(_) => state == State { ..was, phase: :stopping(now + entry.grace_period), is_held }
-    :kill => state == State { ..was, phase: :killed }
+    :kill => state == State { ..was, phase: :dying }
     :give_up => was.phase is :down(time) and state == State { ..was, phase: :given_up(time) }
     :hold_again => state == State { ..was, is_held: true, release: none }
   }

@@ -160,10 +160,12 @@ pub fn run(
   // No step is chosen, and no order obeyed, on news that leaves out an exit with helpers.
   claim before Supervisor.next_step(_, _) { has_polled_since_listening() }
   claim before Runner.obey(_, _, _) { has_polled_since_listening() }
-  claim never uses Supervisor.note_quit except [Runner.poll_for_exits]
 
-  claim never uses Supervisor.note_exit except [Runner.handle_exit, Runner.kill_strays]
-  claim never uses Supervisor.note_strays except [Runner.handle_exit]
+  claim never uses Supervisor.note_exit except [
+    Runner.poll_for_exits,
+    Runner.handle_exit,
+    Runner.kill_strays,
+  ]
   claim never uses Supervisor.shut_down except [Runner.listen, Runner.obey]
 
   // Nothing is held, released or restarted but by an order, and each has a round of its own.
@@ -288,18 +290,20 @@ fn Runner.listen(edit self, signals: sockets.SignalQueue, time: Duration) {
 }
 
 fn Runner.poll_for_exits(edit self, now: MonotonicTime) {
-  claim before Supervisor.note_quit(_, id, _) {
-    last Machine.process(pid) returned :failed(:missing) and (old @programs).latest[id]?.pid == pid
+  claim before Supervisor.note_exit(_, id, left, _) {
+    left is :helpers
+      and last Machine.process(pid) returned :failed(:missing)
+      and (old @programs).latest[id]?.pid == pid
   }
 
-  claim after programs.is_hidden(_) returned false { Supervisor.note_quit called }
+  claim after programs.is_hidden(_) returned false { Supervisor.note_exit called }
   claim @supervisor.has_given_up() == (old @supervisor).has_given_up()
   claim @strays.has_warned == (old @strays).has_warned
 
   for id in 0..@programs.latest.size {
-    if @supervisor.phase(id) is :killed or not @supervisor.phase(id).is_running() { continue }
+    if @supervisor.phase(id) is :dying or not @supervisor.phase(id).is_running() { continue }
     if @programs.poll_for_exit(id, now) {
-      @supervisor.note_quit(id, now)
+      @supervisor.note_exit(id, :helpers, now)
       @log(id, :program_exited)
     }
   }
@@ -361,30 +365,31 @@ fn Runner.handle_output(edit self, id: Id, take bytes: List<u8>) {
 
 fn Runner.handle_exit(edit self, id: Id, ending: exec.RunResult) {
   // The exit counts at once, but the process has only gone if it can have left no stray.
-  claim Supervisor.note_exit.calls.size + Supervisor.note_strays.calls.size == 1
-  claim before Supervisor.note_exit(_, gone, now) {
-    gone == id
+  claim Supervisor.note_exit.calls.size == 1
+  claim before Supervisor.note_exit(_, exited, left, now) {
+    exited == id
       and last Clock.monotonic returned time
       and time == now
-      and (Strays.are_possible returned false or (old @programs).latest[id] is none)
+      and left
+        == if Strays.are_possible returned false or (old @programs).latest[id] is none {
+          :nothing
+        } else {
+          :strays
+        }
   }
 
-  claim before Supervisor.note_strays(_, exited) { exited == id }
   claim @strays.suspects
-    == (old @strays).suspects + if Supervisor.note_strays called { [id] } else { [] }
+    == (old @strays).suspects + if Supervisor.note_exit(left: :strays) called { [id] } else { [] }
 
-  if @programs.latest[id] is some(program) and @strays.suspect(id, program, ending) {
-    @supervisor.note_strays(id)
-  } else {
-    @supervisor.note_exit(id, Clock.monotonic())
-  }
-
+  is_suspect = @programs.latest[id] is some(program) and @strays.suspect(id, program, ending)
+  @supervisor.note_exit(id, if is_suspect { :strays } else { :nothing }, Clock.monotonic())
   @log(id, :ended(ending.status))
 }
 
 fn Runner.kill_strays(edit self) {
-  claim before Supervisor.note_exit(_, gone, now) {
-    (old @strays).suspects.has(gone)
+  claim before Supervisor.note_exit(_, gone, left, now) {
+    left is :nothing
+      and (old @strays).suspects.has(gone)
       and Strays.kill_all returned :gone | :given_up
       and last Clock.monotonic returned time
       and time == now
@@ -402,7 +407,7 @@ fn Runner.kill_strays(edit self) {
 
   swept = @strays.sweep((id, pid) => @narrator.tell(@supervisor, id, :killing_stray(pid)))
   for id in swept.gone {
-    @supervisor.note_exit(id, Clock.monotonic())
+    @supervisor.note_exit(id, :nothing, Clock.monotonic())
     if swept.is_stray_left { @log(id, :left_stray) }
   }
 }

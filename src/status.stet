@@ -21,7 +21,7 @@ fn standing_of(state: State, now: MonotonicTime) -> Standing {
   match state.phase {
     :starting(deadline) if now < deadline => :starting
     :healthy(deadline) if now < deadline => :running
-    :starting(_) | :healthy(_) | :quiet | :stopping(_) | :killed => :stopping
+    :starting(_) | :healthy(_) | :quiet | :stopping(_) | :dying => :stopping
     :down(_) => :down
     :given_up(_) => :given_up
   }

@@ -18,7 +18,7 @@ test "each phase has its word, and only a running dependency isn't waited for" {
     (:healthy(now), "stopping"),
     (:quiet, "stopping"),
     (:stopping(now + 1s), "stopping"),
-    (:killed, "stopping"),
+    (:dying, "stopping"),
     (:down(now + 1s), "down"),
     (:given_up(now), "given up"),
   )

@@ -10,12 +10,13 @@ pub type Phase =
   | healthy(deadline: MonotonicTime)
   | quiet                              // It missed its deadline, and hasn't been told to stop yet.
   | stopping(deadline: MonotonicTime)  // It has been told to stop, or only its helpers are left.
-  | killed
+  // What's left of it is being killed, since it outlasted its grace period or may have left strays.
+  | dying
   | given_up(not_before: MonotonicTime)  // The time only matters once it's released.
 
 pub fn Phase.is_running(self) -> Bool {
   match self {
-    :starting(_) | :healthy(_) | :quiet | :stopping(_) | :killed => true
+    :starting(_) | :healthy(_) | :quiet | :stopping(_) | :dying => true
     :down(_) | :given_up(_) => false
   }
 }
@@ -92,7 +93,7 @@ pub type Supervisor {
 
   // A `manual_start` process is held from the moment that it goes quiet or is told to stop.
   claim every id in 0..@states.size {
-    if @plan.entries[id].manual_start and @states[id].phase is :quiet | :stopping(_) | :killed {
+    if @plan.entries[id].manual_start and @states[id].phase is :quiet | :stopping(_) | :dying {
       @states[id].is_held
     }
   }
@@ -173,67 +174,49 @@ pub fn Supervisor.note_heartbeat(edit self, id: Id, sent_after: MonotonicTime, n
   }
 }
 
-// Notes that a process's own program has exited, though what it started has yet to go. If it had
-// been told to stop, that changes nothing, so its helpers keep its grace period.
-pub fn Supervisor.note_quit(edit self, id: Id, now: MonotonicTime) {
+// What's left of a process whose program has exited. One exit is noted up to three times, in this
+// order, and only the last is sure to come.
+pub type Remains =
+  | helpers  // Its tracker is still ending what the program started.
+  | strays   // Its tracker has ended too, and may have left some of that, which is being killed.
+  | nothing  // It has gone, or couldn't be started.
+
+// Notes an exit, which is a failure unless the process had been told to stop.
+pub fn Supervisor.note_exit(edit self, id: Id, left: Remains, now: MonotonicTime) {
+  require @phase(id).is_running()
   spec was = (old @states)[id]
-  claim @states[id]
-    == if is_left_to_run(was) {
-      State {
-        ..was,
-        phase: :stopping(now + @plan.entries[id].grace_period),
-        has_failed: true,
-        is_held: was.is_held or @plan.entries[id].manual_start,
-      }
-    } else {
-      was
-    }
+  claim @states[id] == State {
+    ..was,
+    phase: phase_after_exit(was, left, @plan.entries[id], now),
+    has_failed: was.has_failed or is_left_to_run(was),
+    is_held: was.is_held or @plan.entries[id].manual_start,
+  }
 
   claim changes_only(old self, self, id)
+
+  // If it had been told to stop, its helpers keep its grace period.
+  claim if left is :helpers and not is_left_to_run(was) { @states[id] == was }
 
   // The harm to rule out is a saw that relies on it.
   claim every later: MonotonicTime { not is_beating(@states[id], later) }
 
-  if @phase(id) is not :starting(_) | :healthy(_) | :quiet { return }
-  @states[id].has_failed = true
-  if @plan.entries[id].manual_start { @states[id].is_held = true }
-  @states[id].phase = :stopping(now + @plan.entries[id].grace_period)
-}
-
-// Notes that a process has exited, but that strays of its own may be left, which are being killed.
-pub fn Supervisor.note_strays(edit self, id: Id) {
-  require @phase(id).is_running()
-  spec was = (old @states)[id]
-  claim @states[id] == State {
-    ..was,
-    phase: :killed,
-    has_failed: was.has_failed or was.phase is :starting(_) | :healthy(_),
-    is_held: was.is_held or @plan.entries[id].manual_start,
+  entry = @plan.entries[id]
+  is_unasked = @phase(id) is :starting(_) | :healthy(_) | :quiet
+  phase: Phase = match left {
+    :helpers => if is_unasked { :stopping(now + entry.grace_period) } else { @phase(id) }
+    :strays => :dying
+    :nothing => :down(now + entry.restart_delay)
   }
 
-  claim changes_only(old self, self, id)
-
-  if @phase(id) is :starting(_) | :healthy(_) { @states[id].has_failed = true }
-  if @plan.entries[id].manual_start { @states[id].is_held = true }
-  @states[id].phase = :killed
+  @states[id].end_work(phase, entry, is_failure: is_unasked)
 }
 
-// Notes that a process has gone, or couldn't be started.
-pub fn Supervisor.note_exit(edit self, id: Id, now: MonotonicTime) {
-  require @phase(id).is_running()
-  spec was = (old @states)[id]
-  claim @states[id] == State {
-    ..was,
-    phase: :down(now + @plan.entries[id].restart_delay),
-    has_failed: was.has_failed or was.phase is :starting(_) | :healthy(_),
-    is_held: was.is_held or @plan.entries[id].manual_start,
-  }
-
-  claim changes_only(old self, self, id)
-
-  if @phase(id) is :starting(_) | :healthy(_) { @states[id].has_failed = true }
-  if @plan.entries[id].manual_start { @states[id].is_held = true }
-  @states[id].phase = :down(now + @plan.entries[id].restart_delay)
+// Moves on a process that has exited, gone quiet or been told to stop. If it's started by hand,
+// this is what makes it wait for another release.
+fn State.end_work(edit self, phase: Phase, entry: Entry, is_failure: Bool) {
+  @phase = phase
+  if is_failure { @has_failed = true }
+  if entry.manual_start { @is_held = true }
 }
 
 pub fn Supervisor.shut_down(edit self) {
@@ -472,7 +455,7 @@ fn Supervisor.urgent_action(self, id: Id, now: MonotonicTime) -> Action? {
     :stopping(deadline) if now >= deadline => :kill
     :down(_) if @is_out_of_restarts(id, now) and not @is_shutting_down => :give_up
     :down(_) | :given_up(_) if @has_lost_chance(id, now) => :hold_again
-    :stopping(_) | :killed | :down(_) | :given_up(_) => none
+    :stopping(_) | :dying | :down(_) | :given_up(_) => none
   }
 }
 
@@ -606,16 +589,9 @@ fn State.apply(edit self, action: Action, entry: Entry, now: MonotonicTime) {
       @has_failed = false
       if @restart_stage is some(:accepted) { @restart_stage = :started }
     }
-    :declare_quiet => {
-      @phase = :quiet
-      @has_failed = true
-      if entry.manual_start { @is_held = true }
-    }
-    :stop(_) => {
-      @phase = :stopping(now + entry.grace_period)
-      if entry.manual_start { @is_held = true }
-    }
-    :kill => @phase = :killed
+    :declare_quiet => @end_work(:quiet, entry, is_failure: true)
+    :stop(_) => @end_work(:stopping(now + entry.grace_period), entry, is_failure: false)
+    :kill => @phase = :dying
     :give_up => {
       :down(not_before) = @phase else panic("only a process that's down is given up on")
       @phase = :given_up(not_before)

@@ -20,7 +20,7 @@ fn Bench.beat(edit self, names: Str) {
 }
 
 fn Bench.exit(edit self, names: Str) {
-  for name in names.words() { @supervisor.note_exit(@id(name), @now) }
+  for name in names.words() { @supervisor.note_exit(@id(name), :nothing, @now) }
 }
 
 fn Bench.hold(edit self, name: Str) { @supervisor.hold(@id(name)) }
@@ -97,7 +97,7 @@ test "an exit stops the saw, and both come back in order" {
 
 test "a program's exit stops the saw, and it isn't started again until its helpers have gone" {
   var bench = running_shop()
-  bench.supervisor.note_quit(bench.id("coolant"), bench.now)
+  bench.supervisor.note_exit(bench.id("coolant"), :helpers, bench.now)
   bench.beat("coolant")  // This one is a helper's.
   expect bench.steps() == "stop saw"
   bench.exit("saw")
