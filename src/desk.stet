@@ -10,9 +10,9 @@ import ./ledger
 import ./orders { Orders, Ticket }
 import ./passes { Pass }
 import ./plan { Id, Plan }
-import ./protocol { Answer, Greeting, Peer, Request, patience }
+import ./protocol { Answer, Greeting, Peer, Request, Verb, patience }
 import ./status { Snapshot }
-import ./supervisor { Hindrance, Refusal }
+import ./supervisor { Refusal }
 
 // Any more wait their turn, so that they can't use up the descriptors that a start needs.
 const max_clients = 256
@@ -170,24 +170,9 @@ fn Desk.release(self, id: Id, client: net.Conn) -> Answer {
 fn Desk.wait_for_verdict(self, ticket: Ticket) -> Text? {
   match orders.wait_for_reply(ticket) {
     some(:release_allowed) => none
-    some(:release_refused(refusal)) => @describe(refusal)
-    none => @describe(:shutting_down)
+    some(:release_refused(refusal)) => @describe(:release, refusal)
+    none => @describe(:release, :shutting_down)
     some(_) => panic("that's the reply to another kind of order")
-  }
-}
-
-fn Desk.describe(self, refusal: Refusal) -> Text {
-  match refusal {
-    :not_held => "it's neither held nor given up on"
-    :shutting_down => "the supervisor is shutting down"
-    :yet_to_go(other) => "{@plan.entries[other].name} has yet to go"
-    :overtaken => "it was held again, or released by another command, while this was being saved"
-    :needs_not_running(needs) =>
-      "it can't start at once, since it's waiting for {@plan.names(needs)}"
-    :need_held(needed) => "it can't start at once, since {@plan.entries[needed].name} is held"
-    :need_restarting(needed) =>
-      "it can't start at once, since {@plan.entries[needed].name} is being restarted"
-    :delayed(left) => "it can't start at once, since its restart delay has {left.float_seconds().to_fixed(3)}s to run"
   }
 }
 
@@ -201,21 +186,28 @@ fn Desk.restart(self, id: Id) -> Answer {
 
   match orders.wait_for_reply(Orders.post(:restart(id))) {
     some(:restart_ended(:restarted)) => :done
-    some(:restart_ended(:failed(hindrance))) => :failed(@describe_hindrance(hindrance))
-    none => :failed(@describe_hindrance(:shutting_down))
+    some(:restart_ended(:failed(refusal))) => :failed(@describe(:restart, refusal))
+    none => :failed(@describe(:restart, :shutting_down))
     some(_) => panic("that's the reply to another kind of order")
   }
 }
 
-fn Desk.describe_hindrance(self, hindrance: Hindrance) -> Text {
-  match hindrance {
-    :under_way => "it's already being restarted"
+fn Desk.describe(self, verb: Verb, refusal: Refusal) -> Text {
+  // A release only minds what's in the way of a start if the process has `manual_start`.
+  lead = if verb is :release { "it can't start at once, since " } else { "" }
+  match refusal {
     :shutting_down => "the supervisor is shutting down"
+    :held(held) => "{lead}{@plan.entries[held].name} is held"
+    :need_restarting(needed) => "{lead}{@plan.entries[needed].name} is being restarted"
+    :needs_not_running(needs) if verb is :release => "{lead}it's waiting for {@plan.names(needs)}"
+    :needs_not_running(needs) => "it would have to wait for {@plan.names(needs)}"
+    :not_held => "it's neither held nor given up on"
+    :yet_to_go(other) => "{@plan.entries[other].name} has yet to go"
+    :overtaken => "it was held again, or released by another command, while this was being saved"
+    :delayed(left) => "{lead}its restart delay has {left.float_seconds().to_fixed(3)}s to run"
+    :under_way => "it's already being restarted"
     :manual_start => "it has manual_start, so only a release can start it"
     :out_of_restarts => "it has failed, and has no restarts left"
-    :held(held) => "{@plan.entries[held].name} is held"
-    :need_restarting(needed) => "{@plan.entries[needed].name} is being restarted"
-    :needs_not_running(needs) => "it would have to wait for {@plan.names(needs)}"
     :new_copy_failed => "its new copy exited or went quiet before its first heartbeat"
   }
 }

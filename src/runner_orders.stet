@@ -50,8 +50,8 @@ fn Runner.obey(edit self, ticket: Ticket, order: Order) {
       if refusal is none { @log(id, :released) }
       reply_to_release(ticket, refusal)
     }
-    :restart(id) => if @supervisor.begin_restart(id, now) is some(hindrance) {
-      Orders.reply(ticket, :restart_ended(:failed(hindrance)))
+    :restart(id) => if @supervisor.begin_restart(id, now) is some(refusal) {
+      Orders.reply(ticket, :restart_ended(:failed(refusal)))
     } else {
       @log(id, :restarting)
       @awaited_restarts.push((ticket, id))

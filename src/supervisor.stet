@@ -25,17 +25,24 @@ pub type Action = start | declare_quiet | stop(StopReason) | kill | give_up | ho
 pub type StopReason = lost_dependency(Id) | went_quiet | held(Id) | restarting(Id) | shutting_down
 pub data Step { id: Id, action: Action }
 
-// Why a release is refused.
+// Why an operator's release or restart is refused, or why a restart fails later.
 pub type Refusal =
-  | not_held
+  // Either command may give these. For a release, all but the first are for a `manual_start`
+  // process, which has to be able to start at once.
   | shutting_down
+  | held(Id)
+  | need_restarting(Id)
+  | needs_not_running(List<Id>)
+  // Only a release gives these.
+  | not_held
   | yet_to_go(Id)
   | overtaken
-  // The rest keep a `manual_start` process from starting at once.
-  | needs_not_running(List<Id>)
-  | need_held(Id)
-  | need_restarting(Id)
   | delayed(Duration)
+  // Only a restart gives these.
+  | under_way
+  | manual_start
+  | out_of_restarts
+  | new_copy_failed
 
 // How far an operator's restart has got.
 pub type RestartStage =
@@ -43,18 +50,7 @@ pub type RestartStage =
   | started
   | heard  // The new copy has sent a heartbeat.
 
-pub type RestartEnding = restarted | failed(Hindrance)
-
-// Why an operator's restart is refused, or fails.
-pub type Hindrance =
-  | under_way
-  | shutting_down
-  | manual_start
-  | out_of_restarts
-  | held(Id)
-  | need_restarting(Id)
-  | needs_not_running(List<Id>)
-  | new_copy_failed
+pub type RestartEnding = restarted | failed(Refusal)
 
 pub data State {
   phase: Phase,
@@ -272,20 +268,17 @@ fn Supervisor.release_refusal(self, id: Id, now: MonotonicTime) -> Refusal? {
   if @is_shutting_down { return :shutting_down }
   if @running_dependent(id) is some(dependent) { return :yet_to_go(dependent) }
   if @phase(id).is_running() { return :yet_to_go(id) }
-  if @plan.entries[id].manual_start { @obstacle(id, now) } else { none }
+  if @plan.entries[id].manual_start { @manual_start_refusal(id, now) } else { none }
 }
 
 // Says what would keep a process that has gone from starting now, if it were released.
-fn Supervisor.obstacle(self, id: Id, now: MonotonicTime) -> Refusal? {
+fn Supervisor.manual_start_refusal(self, id: Id, now: MonotonicTime) -> Refusal? {
   require not @phase(id).is_running()
   claim (result is none) == has_chance(self, id, now)
 
   if @is_shutting_down { return :shutting_down }
   if @needs_not_running(id, now) is some(needs) { return :needs_not_running(needs) }
-  for needed in @plan.needs[id] {
-    if @states[needed].is_held { return :need_held(needed) }
-  }
-
+  if @first_need(id, state => state.is_held) is some(needed) { return :held(needed) }
   if @restarting_need(id) is some(needed) { return :need_restarting(needed) }
   if now < @not_before(id) { :delayed(@not_before(id) - now) } else { none }
 }
@@ -303,14 +296,14 @@ fn Supervisor.not_before(self, id: Id) -> MonotonicTime {
 }
 
 // Accepts an operator's restart, or says why it can't succeed. `next_step` does the rest.
-pub fn Supervisor.begin_restart(edit self, id: Id, now: MonotonicTime) -> Hindrance? {
+pub fn Supervisor.begin_restart(edit self, id: Id, now: MonotonicTime) -> Refusal? {
   spec was = (old @states)[id]
   claim (result is none) == (was.restart_stage is none and can_be_restarted(old self, id, now))
   claim @states[id] == if result is none { State { ..was, restart_stage: :accepted } } else { was }
   claim changes_only(old self, self, id)
 
   if @states[id].restart_stage is not none { return :under_way }
-  if @hindrance(id, now) is some(hindrance) { return hindrance }
+  if @restart_refusal(id, now) is some(refusal) { return refusal }
   @states[id].restart_stage = :accepted
   none
 }
@@ -326,7 +319,7 @@ pub fn Supervisor.end_restart(edit self, id: Id, now: MonotonicTime) -> RestartE
   ending: RestartEnding = match @states[id].restart_stage {
     some(:heard) => :restarted
     some(:started) if @states[id].has_failed => :failed(:new_copy_failed)
-    else => :failed(try @hindrance(id, now))
+    else => :failed(try @restart_refusal(id, now))
   }
 
   @states[id].restart_stage = none
@@ -334,7 +327,7 @@ pub fn Supervisor.end_restart(edit self, id: Id, now: MonotonicTime) -> RestartE
 }
 
 // Says what a restart would have to wait for, besides its stops, its delay and its heartbeat.
-fn Supervisor.hindrance(self, id: Id, now: MonotonicTime) -> Hindrance? {
+fn Supervisor.restart_refusal(self, id: Id, now: MonotonicTime) -> Refusal? {
   claim (result is none) == can_be_restarted(self, id, now)
 
   if @is_shutting_down { return :shutting_down }
@@ -464,7 +457,7 @@ fn Supervisor.urgent_action(self, id: Id, now: MonotonicTime) -> Action? {
 fn Supervisor.has_lost_chance(self, id: Id, now: MonotonicTime) -> Bool {
   @plan.entries[id].manual_start
     and (not @states[id].is_held or @states[id].release is not none)
-    and @obstacle(id, now) is not none
+    and @manual_start_refusal(id, now) is not none
 }
 
 fn Supervisor.reason_to_stop(self, id: Id) -> StopReason? {
@@ -511,11 +504,7 @@ fn Supervisor.lost_dependency(self, id: Id) -> Id? {
   }
 
   // The needs are in starting order, so the first that's down is one where the trouble began.
-  for needed in @plan.needs[id] {
-    if @phase(needed) is not :healthy(_) { return needed }
-  }
-
-  none
+  @first_need(id, state => state.phase is not :healthy(_))
 }
 
 // Returns the process itself if it's held, and otherwise the first of its needs that is.
@@ -525,12 +514,7 @@ fn Supervisor.hold_on(self, id: Id) -> Id? {
     (held == id or @plan.needs[id].has(held)) and @states[held].is_held
   }
 
-  if @states[id].is_held { return id }
-  for needed in @plan.needs[id] {
-    if @states[needed].is_held { return needed }
-  }
-
-  none
+  @itself_or_first_need(id, state => state.is_held)
 }
 
 // Like `hold_on`, but a restart counts too. Each round asks this of every running process, so it
@@ -543,15 +527,8 @@ fn Supervisor.ordered_down(self, id: Id) -> Id? {
       and (@states[named].is_held or awaits_restart(@states[named]))
   }
 
-  if @states[id].is_ordered_down() { return id }
-  for needed in @plan.needs[id] {
-    if @states[needed].is_ordered_down() { return needed }
-  }
-
-  none
+  @itself_or_first_need(id, state => state.is_held or state.restart_stage is some(:accepted))
 }
-
-fn State.is_ordered_down(self) -> Bool { @is_held or @restart_stage is some(:accepted) }
 
 // Returns the first of its needs that an operator's restart has yet to start again.
 fn Supervisor.restarting_need(self, id: Id) -> Id? {
@@ -560,11 +537,19 @@ fn Supervisor.restarting_need(self, id: Id) -> Id? {
     @plan.needs[id].has(needed) and awaits_restart(@states[needed])
   }
 
+  @first_need(id, state => state.restart_stage is some(:accepted))
+}
+
+fn Supervisor.first_need(self, id: Id, is_sought: fn(State) -> Bool) -> Id? {
   for needed in @plan.needs[id] {
-    if @states[needed].restart_stage is some(:accepted) { return needed }
+    if is_sought(@states[needed]) { return needed }
   }
 
   none
+}
+
+fn Supervisor.itself_or_first_need(self, id: Id, is_sought: fn(State) -> Bool) -> Id? {
+  if is_sought(@states[id]) { id } else { @first_need(id, is_sought) }
 }
 
 fn Supervisor.running_dependent(self, id: Id) -> Id? {

@@ -365,7 +365,7 @@ test "a manual saw's release is refused for whatever would delay its start" {
   bench.now += 400ms
   expect bench.release("saw") == :delayed(600ms)
   bench.hold("dust")
-  expect bench.release("saw") == :need_held(bench.id("dust"))
+  expect bench.release("saw") == :held(bench.id("dust"))
   bench.now += 1600ms  // Their heartbeats have run out, though no step has said so yet.
   expect bench.release("saw") == :needs_not_running([bench.id("coolant"), bench.id("dust")])
 }
@@ -388,7 +388,7 @@ test "a manual saw is held again if a shutdown comes between its release and its
   expect bench.steps() == "hold_again saw, stop dust, stop coolant"
 }
 
-fn Bench.restart(edit self, name: Str) -> Hindrance? { @supervisor.begin_restart(@id(name), @now) }
+fn Bench.restart(edit self, name: Str) -> Refusal? { @supervisor.begin_restart(@id(name), @now) }
 
 test "a restart stops the dependents one after another, and then the process, and starts it again" {
   var bench = running_shop_with_feed()
@@ -433,7 +433,7 @@ test "a restart only starts a process that has failed, whose failure counts once
 test "a restart that can't succeed is refused, and changes nothing" {
   var bench = running_shop()
   (coolant, saw) = (bench.id("coolant"), bench.id("saw"))
-  hindrance: Hindrance = each(
+  refusal: Refusal = each(
     :under_way,
     :shutting_down,
     :manual_start,
@@ -442,7 +442,7 @@ test "a restart that can't succeed is refused, and changes nothing" {
     :needs_not_running([coolant]),
   )
 
-  match hindrance {
+  match refusal {
     :under_way => expect bench.restart("saw") is none
     :shutting_down => bench.supervisor.shut_down()
     :manual_start => {
@@ -455,7 +455,7 @@ test "a restart that can't succeed is refused, and changes nothing" {
   }
 
   before = copy bench.supervisor
-  expect bench.restart("saw") == hindrance and bench.supervisor == before
+  expect bench.restart("saw") == refusal and bench.supervisor == before
 }
 
 test "a restart is no way round a give-up, even once the window has passed" {
@@ -518,7 +518,7 @@ test "a restart fails if the new copy exits or goes quiet before its first heart
 test "a restart fails as soon as something gets in its way" {
   var bench = running_shop()
   (coolant, saw) = (bench.id("coolant"), bench.id("saw"))
-  hindrance: Hindrance = each(
+  refusal: Refusal = each(
     :shutting_down,
     :held(each(coolant, saw)),
     :need_restarting(coolant),
@@ -531,12 +531,12 @@ test "a restart fails as soon as something gets in its way" {
     expect bench.steps(after: 1s) == "start saw"
   }
 
-  match hindrance {
+  match refusal {
     :shutting_down => bench.supervisor.shut_down()
     :held(id) => bench.supervisor.hold(id)
     :need_restarting(_) => expect bench.restart("coolant") is none
     else => bench.exit("coolant")
   }
 
-  expect bench.end_restart("saw") == :failed(hindrance)
+  expect bench.end_restart("saw") == :failed(refusal)
 }
