@@ -13,15 +13,13 @@ import ./commands { Command }
 import ./desk
 import ./holds
 import ./home { Home }
-import ./journal
-import ./ledger { HeldNames, Ledger }
 import ./locks
 import ./lookout
-import ./orders { Board, Orders }
 import ./plan { Plan }
 import ./runner
 import ./strays { Strays }
 import ./suspension
+import ./threads
 
 // Keeps a stone saw's control processes running, in dependency order.
 data Options {
@@ -160,15 +158,7 @@ fn main() -> u8 {
   saved_holds = holds.load_for(folder, processes) catch e { return report("{e}") }
   adopted = Strays.adopt() catch e { return report("can't adopt stray processes: {e}") }
   sockets.receive_signals(runner.caught_signals, signals => {
-    (outcome, is_log_whole) = with journal.Unwritten = journal.new_queue(),
-        Orders = Board.new(),
-        Ledger = HeldNames.new(saved_holds) {
-      journal.keep(
-        () => runner.run(processes, saved_holds, folder, adopted, signals),
-        () => desk.serve(home, processes),
-        () => lookout.watch(home),
-      )
-    }
+    (outcome, is_log_whole) = threads.run(home, processes, saved_holds, adopted, signals)
 
     // A return would stop catching the signals, and a late one would then replace the exit code.
     tasks.quit(match outcome {

@@ -1,5 +1,5 @@
-// Carries orders from the desk's thread to the event loop, and the replies back. The loop takes
-// them in the order that they were posted, and never waits for the desk.
+// Carries orders to the event loop from the desk's thread and the lookout's, and the replies back.
+// The loop takes them in the order that they were posted, and never waits for either thread.
 import tasks
 import ./plan { Id }
 import ./status { Snapshot }
