@@ -6,12 +6,12 @@ import tasks
 import ./holds
 import ./locks
 import ./passes
-import ./plan { Id }
+import ./plan { Id, Plan }
 import ./protocol { Greeting, Peer, Verb, patience }
 import ./status { Snapshot }
 import ./supervisor { Supervisor }
 
-pub type Command = status | hold(Text) | release(Text) | restart(Text)
+pub type Command = status | change(Verb, name: Text)
 
 // A command that fails or is refused says this, after the name that it's about.
 pub data Failure { reason: Text }
@@ -60,22 +60,15 @@ fn reach(folder: Path, time: Duration) -> (Peer, Greeting)? {
 // Returns none if the supervisor didn't take the request.
 fn run_through_supervisor(folder: Path, command: Command, deadline: MonotonicTime) -> List<Text>? {
   var (peer, greeting) = try reach(folder, deadline - Clock.monotonic())
-  (verb, name, outcome): (Verb, Str, Str) = match command {
-    :status => return greeting.status
-    :hold(held) => (:hold, held, "held")
-    :release(released) => (:release, released, "released")
-    :restart(restarted) => (:restart, restarted, "restarted")
-  }
-
+  :change(verb, name) = command else return greeting.status
   id = find(greeting.names, name)
-  pass = greeting.pass
-    else if command is :restart(_) { passes.demand_of_self(folder) } else { none }
+  pass = greeting.pass else if verb is :restart { passes.demand_of_self(folder) } else { none }
   answer = passes.show(folder, pass, () => peer.ask(verb, id, deadline)) catch e {
     fail Failure { reason: "it needs to write to {folder.display()}: {e.reason}" }
   }
 
   match answer {
-    some(:done) => ["{name}: {outcome}"]
+    some(:done) => success(verb, name)
     some(:failed(reason)) => fail Failure { reason }
     some(:not_taken) => none
     else => fail Failure { reason: "the supervisor hung up, so see what the status says" }
@@ -85,51 +78,63 @@ fn run_through_supervisor(folder: Path, command: Command, deadline: MonotonicTim
 // Works on the saved holds. Returns none if a supervisor or another command has got there first.
 fn run_alone(folder: Path, command: Command) -> List<Text>? {
   claim before holds.save(_, _) { command is not :status and locks.for_change returned some(_) }
-  claim if command is :restart(_) { fails and locks.for_change never called }
-  claim if succeeds and result is not none and command is :hold(name) {
+  claim if command is :change(:restart, _) { fails and locks.for_change never called }
+  claim if succeeds and result is not none and command is :change(:hold, name) {
     any holds.save(_, saved) returned _ { saved.has(name) }
   }
 
-  processes = plan.parse(io.read("{folder}/processes.json"))
-  names = processes.entries.map(entry => Text(entry.name))
+  processes = plan.load(folder)
   match command {
-    :status => {
-      time = Clock.monotonic()
-      held = holds.load(folder)
-      states = Supervisor.new(processes, held, time).states
-      ["no supervisor is running"]
-        + status.lines(processes, Snapshot { states, time })
-        + holds.unlisted(held, processes).map(name => "{name}: held, but not in processes.json")
-    }
-    :hold(name) => {
-      _ = find(names, name)
-      _locks = try locks.for_change(folder)
-      var held = holds.load(folder)
-      held.add(name)
-      holds.save(folder, held)
-      ["{name}: held"]
-    }
-    :release(name) => {
-      if processes.entries.any(entry => entry.name == name and entry.manual_start) {
-        fail Failure { reason: "it can't start at once, because no supervisor is running" }
-      }
-
-      _locks = try locks.for_change(folder)
-      held = holds.load(folder)
-      if not held.has(name) {
-        _ = find(names, name)
-        fail Failure { reason: "it isn't held" }
-      }
-
-      holds.save_without(folder, held, name)
-      holds.tidy(folder)
-      ["{name}: released"]
-    }
-    :restart(name) => {
-      _ = find(names, name)
+    :status => status_alone(folder, processes)
+    :change(:hold, name) => hold_alone(folder, processes, name)
+    :change(:release, name) => release_alone(folder, processes, name)
+    :change(:restart, name) => {
+      check_name(processes, name)
       fail Failure { reason: "no supervisor is running" }
     }
   }
+}
+
+fn status_alone(folder: Path, processes: Plan) -> List<Text> {
+  time = Clock.monotonic()
+  held = holds.load(folder)
+  states = Supervisor.new(processes, held, time).states
+  ["no supervisor is running"]
+    + status.lines(processes, Snapshot { states, time })
+    + holds.unlisted(held, processes).map(name => "{name}: held, but not in processes.json")
+}
+
+fn hold_alone(folder: Path, processes: Plan, name: Str) -> List<Text>? {
+  check_name(processes, name)
+  _locks = try locks.for_change(folder)
+  var held = holds.load(folder)
+  held.add(name)
+  holds.save(folder, held)
+  success(:hold, name)
+}
+
+// A saved hold can be released even if no process has its name any longer.
+fn release_alone(folder: Path, processes: Plan, name: Str) -> List<Text>? {
+  if processes.entries.any(entry => entry.name == name and entry.manual_start) {
+    fail Failure { reason: "it can't start at once, because no supervisor is running" }
+  }
+
+  _locks = try locks.for_change(folder)
+  held = holds.load(folder)
+  if not held.has(name) {
+    check_name(processes, name)
+    fail Failure { reason: "it isn't held" }
+  }
+
+  holds.save_without(folder, held, name)
+  holds.tidy(folder)
+  success(:release, name)
+}
+
+fn success(verb: Verb, name: Str) -> List<Text> { ["{name}: {verb.participle}"] }
+
+fn check_name(processes: Plan, name: Str) {
+  _ = find(processes.entries.map(entry => Text(entry.name)), name)
 }
 
 fn find(names: [Text], name: Str) -> Id {

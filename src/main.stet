@@ -45,9 +45,9 @@ Options is cli.Cli {
 }
 
 fn Options.command(self) -> Command? {
-  if @hold is some(name) { return :hold(name) }
-  if @release is some(name) { return :release(name) }
-  if @restart is some(name) { return :restart(name) }
+  if @hold is some(name) { return :change(:hold, name) }
+  if @release is some(name) { return :change(:release, name) }
+  if @restart is some(name) { return :change(:restart, name) }
   if @status { :status } else { none }
 }
 
@@ -66,16 +66,14 @@ fn print_answer(folder: Path, command: Command) -> u8 {
     reason: Text = match e {
       commands.Failure(failure) => failure.reason
       io.Error(cause) => cause.unquoted()
-      plan.Invalid(cause) => "processes.json: {cause}"
+      plan.LoadError(failure) => failure.reason
       error.Error(cause) => "{cause}"
       holds.NotPutBack(cause) => "{cause}"
     }
 
     return report(match command {
       :status => reason
-      :hold(name) => "the hold of {name} failed: {reason}"
-      :release(name) => "the release of {name} failed: {reason}"
-      :restart(name) => "the restart of {name} failed: {reason}"
+      :change(verb, name) => "the {verb.name} of {name} failed: {reason}"
     })
   }
 
@@ -144,8 +142,7 @@ fn main() -> u8 {
     }
   }
 
-  source = io.read("{folder}/processes.json") catch e { return report(e.unquoted()) }
-  processes = plan.parse(source) catch e { return report("processes.json: {e}") }
+  processes = plan.load(folder) catch e { return report(e.reason) }
   if options.check {
     _ = holds.load_for(folder, processes) catch e { return report("{e}") }
     print_order(processes)

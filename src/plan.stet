@@ -1,5 +1,6 @@
 // Reads processes.json, which says what to run and what depends on what.
 import graph
+import io
 import json { Json }
 import time
 
@@ -94,6 +95,14 @@ pub Invalid is Shown {
       :cycle(names) => "the dependencies form a cycle: {names.join(" -> ")} -> {names[0]}"
     }
   }
+}
+
+// The reason names the file.
+pub data LoadError { reason: Text }
+
+pub fn load(folder: Path) -> Plan {
+  source = io.read("{folder}/processes.json") catch e { fail LoadError { reason: e.unquoted() } }
+  parse(source) catch e { fail LoadError { reason: "processes.json: {e}" } }
 }
 
 pub fn parse(source: [u8]) -> Plan {

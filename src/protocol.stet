@@ -24,7 +24,12 @@ pub data Request {
   time_left: time.Seconds,
 }
 
-pub type Verb = hold | release | restart
+// A command that succeeds prints the process's name and the participle.
+pub table Verb | participle: Str {
+  hold         | "held"
+  release      | "released"
+  restart      | "restarted"
+}
 
 pub type Answer =
   | done
