@@ -83,7 +83,7 @@ fn say_event(plan: Plan, id: Id, event: Event) {
     :ended(status) => say(plan, id, describe_exit(status))
     :killing_stray(pid) =>
       say(plan, id, "killing process {pid}, which may not be one that it started")
-    :left_stray => say(plan, id, "may have left something running that can't be killed")
+    :left_stray => say_stray_left(plan, id)
     :given_up => say_given_up(plan, id)
     :released => say(plan, id, "released")
     :restarting => say(plan, id, "restarting")
@@ -93,6 +93,13 @@ fn say_event(plan: Plan, id: Id, event: Event) {
   if event is :told_to_stop(_, some(e)) | :killed(some(e)) {
     say(plan, id, "couldn't be signaled: {e}")
   }
+}
+
+fn say_stray_left(plan: Plan, id: Id) {
+  claim say.calls.size == 1
+    and say(id: id, message: "may have left something running that can't be killed") called
+
+  say(plan, id, "may have left something running that can't be killed")
 }
 
 fn say_given_up(plan: Plan, id: Id) {

@@ -397,11 +397,11 @@ fn Runner.kill_strays(edit self) {
 
   // The log says so if a stray may be left, and only then. It names each suspect, and no other.
   claim every id: Id {
-    was_warned_of(id) == (may_have_left_strays() and (old @strays).suspects.has(id))
+    narrator.say_stray_left(id: id) called
+      == (may_have_left_strays() and (old @strays).suspects.has(id))
   }
 
-  claim narrator.say(message: "may have left something running that can't be killed") called
-    == may_have_left_strays()
+  claim narrator.say_stray_left called == may_have_left_strays()
   claim @strays.has_warned == ((old @strays).has_warned or may_have_left_strays())
   claim @supervisor.has_given_up() == (old @supervisor).has_given_up()
 

@@ -61,7 +61,3 @@ spec fn has_chosen_since_obeying() -> Bool {
 }
 
 spec fn may_have_left_strays() -> Bool { Strays.kill_all returned :given_up }
-
-spec fn was_warned_of(id: Id) -> Bool {
-  narrator.say(id: id, message: "may have left something running that can't be killed") called
-}
