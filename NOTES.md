@@ -5,17 +5,17 @@ README.md explains the words that are used here, and gives the limits of these r
 1. The saw is never started unless coolant and dust monitoring are both sending heartbeats. When
    either exits or goes quiet, the saw is told to stop at once, whatever was left behind. No command
    delays that, even a stuck one.
-2. The saw stops first. The coolant pump and the dust monitor are neither stopped nor restarted until
-   it has gone, whether that's for going quiet, a command or any signal that begins a shutdown. The
-   one exception is when something that they depend on themselves has failed.
-3. There are never two copies of a process, or two supervisors to a folder, even if `lock` is deleted.
-   Across a network share only that file's lock keeps a second out, so it's held until the supervisor
-   exits. No command makes a supervisor's start fail.
+2. The saw stops first. The coolant pump and the dust monitor are neither stopped nor restarted
+   until it has gone, whether that's for going quiet, a command or any signal that begins a
+   shutdown. The one exception is when something that they depend on themselves has failed.
+3. There are never two copies of a process, or two supervisors to a folder, even if `lock` is
+   deleted. Across a network share only that file's lock keeps a second out, so it's held until the
+   supervisor exits. No command makes a supervisor's start fail.
 4. A process that restarts too often is given up on, its dependents stay down until it's released,
    and the log says why.
 5. Shutdown leaves nothing running. Every process gets the whole grace period that an accepted file
-   gives it, and is then killed. If a stray can't be killed, the log says so, and never says afterward
-   that nothing is running.
+   gives it, and is then killed. If a stray can't be killed, the log says so, and never says
+   afterward that nothing is running.
 6. The supervisor kills only what the control programs started. Where it can't tell, it kills, and
    the log says so.
 7. No signal but SIGSTOP, which can't be refused, suspends the supervisor while its processes run.
@@ -46,11 +46,11 @@ README.md explains the words that are used here, and gives the limits of these r
 ### Failures
 - Any exit that wasn't asked for is a failure, even with code 0. So is a program that won't start.
 - A process that exits unasked is `stopping` until its helpers have gone or been warned of, and only
-  then does the log say how it ended. If they outlast its grace period, it's killed as usual. So with
-  a grace period near 0, the log may have a `killing` line before `exited`.
+  then does the log say how it ended. If they outlast its grace period, it's killed as usual. So
+  with a grace period near 0, the log may have a `killing` line before `exited`.
 - If its helpers are slow to die, such an exit is found by polling /proc at one of those checks. Two
-  polls are at least 0.1 ms apart for each process in the file. If /proc hides a program, as `hidepid`
-  does one that's set-id, its exit is seen only once its helpers have gone.
+  polls are at least 0.1 ms apart for each process in the file. If /proc hides a program, as
+  `hidepid` does one that's set-id, its exit is seen only once its helpers have gone.
 - A failure signals all dependents at once, direct or not, so that none can hold up the saw's stop.
   A shutdown, a hold or a `--restart` stops them in turn.
 - Only a start after a process's own failure counts as a restart, and it counts once even if a
@@ -66,8 +66,8 @@ README.md explains the words that are used here, and gives the limits of these r
 - Stopping a process also stops all that it started. The control programs have to run as the
   supervisor's user, or it may not be able to kill them.
 - Killing a process's tracker counts as that process's exit. If the strays won't die within 0.2 s,
-  the log warns of them and the supervisor carries on. While its tracker is there, a helper has 1.2 s
-  to die before that warning.
+  the log warns of them and the supervisor carries on. While its tracker is there, a helper has 1.2
+  s to die before that warning.
 - The supervisor adopts its neighbors' orphans, and reaps those that end.
 
 ### The terminal and the log
@@ -116,7 +116,8 @@ README.md explains the words that are used here, and gives the limits of these r
   running and told the command. If the supervisor is killed after that, the command fails, and its
   change may have been saved.
 - A supervisor serves 256 commands at once, and any more wait their turn within their 5 seconds.
-- A command has to be of the same version as the running supervisor, or its request may not be taken.
+- A command has to be of the same version as the running supervisor, or its request may not be
+  taken.
 - A supervisor that can't make its socket says so on standard error, and supervises without it.
 - `lock` and the saved holds are readable by all, whatever the umask, so that the status can be.
 - To hold, release or restart through a supervisor, a user other than root or its own makes an empty

@@ -1,27 +1,121 @@
 # Stone saw supervisor
 
-Runs a stone saw's control programs on Linux, and watches their heartbeats. When one exits or goes
-quiet, it stops whatever depends on that one, waits, and restarts them in dependency order. It gives
-up on a process that restarts too often, and kills one that ignores a request to stop.
+A stone saw mustn't cut unless water is cooling its blade and the dust is being monitored. This
+program runs the three control programs that do those jobs, and watches them. Each one prints a
+**heartbeat**, a short line that shows that it's working.
 
-    stet build                  # writes tmp/main. To ship it, `stet release` writes out/
-    tmp/main example --check    # checks the file and the saved holds, and prints the starting order
-    tmp/main example            # runs until Ctrl-C, SIGTERM or another signal below
-    tmp/main example --status   # from another terminal, as are --hold, --release and --restart NAME
+The supervisor starts the saw only once the coolant pump and the dust monitor are both sending
+heartbeats. If either exits or goes quiet, it stops the saw, waits, and starts them again in order.
+It gives up on a program that fails too often, and kills one that ignores a request to stop. An
+operator can **hold** a program, which keeps it down until it's **released**.
 
-The example's coolant pump hangs after two seconds. You'll see the saw stopped, both restarted, and
-the pump given up on when it hangs again.
+**Killing a program doesn't cut its motor's power, so this is no substitute for a hardware
+interlock.** Read "Changing a blade" and "Limits" before you rely on it.
 
-It needs /proc and /bin/sh. The shell and the supervisor's own file should be on a local disk.
+## Trying it
+The supervisor runs on Linux, and needs /proc and /bin/sh. The shell and the supervisor's own file
+should be on a local disk.
+
+You give it a folder that has a `processes.json`. This is the one in [example/](example), where a
+small script stands in for all three programs. The pump's copy hangs after four heartbeats, and may
+be restarted once.
+
+```json
+{
+  "processes": [
+    {"name": "coolant", "command": ["./stand-in", "4"], "depends_on": [], "max_restarts": 1},
+    {"name": "dust", "command": ["./stand-in"], "depends_on": []},
+    {"name": "saw", "command": ["./stand-in"], "depends_on": ["coolant", "dust"], "grace_period": 1}
+  ]
+}
+```
+
+Build the program, and check that file. The check prints the starting order, and starts nothing.
+
+    $ stet build
+    $ tmp/main example --check
+    coolant
+    dust
+    saw, after coolant, dust
+
+Now run it, and press Ctrl-C after ten seconds. Your times will differ, and the pump and the dust
+monitor may send their first heartbeats in either order.
+
+    $ tmp/main example
+    2027-01-07T05:09:02.855Z coolant: starting
+    2027-01-07T05:09:02.856Z dust: starting
+    2027-01-07T05:09:02.857Z coolant: sending heartbeats
+    2027-01-07T05:09:02.858Z dust: sending heartbeats
+    2027-01-07T05:09:02.859Z saw: starting
+    2027-01-07T05:09:02.861Z saw: sending heartbeats
+    2027-01-07T05:09:06.362Z coolant: went quiet: no heartbeat came in time
+    2027-01-07T05:09:06.362Z saw: stopping, because it depends on coolant, which failed
+    2027-01-07T05:09:06.364Z saw: ended by signal 15
+    2027-01-07T05:09:06.364Z coolant: stopping, because it went quiet
+    2027-01-07T05:09:06.365Z coolant: ended by signal 15
+    2027-01-07T05:09:07.365Z coolant: starting
+    2027-01-07T05:09:07.368Z coolant: sending heartbeats
+    2027-01-07T05:09:07.368Z saw: starting
+    2027-01-07T05:09:07.370Z saw: sending heartbeats
+    2027-01-07T05:09:10.874Z coolant: went quiet: no heartbeat came in time
+    2027-01-07T05:09:10.874Z saw: stopping, because it depends on coolant, which failed
+    2027-01-07T05:09:10.875Z saw: ended by signal 15
+    2027-01-07T05:09:10.875Z coolant: stopping, because it went quiet
+    2027-01-07T05:09:10.876Z coolant: ended by signal 15
+    2027-01-07T05:09:10.876Z coolant: given up on, because it fails too often: its limit on restarts is 1 within 300s
+    2027-01-07T05:09:10.876Z saw: staying down, because it depends on coolant, which was given up on
+    2027-01-07T05:09:16.851Z shutting down, on signal 2
+    2027-01-07T05:09:16.851Z dust: stopping, because the supervisor is shutting down
+    2027-01-07T05:09:16.852Z dust: ended by signal 15
+    2027-01-07T05:09:16.852Z shut down: nothing is running
+
+When the pump hangs, the saw is stopped first, and then both come back. When it hangs again, the
+supervisor gives up on it, and the saw stays down. If you ask from another terminal before you press
+Ctrl-C, you'll see that.
+
+    $ tmp/main example --status
+    coolant: given up
+    dust: running
+    saw: down, waiting for coolant
 
 The log goes to standard output. The exit code is 0 after a shutdown, 1 if a process is still given
-up on, 2 if the supervisor couldn't start, and otherwise 3 if some of the log couldn't be written.
+up on, as it is here, 2 if the supervisor couldn't start, and otherwise 3 if some of the log
+couldn't be written. To ship the program, run `stet release`, which writes it to out/.
+
+## How far you can trust it
+Some of its rules are **proved**, which means that the compiler has checked them for every file and
+every order of events. Given what the supervisor has been told of its programs, these always hold:
+- The saw is started only while all that it depends on have sent a recent heartbeat, and never while
+  it or one of them is held.
+- When one of them exits or goes quiet, the supervisor tells the saw to stop before it rests or
+  starts anything.
+- A program that has been given up on stays down until it's released.
+- A shutdown doesn't finish until every program is known to have ended. One that outlasts its time
+  to stop is sent SIGKILL, and not sooner.
+
+The rest is **only tested**, on simulated shops and on real programs that hang, crash and ignore
+requests to stop. That includes recognizing a heartbeat, noticing an exit, how quickly the saw
+stops, and finding and killing whatever a program leaves behind. It also includes that an answer
+such as `saw: held` is true from end to end. Nothing can check that your `processes.json` is right.
+The last three sections of this page have the details.
+
+## Words that this page uses
+- A **process** is one entry of `processes.json`. Its **dependents** are the processes that depend
+  on it, directly or through others.
+- A **helper** is anything that a control program starts.
+- A **tracker** is a small program, named `stet-exec`, that the supervisor puts above each process.
+  It ends the helpers when the control program ends, and then reports the exit.
+- A **stray** is a helper, or the control program itself, that runs on because its tracker was
+  killed or gave up. The supervisor kills strays, and logs a **warning** if one won't die.
+- A process has **gone** once its exit has been reported, and any strays that were found have died
+  or been warned of.
+- A **neighbor** is a program, such as an operator's panel, that a script launched before it became
+  the supervisor by `exec`. It isn't the supervisor's to stop.
 
 ## The file
-The argument is a folder that has a `processes.json`, like [this one](example/processes.json). The
-processes run in that folder. The supervisor and its commands keep `lock`, `socket`, `holds.json`
-and a few other `holds.*` files there. Each process has these fields, whose times are in seconds and
-may have fractions.
+The supervisor reads `processes.json` once, as it starts, and runs the processes in that file's
+folder. It and its commands keep `lock`, `socket`, `holds.json` and a few other `holds.*` files
+there. Each process has these fields, whose times are in seconds and may have fractions.
 
 | Field | Default | Meaning |
 |-|-|-|
@@ -43,15 +137,13 @@ A control program prints the line `heartbeat` on its standard output, and flushe
 that from its working loop, and only while it's really doing its job. Other lines there are ignored,
 and its standard error is passed through. On SIGTERM it should make its machine safe, and exit.
 
-Killing a program doesn't cut its motor's power, so this is no substitute for a hardware interlock.
-
 ## Changing a blade
 **A hold doesn't replace locking out the power.** It keeps a program from running, and can't keep a
 motor from turning.
 
-**With no supervisor, `held` and `down` don't show that nothing was left running.** The commands then
-look only at the files. So if the status begins with `no supervisor is running`, look for the saw's
-program yourself.
+**With no supervisor, `held` and `down` don't show that nothing was left running.** The commands
+then look only at the files. So if the status begins with `no supervisor is running`, look for the
+saw's program yourself.
 
 1. Hold the saw, and wait for the answer. If the command fails, read its reason, and don't go on.
 
@@ -76,7 +168,7 @@ To keep the saw from ever starting unasked, as after the pump has failed and com
 quiet or is told to stop.
 
 ## Restarting one process
-After installing a new pump program, or when the dust monitor's readings stick:
+Restart a process after you install a new program for it, or when its readings stick.
 
     $ tmp/main shop --restart coolant
     coolant: restarted
@@ -95,16 +187,18 @@ Until its processes have gone, it locks whatever folder is at that path. So a se
 starts nothing, and a command waits for the shutdown, or fails after 5 seconds. It also adds its
 holds to that folder's, in case the copy is older than they are.
 
-- **The first 0.1 s after a swap isn't covered, so wait a second before you give a command.** In that
-  moment a command finds no supervisor, and may say `held` or `down` of a saw that's running, and a
-  second supervisor can start. It lasts longer while the disk is stuck or the supervisor is
+- **The first 0.1 s after a swap isn't covered, so wait a second before you give a command.** In
+  that moment a command finds no supervisor, and may say `held` or `down` of a saw that's running,
+  and a second supervisor can start. It lasts longer while the disk is stuck or the supervisor is
   suspended.
 - A folder that's put there when no supervisor is running has only its own holds. That includes one
   that comes after this shutdown has finished. Copy `holds.json` last, and check the status.
-- A relative path is followed from the folder that the supervisor was started in, wherever that goes.
-  So `.` always leads to its folder, and that swap isn't noticed. Give the whole path.
+- A relative path is followed from the folder that the supervisor was started in, wherever that
+  goes. So `.` always leads to its folder, and that swap isn't noticed. Give the whole path.
 
 ## The commands
+Give one of these options after the folder, from another terminal.
+
 | Option | What it does |
 |-|-|
 | `--status` | Prints each process as `starting`, `running`, `stopping`, `down` or `given up`, and whether it's held or what it's waiting for |
@@ -159,16 +253,15 @@ while the saw is still stopping. With systemd, set `KillMode=mixed` and a `Timeo
 that's longer than their sum.
 
 ## Limits
-A "stray" is something that a control program started and left behind. "Replacing the folder" has
-limits of its own.
+"Changing a blade", "Replacing the folder" and "Stopping it" have warnings of their own.
 
-- **If the supervisor and its `stet-exec` trackers all get SIGKILL together, what the control
+- **If the supervisor and its trackers all get SIGKILL together, what the control
   programs started runs on.** That includes a saw whose script didn't `exec` it, and the commands
   then call it `held` and `down`. Only something outside can prevent this, such as a service manager
   that kills the whole control group.
-- **A saw that can't be killed is treated as gone,** once the log has warned of it. The pump may then
-  be stopped or restarted, and a second saw started beside it. The warning is forgotten when the
-  supervisor exits, so the status then says `down`, and a hold succeeds.
+- **A saw that can't be killed is treated as gone,** once the log has warned of it. The pump may
+  then be stopped or restarted, and a second saw started beside it. The warning is forgotten when
+  the supervisor exits, so the status then says `down`, and a hold succeeds.
 - **A running saw can't always be held.** Every command fails after 5 seconds if:
   - `socket` has been deleted.
   - hundreds of silent callers are connected to it.
@@ -178,113 +271,88 @@ limits of its own.
     even a `--restart`.
 - **A release that failed may have lifted the hold,** if the supervisor was killed while saving it.
   The saw then starts with the next supervisor. Look at the status, and hold it again.
-- **A give-up is forgotten when the supervisor is started again.** So a service manager that restarts
-  it on exit code 1 starts the failing pump again, and the saw after it.
+- **A give-up is forgotten when the supervisor is started again.** So a service manager that
+  restarts it on exit code 1 starts the failing pump again, and the saw after it.
 - **If the supervisor is launched with SIGTERM ignored, its programs inherit that.** A saw that's a
   shell script then runs through its whole grace period, and is killed.
 - **`processes.json` can't be a link to a file outside the folder.** The supervisor exits with 2.
 - **Where it can't tell a neighbor from a stray, it kills both,** and logs `killing process 1234,
-  which may not be one that it started`. A neighbor is a program, such as an operator's panel, that a
-  script launched before it became the supervisor by `exec`. One that goes into the background is
-  safe once the supervisor has looked, which it does ten times a second. But it's killed if it goes
-  there:
+  which may not be one that it started`. A neighbor that goes into the background is safe once the
+  supervisor has noticed it, and it checks ten times a second. But it's killed if it goes there:
   - just as a tracker is killed, or while what that left is dying.
   - just as a tracker ends, having killed helpers that outlived their program by half a second.
   - after a warning of a stray, until that stray has died and another process has then exited.
 
   To rule this out, start the supervisor without `exec`, and not as a container's first process.
 
-## What's proved
-The proofs cover the supervisor's parts, one at a time. **That a command's answer is true from end
-to end is only tested,** since these jobs lie between the parts:
-- Finding the supervisor. A command that finds none takes every process to be down, and doesn't look
-  for any that are still running. Noticing that the folder has moved, and locking the new one, are
-  part of this.
-- Carrying a request to the supervisor, remembering which process the command is waiting for, and
-  carrying the answer back.
-- Failing a command after 5 seconds, and agreeing with the supervisor on whether it was taken.
-- Saving the right holds, so that they outlast the supervisor.
-
-Below, a process has "gone" once the system has reported its exit, and any strays that were found
-have died or been warned of.
+## What's proved, in detail
+The proofs cover the supervisor's parts, one at a time. They're about what it asks the system for,
+and not how long the system takes. In particular, it watches nothing while the system is starting
+/bin/sh, though it doesn't wait for the program itself. `stet prove --list-claims` prints each
+claim.
 
 **The file** (src/plan.stet). The plan that's run has exactly the entries that were decoded from the
-file, and no two share a name. What a process "depends on" below is exactly the processes that its
-`depends_on` names, and all that those depend on. Nothing can know whether the file itself is right.
+file, and no two share a name. What a process depends on is exactly the processes that its
+`depends_on` names, and all that those depend on.
 
-**The decisions** (src/supervisor.stet), for any dependencies and timing:
+**The decisions** (src/supervisor.stet) keep these rules, for any dependencies and timing.
 - A process is started only when all that it depends on have sent a heartbeat within their timeouts,
   its last copy and its dependents have gone, its delay is over, and neither it nor anything that it
-  depends on is held.
+  depends on is held. One that's free to start is started.
 - A heartbeat counts for no longer than its timeout plus 0.25 s, from the earliest that it may have
-  been sent. Working out that time, even after a stall, is only tested.
-- While a process that has lost a dependency is yet to be told to stop, or one has outlasted its
-  grace period and is yet to be killed, the supervisor neither rests nor starts anything. It never
-  asks to sleep past a time at which something falls due.
-- A process whose program is found to have exited unasked has failed at once, whatever it left, and
-  none of its heartbeats counts any longer. If it had been told to stop, that changes nothing.
+  been sent. A process that's found to have exited unasked has failed at once, whatever it left, and
+  its heartbeats no longer count. If it had been told to stop, its exit isn't a failure.
+- The supervisor neither rests nor starts anything while a stop for a lost dependency, or a kill, is
+  due. It never asks to sleep past a time at which something falls due.
 - A process whose own dependencies are healthy is stopped only for going quiet, a hold, a
   `--restart` or a shutdown, and only after its dependents have gone. None is killed before its
-  grace period is over.
-- The reason that's chosen for a stop is true. A dependency is blamed only if it failed itself.
+  grace period is over. The reason for a stop is true, and a dependency is blamed only if it failed
+  itself.
 - A failed process whose window is full of restarts is never started. Outside a shutdown it's given
-  up on, and no other is. One that's free to start is started.
+  up on, and no other is.
 - Only a process's own release ends its hold or its give-up. Leaving aside its save, a release is
   refused exactly when "The commands" says, or when a later hold or release has overtaken it.
 - A `manual_start` process is held from the start, and whenever it exits, goes quiet or is told to
   stop. Once it's released, the supervisor doesn't rest until it has started it or held it again.
-- A `--restart` that the supervisor has taken is refused, or fails later, exactly when "The
-  commands" says. Such a refusal changes nothing. A restart succeeds only once that process has been
-  started again, and has then sent a heartbeat.
-- A `--restart` stops only that process and its dependents, and only until the new copy starts. No
-  dependent starts in that time, and no copy is told to stop twice. Accepting or ending it leaves
-  the process's failures and restarts as they were, and its stops don't count as failures.
+- A `--restart` that's been taken is refused, or fails later, exactly when "The commands" says, and
+  a refusal changes nothing. It succeeds only once a new copy has sent a heartbeat. It stops only
+  that process and its dependents, no copy twice, and no dependent starts before the new copy. Its
+  stops aren't failures, and it leaves the process's failures and restarts as they were.
 - Nothing starts during a shutdown, which finishes only once every process is known to have gone.
 
-**The event loop** (src/runner.stet), up to its calls of Stet's library:
-- Each start, stop and kill that's chosen is carried out before the loop waits again, and it makes
-  no others. A start hands that process's command to /bin/sh. A stop sends SIGTERM to that process's
-  group, and a kill sends SIGKILL. No process is started with a grace period of over 60 seconds.
-- It asks to sleep only when nothing is due, and for no longer than the decisions allow. That
-  this also ends its wait for the children is only tested. It never prints or uses a file itself.
-- A heartbeat or an exit counts only for the process that it came from. Each exit that's reported
-  is noted, and so is each heartbeat that's recognized, unless its sender has died.
-- After each wait, and before any step or request, it runs its check for programs that have exited
-  ahead of their helpers, and it notes each that it finds. That this finds them all within about
-  0.1 s is only tested.
-- It holds, releases or restarts only the process that it's asked to. Between any two requests, it
-  looks for a stop or a start that's due.
-- It reports a hold done only if the process that it's waiting for has gone, and so have that one's
-  dependents. It reports a restart done only if the decisions say that it has succeeded. That it
-  reports each restart as soon as it has ended is only tested.
-- It asks to catch every signal that Stet can, but for SIGWINCH, SIGCHLD and SIGCONT.
-- Any caught signal but Ctrl-Z begins a shutdown, as does word that the folder has moved, and nothing
-  else does. The loop doesn't return until that has finished. The exit code is then 1 if a process is
-  still given up on, and only then.
-- If killing strays is reported to have failed, it logs a warning, and its last line then says that
-  something may still be running. Only otherwise does that line say that nothing is.
+**The event loop** (src/runner.stet) keeps these, up to its calls of Stet's library.
+- It carries out each start, stop and kill that's chosen before it waits again, and makes no others.
+  A start hands that process's command to /bin/sh, with a grace period of 60 seconds at most. A stop
+  sends SIGTERM to that process's group, and a kill sends SIGKILL.
+- It asks to sleep only when nothing is due, and for no longer than the decisions allow. It never
+  prints or uses a file itself.
+- It notes each exit that's reported, and each heartbeat that's recognized unless its sender has
+  died, and only for the process that it came from. After each wait, if a poll is due, it looks for
+  programs that have exited ahead of their helpers before it acts, and notes each that it finds.
+- It holds, releases or restarts only the process that it's asked to, and between any two requests
+  it looks for a stop or a start that's due. It reports a hold done only if that process and its
+  dependents have gone, and a restart only if the decisions say that it has succeeded.
+- It asks to catch every signal that Stet can, but for SIGWINCH, SIGCHLD and SIGCONT. Any of them
+  but Ctrl-Z begins a shutdown, as does word that the folder has moved, and nothing else does. It
+  returns only once that has finished. The exit code is then 1 if a process is still given up on,
+  and only then.
+- If killing strays is reported to have failed, it logs a warning for each process that was waiting
+  for them to die, and for no other. Its last line then says that something may still be running,
+  and only otherwise that nothing is.
 
-**Handling a command** (src/desk.stet and src/commands.stet):
+**The commands** (src/desk.stet and src/commands.stet) keep these.
 - Nothing is held, released or restarted unless the event loop has answered within the time that the
-  request says it has left.
-- A running supervisor counts a hold as a success only if a save has succeeded and the loop has
-  reported it done, with no warning of a stray. Its check that the folder hasn't moved has to pass
-  before that save and after it.
-- It lets a release take effect only after a save has succeeded. Putting the saved hold back, if the
-  release is then refused, is only tested.
-- It counts a restart as a success only if the loop has reported it done, and saves nothing for it.
+  request says it has left, and any check that the caller may write to the folder has passed.
+- With a supervisor, a hold succeeds only if it was saved, the folder wasn't found to have moved
+  before or after that, and the loop has reported it done with no warning of a stray. A release
+  takes effect only after a save has succeeded. A restart succeeds only if the loop has reported it
+  done, and saves nothing.
 - If no supervisor is found, a restart fails and saves nothing, and a hold succeeds only once the
   folder has been locked and that name saved.
 - A supervisor starts with the holds that it read after locking the folder, and only if each of them
   names one of its processes.
-- If a caller was asked to show that it may write to the folder, nothing is held, released or
-  restarted unless that check passed. Whom to ask, and the check itself, are only tested, with a
-  simulated user.
-- A running supervisor calls its process `down` or `given up` only if it has gone, and `running`
-  only if its heartbeat is recent. The rest of the status is only tested.
-
-The proofs are about what the loop asks for, and not how long the system takes. In particular, it
-watches nothing while the system is starting /bin/sh, though it doesn't wait for the program itself.
+- A running supervisor calls a process `down` or `given up` only if it has gone, and `running` only
+  if its heartbeat is recent.
 
 ## What's checked as it runs
 - The starting order comes from a library. If it put a process before one that it depends on, the
@@ -293,39 +361,29 @@ watches nothing while the system is starting /bin/sh, though it doesn't wait for
   which kills all its processes.
 - It starts nothing until /proc/self/status shows that SIGTTIN and SIGTTOU are ignored.
 
-## What's only tested
-That a good file is accepted and how its JSON is read, recognizing heartbeats, what the shell does
-with a command, finding and killing strays, telling them from neighbors, the locks, the socket, the
-log's other lines and the writing of all of them are only tested. So are the four jobs at the top of
-"What's proved", and what Stet's library and the system do: reporting exits, delivering signals,
-leaving a process's helpers alone for its grace period, ending them, and waking on time.
-- src/main.tests runs the three-process shop in simulated time, and checks its log and its locks. It
-  also tries a stray that can't be killed.
-- src/shops.tests generates shops of up to five processes, with their own dependencies, times,
-  crashes, hangs and slow stops. Stand-ins record what they're sent, and src/shift.tests checks that
-  each start, SIGTERM and SIGKILL came when it was due, and that the log's reasons are true.
-  It also holds the supervisor up, and checks that no start rests on an old heartbeat.
-- src/crashes.tests generates crashes whose helpers are slow to die, among releases of the saw.
-  src/neighbors.tests generates neighbors among crashes and commands. src/swaps.tests generates swaps
-  of the folder, among commands and other supervisors.
-- src/commands.tests gives commands with no supervisor, two at once, and on a disk that fails or
-  loses power. src/operator.tests gives them to a running one, and stalls it after each message.
-  src/crowd.tests generates several operators at once, with failures and restarts of the supervisor,
-  and checks that nothing runs under a hold, that each manual start had its own release, that each
-  `--restart` that succeeded had its own new copy and stopped nothing twice, and that the saw goes
-  first.
-- test/commands.py tries the commands on real processes, with callers that are silent or flood it,
-  a save that's stuck, and supervisors that start and exit among busy commands. It needs strace.
-- test/late.py stalls the supervisor before a request, just after its command has connected, and
-  just as it's taken. It needs strace.
-- test/run.py uses real stand-ins that hang, crash, ignore SIGTERM, flood their output and leave
-  helpers behind. It also tries a log that nobody reads, the signals that suspend a program, and
-  running in the background of a terminal.
-- test/signals.py sends each signal that begins a shutdown, and each that's harmless. The
-  list of those that kill the supervisor outright was only tried by hand.
-- test/stalls.py tries programs that are slow to load, and a log on a stuck disk. It needs strace.
-- test/leftovers.py tries output that another process holds open, a helper that won't die and a panel
-  in the background, and kills the `stet-exec` that tracks a process. It needs strace and ptrace.
-- test/swaps.py replaces the folder, its link and its files, and stalls its disk. It needs strace.
-- slow/grace.py times grace periods of up to 60 seconds, for saws that a script runs with and
-  without `exec`. It takes a minute, so it's run by hand.
+## What's only tested, in detail
+**That a command's answer is true from end to end is only tested,** since these jobs lie between the
+proved parts:
+- Finding the supervisor, noticing that its folder has moved, and locking the new one. A command
+  that finds none takes every process to be down, and doesn't look for any that are still running.
+- Carrying a request to the supervisor, remembering which process it's waiting for, and carrying the
+  answer back, for a restart as soon as that has ended.
+- Failing a command after 5 seconds, and agreeing with the supervisor on whether it was taken.
+- Saving the right holds, and putting one back if its release is refused after the save.
+- Choosing whom to ask to write to the folder, and that check itself, which has a simulated user.
+
+These jobs are only tested too:
+- Reading the file's JSON, accepting a good file, and what the shell does with a command.
+- Recognizing a heartbeat, and working out when it may have been sent, even after a stall.
+- Finding each exit within about 0.1 s, and ending the loop's wait for its children on time.
+- Finding and killing strays, and telling them from neighbors.
+- The locks, the socket, the rest of the status, the log's other lines and the writing of all of
+  them.
+- What Stet's library and the system do: reporting exits, delivering signals, leaving a process's
+  helpers alone for its grace period, ending them, and waking on time.
+
+`stet test` runs the .tests files in src/, which are named for what they try. Most run the whole
+program in simulated time, and some generate shops, crashes, crowds of operators and swaps of the
+folder. With `--scripts` it also runs those in test/, which use real processes, and need strace and
+ptrace. slow/grace.py times grace periods of up to 60 seconds, so it's run by hand. The list of
+signals that kill the supervisor outright was only tried by hand.
